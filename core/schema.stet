@@ -1,0 +1,89 @@
+// The kinds of object in a game's world, and their fields.
+//
+// Each kind and field is known by a code, which is a hash of its name. So peers needn't declare
+// them in the same order, or have the same cosmetic fields.
+
+import xxh
+import ./values { Format, Value }
+
+pub type Kind { internal code: u64 }
+
+// A cosmetic field has no column, so there's nowhere that its value could be kept.
+pub type Field<T> { internal column: Column? }
+
+// An object is a row of cells. The first says that it exists, and has the kind's own code.
+pub data Column { kind: u64, code: u64, position: Size }
+
+pub data FieldInfo { kind: u64, name: Text, format: Format }
+
+pub data KindInfo {
+  name: Text,
+  // The code of each cell in a row.
+  codes: List<u64>,
+  // This has the cosmetic fields too.
+  field_names: Set<Text>,
+}
+
+pub type Schema { internal kinds: Map<u64, KindInfo>, internal fields: Map<u64, FieldInfo> }
+
+pub type SchemaError = duplicate_name(Text) | foreign_kind
+
+pub SchemaError is Shown {
+  fn text(self) -> Text {
+    match self {
+      :duplicate_name(name) => "{name} is declared twice"
+      :foreign_kind => "the kind comes from another schema"
+    }
+  }
+}
+
+pub fn Schema.new() -> Schema { Schema { kinds: Map(), fields: Map() } }
+
+// Declares a kind of object, such as "truck".
+pub fn Schema.kind(edit self, name: Str) -> Kind fails SchemaError {
+  code = xxh.xxh64(name)
+  if @kinds.has(code) { fail :duplicate_name(name) }
+  @kinds[code] = KindInfo { name, codes: [code], field_names: Set() }
+  Kind { code }
+}
+
+// Declares a field that all players have to agree on. It starts as 0 or false in each object.
+pub fn Schema.field<T: Value>(edit self, kind: Kind, name: Str) -> Field<T> fails SchemaError {
+  claim if succeeds { not result.is_cosmetic() }
+
+  @reserve_name(kind, name)
+  code = xxh.xxh64("{name}: {T.format.name}", seed: kind.code)
+  edit codes = @kinds[kind.code].codes
+  column = Column { kind: kind.code, code, position: codes.size }
+  codes.push(code)
+  @fields[code] = FieldInfo { kind: kind.code, name, format: T.format }
+  Field { column }
+}
+
+// Declares a field that players may see differently, such as a truck's exhaust smoke.
+pub fn Schema.cosmetic_field<T: Value>(edit self, kind: Kind, name: Str) -> Field<T>
+    fails SchemaError {
+  claim if succeeds { result.is_cosmetic() }
+
+  @reserve_name(kind, name)
+  Field { column: none }
+}
+
+pub fn Field.is_cosmetic(self) -> Bool { @column is none }
+
+fn Schema.reserve_name(edit self, kind: Kind, name: Str) fails SchemaError {
+  edit info = @kinds.get(kind.code) else fail :foreign_kind
+  if info.field_names.has(name) { fail :duplicate_name("{info.name}.{name}") }
+  info.field_names.add(name)
+}
+
+// A hash of the kinds and of the fields that aren't cosmetic. Players can only compare their
+// worlds if it's the same for both, so a game can check it as they connect.
+pub fn Schema.fingerprint(self) -> u64 {
+  var sum: u64 = 0
+  for _, info in @kinds {
+    for code in info.codes { sum = sum +% code }
+  }
+
+  sum
+}
