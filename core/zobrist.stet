@@ -68,3 +68,7 @@ pub fn Table.sum_from_scratch(self) -> u64 {
 
   sum
 }
+
+pub fn Table.has_key_at(self, at: Int, key: u64) -> Bool {
+  @cells.get(at) is some(cell) and cell.key == key
+}

@@ -1,0 +1,98 @@
+import convoy { Schema, Tracker }
+import ./game { Move, new_game }
+import ./model { World }
+
+test "the running checksum equals the plain version's, from scratch" (moves: List<Move>) {
+  game = new_game()
+  var tracker = Tracker(game.schema), world = World {}
+  for move in moves {
+    game.play(edit tracker, move)
+    world.play(move)
+    expect tracker.checksum() == world.checksum()
+    expect tracker.checksum_from_scratch() == world.checksum()
+  }
+}
+
+test "two players' checksums are equal just when their worlds are" (moves: List<(Bool, Move)>) {
+  game = new_game()
+  var trackers = [Tracker(game.schema), Tracker(game.schema)], worlds = [World {}, World {}]
+  for (is_second, move) in moves {
+    game.play(edit trackers[Int(is_second)], move)
+    worlds[Int(is_second)].play(move)
+    expect (trackers[0].checksum() == trackers[1].checksum()) == (worlds[0] == worlds[1])
+  }
+}
+
+fn checksum_with<T: convoy.Value>(value: T) -> u64 {
+  var schema = Schema.new()
+  crate = schema.kind("crate")
+  field = schema.field<T>(crate, "field")
+  var tracker = Tracker(schema)
+  tracker.set(tracker.spawn(crate, Int.min_value()), field, value)
+  tracker.checksum()
+}
+
+test "every bit of a value counts" {
+  bit = u64(1) << each(0..64)
+  expect checksum_with(bit) != checksum_with(u64(0))
+  expect checksum_with(Int.wrap(bit)) != checksum_with(0)
+  expect checksum_with(F64.from_bits(bit)) != checksum_with(0.0)
+}
+
+test "0 differs from -0, but all NaNs are alike" {
+  expect checksum_with(F32(-0.0)) != checksum_with(F32(0.0))
+  expect checksum_with(F64.from_bits(0xfff8_0000_0000_0001)) == checksum_with(0.0 / 0.0)
+}
+
+test "a build with other cosmetic fields, in another order, gets the same checksum" {
+  game = new_game()
+  var tracker = Tracker(game.schema)
+  game.play(edit tracker, :fuel(1, 2))
+  game.play(edit tracker, :smoke(1, 2))
+
+  var schema = Schema.new()
+  _ = schema.kind("trailer")
+  truck = schema.kind("truck")
+  dirt = schema.cosmetic_field<F32>(truck, "dirt")
+  _ = schema.field<F64>(truck, "speed")
+  fuel = schema.field<Int>(truck, "fuel")
+  var other = Tracker(schema)
+  rig = other.spawn(truck, 1)
+  other.set(rig, dirt, 0.5)
+  other.set(rig, fuel, 2)
+  expect other.checksum() == tracker.checksum()
+}
+
+test "a despawned object can't change the one that takes its row" {
+  game = new_game()
+  var tracker = Tracker(game.schema)
+  wreck = tracker.spawn(game.truck, 1)
+  tracker.despawn(wreck)
+  expect tracker.set(wreck, game.fuel, 5) fails :not_spawned(1)
+  _ = tracker.spawn(game.truck, 2)
+  expect tracker.set(wreck, game.fuel, 5) fails :not_spawned(1)
+  expect tracker.despawn(wreck) fails :not_spawned(1)
+}
+
+test "an Object finds its id again after a respawn in another row" {
+  game = new_game()
+  var tracker = Tracker(game.schema), world = World {}
+  first = tracker.spawn(game.truck, 0)
+  tracker.despawn(first)
+  _ = (tracker.spawn(game.truck, 1), tracker.spawn(game.truck, 0))
+  tracker.set(first, game.fuel, 2)
+
+  for move in [Move.toggle_truck(1), :fuel(0, 2)] { world.play(move) }
+  expect tracker.checksum() == world.checksum()
+}
+
+test "a repeated id, another kind's field and a late declaration are refused" {
+  var game = new_game()
+  var tracker = Tracker(game.schema)
+  truck = tracker.spawn(game.truck, 1)
+  _ = tracker.spawn(game.trailer, 1)
+  expect tracker.spawn(game.truck, 1) fails :already_spawned(1)
+  expect tracker.set(truck, game.is_hitched, true) fails :wrong_kind
+  expect tracker.set(truck, game.schema.field<Int>(game.truck, "gear"), 1) fails :not_in_schema
+  expect tracker.spawn(game.schema.kind("ferry"), 1) fails :not_in_schema
+}

@@ -1,0 +1,62 @@
+// A small game for the other tests to play.
+
+import convoy { Field, Kind, Schema, Tracker }
+
+pub data Game {
+  schema: Schema,
+  truck: Kind,
+  trailer: Kind,
+  fuel: Field<Int>,
+  speed: Field<F64>,
+  smoke: Field<Int>,
+  mass: Field<Int>,
+  is_hitched: Field<Bool>,
+}
+
+pub fn new_game() -> Game {
+  var schema = Schema.new()
+  truck = schema.kind("truck")
+  trailer = schema.kind("trailer")
+  fuel = schema.field<Int>(truck, "fuel")
+  speed = schema.field<F64>(truck, "speed")
+  smoke = schema.cosmetic_field<Int>(truck, "smoke")
+  mass = schema.field<Int>(trailer, "mass")
+  is_hitched = schema.field<Bool>(trailer, "is_hitched")
+  Game { schema, truck, trailer, fuel, speed, smoke, mass, is_hitched }
+}
+
+// There are few ids and values, so that generated moves often meet.
+pub type Id = Int where 0 <= it <= 1
+pub type Amount = Int where 0 <= it <= 2
+
+pub type Move =
+  | toggle_truck(Id)
+  | toggle_trailer(Id)
+  | fuel(Id, Amount)
+  | speed(Id, Amount)
+  | smoke(Id, Amount)
+  | mass(Id, Amount)
+
+// A move spawns the object that it needs.
+pub fn Game.play(self, edit tracker: Tracker, move: Move) {
+  match move {
+    :toggle_truck(id) => toggle(edit tracker, @truck, id)
+    :toggle_trailer(id) => toggle(edit tracker, @trailer, id)
+    :fuel(id, n) => tracker.set(spawned(edit tracker, @truck, id), @fuel, n)
+    :speed(id, n) => tracker.set(spawned(edit tracker, @truck, id), @speed, F64(n))
+    :smoke(id, n) => if tracker.find(@truck, id) is some(truck) { tracker.set(truck, @smoke, n) }
+    :mass(id, n) => tracker.set(spawned(edit tracker, @trailer, id), @mass, n)
+  }
+}
+
+fn toggle(edit tracker: Tracker, kind: Kind, id: Int) {
+  if tracker.find(kind, id) is some(object) {
+    tracker.despawn(object)
+  } else {
+    _ = tracker.spawn(kind, id)
+  }
+}
+
+fn spawned(edit tracker: Tracker, kind: Kind, id: Int) -> convoy.Object {
+  tracker.find(kind, id) else tracker.spawn(kind, id)
+}
