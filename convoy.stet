@@ -3,7 +3,9 @@
 
 pub module
 
+import ./core/history
 import ./core/schema
+import ./core/timeline
 import ./core/tracker
 import ./core/values
 
@@ -18,3 +20,7 @@ pub trait Value = values.Value
 pub type Tracker = tracker.Tracker
 pub type Object = tracker.Object
 pub type TrackerError = tracker.TrackerError
+pub type Limits = history.Limits
+pub type Limit = history.Limit
+pub type Tick = timeline.Tick
+pub type Agreement = timeline.Agreement

@@ -2,7 +2,10 @@
 
 import hint
 import splitmix
+import ./change_log { Change }
+import ./history { History, Limits }
 import ./schema { Column, Field, Kind, Schema }
+import ./timeline { Agreement, Tick }
 import ./values { Value }
 import ./zobrist { Table }
 
@@ -13,7 +16,7 @@ pub type Object { kind: u64, pub readonly id: Int, id_hash: u64, row: Size }
 // Where the objects of one kind are in the table, and the rows that despawned ones have left.
 type Roster { rows: Map<Int, Size> = Map(), vacant_rows: List<Size> = [] }
 
-pub type Tracker { schema: Schema, cells: Table, rosters: Map<u64, Roster> }
+pub type Tracker { schema: Schema, cells: Table, rosters: Map<u64, Roster>, history: History }
 
 pub type TrackerError = already_spawned(Int) | not_spawned(Int) | wrong_kind | not_in_schema
 
@@ -30,11 +33,11 @@ pub TrackerError is Shown {
 
 const vacant_key: u64 = 0
 
-// Starts with an empty world.
-pub fn Tracker.new(take schema: Schema) -> Tracker {
+// Starts at tick 0, with an empty world.
+pub fn Tracker.new(take schema: Schema, limits: Limits = Limits {}) -> Tracker {
   var rosters = Map<u64, Roster>()
   for kind, _ in schema.kinds { rosters[kind] = Roster {} }
-  Tracker { schema, cells: Table.new(), rosters }
+  Tracker { schema, cells: Table.new(), rosters, history: History(limits) }
 }
 
 // The checksum of the world as it is now.
@@ -60,7 +63,7 @@ pub fn Tracker.spawn(edit self, kind: Kind, id: Int) -> Object fails TrackerErro
   roster.rows[id] = row
   object = object_at(kind.code, id, row)
   for position, code in codes { @cells.rekey(row + position, object.key(code)) }
-  _ = @cells.write(row, 1)
+  @write(row, id, kind.code, 1)
   object
 }
 
@@ -73,7 +76,7 @@ pub fn Tracker.despawn(edit self, object: Object) fails TrackerError {
   roster.rows.swap_remove(object.id)
   roster.vacant_rows.push(row)
   for position in 0..@schema.kinds[object.kind].codes.size {
-    _ = @cells.write(row + position, 0)
+    @write(row + position, object.id, @schema.kinds[object.kind].codes[position], 0)
     @cells.rekey(row + position, vacant_key)
   }
 }
@@ -91,7 +94,38 @@ pub fn Tracker.set<T: Value>(edit self, object: Object, field: Field<T>, value: 
   claim if fails { identical(self, old self) }
 
   column = field.column else return
-  _ = @cells.write(@cell_of(object, column), value.to_word())
+  @write(@cell_of(object, column), object.id, column.code, value.to_word())
+}
+
+// The tick in progress, which the changes that are reported now belong to.
+pub fn Tracker.tick(self) -> Int { @history.timeline.next_tick() }
+
+// Ends the tick in progress, and returns the word to send to the other players.
+pub fn Tracker.end_tick(edit self) -> u64 {
+  claim result == @checksum_from_scratch() and identical(@cells, old @cells)
+  claim @tick() == (old self).tick() + 1 and @check((old self).tick(), result) == :agrees
+
+  @history.end_tick(@cells.sum)
+  @cells.sum
+}
+
+// Compares another player's word for a tick with ours.
+pub fn Tracker.check(self, tick: Int, their_word: u64) -> Agreement {
+  @history.timeline.check(tick, their_word)
+}
+
+// Forgets the history, and takes the world as it is now as the start of the given tick. Call it
+// after loading a saved game or another player's snapshot.
+pub fn Tracker.restart(edit self, tick: Tick) {
+  claim @tick() == tick and identical(@cells, old @cells)
+
+  @history.restart(tick, @cells.sum)
+}
+
+// Every change to a value comes through here, so that the history misses none.
+inline fn Tracker.write(edit self, at: Int, id: Int, field: u64, value: u64) {
+  before = @cells.write(at, value)
+  if before != value { @history.record(Change { id, field, before, after: value }) }
 }
 
 inline fn Tracker.cell_of(self, object: Object, column: Column) -> Int fails TrackerError {

@@ -1,10 +1,10 @@
-import convoy { Schema, Tracker }
+import convoy { Limits, Schema, Tracker }
 import ./game { Move, new_game }
 import ./model { World }
 
 test "the running checksum equals the plain version's, from scratch" (moves: List<Move>) {
   game = new_game()
-  var tracker = Tracker(game.schema), world = World {}
+  var tracker = game.tracker(), world = World {}
   for move in moves {
     game.play(edit tracker, move)
     world.play(move)
@@ -15,7 +15,7 @@ test "the running checksum equals the plain version's, from scratch" (moves: Lis
 
 test "two players' checksums are equal just when their worlds are" (moves: List<(Bool, Move)>) {
   game = new_game()
-  var trackers = [Tracker(game.schema), Tracker(game.schema)], worlds = [World {}, World {}]
+  var trackers = [game.tracker(), game.tracker()], worlds = [World {}, World {}]
   for (is_second, move) in moves {
     game.play(edit trackers[Int(is_second)], move)
     worlds[Int(is_second)].play(move)
@@ -27,7 +27,7 @@ fn checksum_with<T: convoy.Value>(value: T) -> u64 {
   var schema = Schema.new()
   crate = schema.kind("crate")
   field = schema.field<T>(crate, "field")
-  var tracker = Tracker(schema)
+  var tracker = Tracker(schema, Limits { changes: 10 })
   tracker.set(tracker.spawn(crate, Int.min_value()), field, value)
   tracker.checksum()
 }
@@ -46,7 +46,7 @@ test "0 differs from -0, but all NaNs are alike" {
 
 test "a build with other cosmetic fields, in another order, gets the same checksum" {
   game = new_game()
-  var tracker = Tracker(game.schema)
+  var tracker = game.tracker()
   game.play(edit tracker, :fuel(1, 2))
   game.play(edit tracker, :smoke(1, 2))
 
@@ -56,7 +56,7 @@ test "a build with other cosmetic fields, in another order, gets the same checks
   dirt = schema.cosmetic_field<F32>(truck, "dirt")
   _ = schema.field<F64>(truck, "speed")
   fuel = schema.field<Int>(truck, "fuel")
-  var other = Tracker(schema)
+  var other = Tracker(schema, Limits { changes: 10 })
   rig = other.spawn(truck, 1)
   other.set(rig, dirt, 0.5)
   other.set(rig, fuel, 2)
@@ -65,7 +65,7 @@ test "a build with other cosmetic fields, in another order, gets the same checks
 
 test "a despawned object can't change the one that takes its row" {
   game = new_game()
-  var tracker = Tracker(game.schema)
+  var tracker = game.tracker()
   wreck = tracker.spawn(game.truck, 1)
   tracker.despawn(wreck)
   expect tracker.set(wreck, game.fuel, 5) fails :not_spawned(1)
@@ -76,7 +76,7 @@ test "a despawned object can't change the one that takes its row" {
 
 test "an Object finds its id again after a respawn in another row" {
   game = new_game()
-  var tracker = Tracker(game.schema), world = World {}
+  var tracker = game.tracker(), world = World {}
   first = tracker.spawn(game.truck, 0)
   tracker.despawn(first)
   _ = (tracker.spawn(game.truck, 1), tracker.spawn(game.truck, 0))
@@ -88,11 +88,38 @@ test "an Object finds its id again after a respawn in another row" {
 
 test "a repeated id, another kind's field and a late declaration are refused" {
   var game = new_game()
-  var tracker = Tracker(game.schema)
+  var tracker = game.tracker()
   truck = tracker.spawn(game.truck, 1)
   _ = tracker.spawn(game.trailer, 1)
   expect tracker.spawn(game.truck, 1) fails :already_spawned(1)
   expect tracker.set(truck, game.is_hitched, true) fails :wrong_kind
   expect tracker.set(truck, game.schema.field<Int>(game.truck, "gear"), 1) fails :not_in_schema
   expect tracker.spawn(game.schema.kind("ferry"), 1) fails :not_in_schema
+}
+
+test "a peer's word is checked against the retained ticks" {
+  game = new_game()
+  var tracker = game.tracker(ticks: 2), words = List<u64>()
+  for tick in 0..3 {
+    expect tracker.tick() == tick
+    game.play(edit tracker, :fuel(0, tick))
+    words.push(tracker.end_tick())
+  }
+
+  expect tracker.check(0, words[0]) == :not_retained
+  expect tracker.check(1, words[1]) == :agrees and tracker.check(2, words[2]) == :agrees
+  expect tracker.check(1, words[2]) == :differs
+  expect tracker.check(3, words[2]) == :not_ended_yet
+  expect tracker.check(Int.min_value(), 0) == :not_retained
+  expect tracker.check(Int.max_value(), 0) == :not_ended_yet
+}
+
+test "a restart keeps the world and forgets the ticks" {
+  game = new_game()
+  var tracker = game.tracker()
+  game.play(edit tracker, :fuel(0, 2))
+  word = tracker.end_tick()
+  tracker.restart(500)
+  expect tracker.check(0, word) == :not_retained
+  expect tracker.end_tick() == word and tracker.check(500, word) == :agrees
 }

@@ -1,6 +1,6 @@
 // A small game for the other tests to play.
 
-import convoy { Field, Kind, Schema, Tracker }
+import convoy { Field, Kind, Limits, Schema, Tracker }
 
 pub data Game {
   schema: Schema,
@@ -23,6 +23,10 @@ pub fn new_game() -> Game {
   mass = schema.field<Int>(trailer, "mass")
   is_hitched = schema.field<Bool>(trailer, "is_hitched")
   Game { schema, truck, trailer, fuel, speed, smoke, mass, is_hitched }
+}
+
+pub fn Game.tracker(self, ticks: Size = 100, changes: Size = 1000) -> Tracker {
+  Tracker(@schema, Limits { ticks, changes })
 }
 
 // There are few ids and values, so that generated moves often meet.
