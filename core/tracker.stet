@@ -1,7 +1,6 @@
 // One player's copy of the shared world.
 
 import hint
-import splitmix
 import ./change_log { Change }
 import ./history { History, Limits }
 import ./schema { Column, Field, Kind, Schema }
@@ -151,7 +150,7 @@ fn Tracker.row_of(self, object: Object) -> Size fails TrackerError {
 }
 
 fn object_at(kind: u64, id: Int, row: Size) -> Object {
-  Object { kind, id, id_hash: splitmix.mix(u64.wrap(id)), row }
+  Object { kind, id, id_hash: zobrist.hash_id(id), row }
 }
 
-fn Object.key(self, field: u64) -> u64 { @id_hash ^ field }
+fn Object.key(self, field: u64) -> u64 { zobrist.key_of(@id_hash, field) }

@@ -16,6 +16,11 @@ pub spec fn checksum_of(cells: [Cell]) -> Int {
   cells.sum(cell => Int(hash(cell.key, cell.value))).floor_mod(1 << 64)
 }
 
+pub fn hash_id(id: Int) -> u64 { splitmix.mix(u64.wrap(id)) }
+
+// A field's code is a hash too, and covers the kind of object.
+pub fn key_of(id_hash: u64, field: u64) -> u64 { id_hash ^ field }
+
 // A value of 0 hashes to 0 under every key, so a cell that's not in use counts for nothing.
 pub fn hash(key: u64, value: u64) -> u64 {
   claim if value == 0 { result == 0 }

@@ -1,0 +1,86 @@
+// The second step of a search: comparing what one tick did to two worlds that began it alike.
+
+import ./change_log { Change }
+import ./zobrist
+
+// One field of one object.
+pub data Place { id: Int, field: u64 }
+
+pub data Step { before: u64, after: u64 }
+
+// What a tick did to each field that it changed.
+pub type Delta = Map<Place, Step>
+
+pub data Mismatch { place: Place, before: u64, ours: u64, theirs: u64 }
+
+// Keeps only each field's first and last values, since players may take different routes between
+// them and still agree.
+pub fn delta_of(changes: [Change]) -> Delta {
+  var delta = Delta()
+  for change in changes {
+    place = Place { id: change.id, field: change.field }
+    delta.get_or_insert(place, Step { before: change.before, after: 0 }).after = change.after
+  }
+
+  delta
+}
+
+// How much a delta adds to the checksum.
+pub fn effect_on_sum(delta: Delta) -> u64 {
+  var effect: u64 = 0
+  for place, step in delta {
+    key = zobrist.key_of(zobrist.hash_id(place.id), place.field)
+    effect = effect -% zobrist.hash(key, step.before) +% zobrist.hash(key, step.after)
+  }
+
+  effect
+}
+
+// Whether two deltas could have started from the same world.
+pub fn start_alike(ours: Delta, theirs: Delta) -> Bool {
+  ours.all((place, step) => theirs.get(place) is not some(other) or other.before == step.before)
+}
+
+// A player who didn't change a field still has the value that the other one changed it from.
+pub fn find_mismatches(ours: Delta, theirs: Delta) -> List<Mismatch> {
+  // No innocent field is blamed.
+  claim every found in result {
+    found.ours != found.theirs
+      and found.ours == value_after(ours, found.place, found.before)
+      and found.theirs == value_after(theirs, found.place, found.before)
+      and (ours.get(found.place) else theirs.get(found.place))?.before == found.before
+  }
+
+  // No guilty one is missed.
+  claim every place, step in ours {
+    step.after == value_after(theirs, place, step.before) or is_listed(place, result)
+  }
+
+  claim every place, step in theirs {
+    step.after == value_after(ours, place, step.before) or is_listed(place, result)
+  }
+
+  var found = List<Mismatch>()
+  for place, step in ours {
+    their_value = theirs.get(place)?.after else step.before
+    if step.after != their_value {
+      found.push(Mismatch { place, before: step.before, ours: step.after, theirs: their_value })
+    }
+  }
+
+  for place, step in theirs {
+    if not ours.has(place) and step.after != step.before {
+      found.push(Mismatch { place, before: step.before, ours: step.before, theirs: step.after })
+    }
+  }
+
+  found
+}
+
+spec fn value_after(delta: Delta, place: Place, before: u64) -> u64 {
+  if delta.get(place) is some(step) { step.after } else { before }
+}
+
+spec fn is_listed(place: Place, mismatches: [Mismatch]) -> Bool {
+  any found in mismatches { found.place == place }
+}
