@@ -36,3 +36,43 @@ pub u64 is Value {
   format = :u64
   fn to_word(self) -> u64 { self }
 }
+
+// A field's value, as a report gives it.
+pub type Reading = int(Int) | bool(Bool) | f32(F32) | f64(F64) | u64(u64)
+
+// A float is printed with enough digits to tell it from its neighbors. Plain formatting would
+// print -0 as 0, and show two values that differ as the same.
+pub Reading is Shown {
+  fn text(self) -> Text {
+    match self {
+      :int(n) => "{n}"
+      :bool(flag) => "{flag}"
+      :f32(x) => if x.bits() == F32(-0.0).bits() { "-0" } else { "{x}" }
+      :f64(x) => if x.bits() == F64(-0.0).bits() { "-0" } else { "{x}" }
+      :u64(bits) => "0x{bits.hex(16)}"
+    }
+  }
+}
+
+// Returns none for a word that no value of this format has.
+pub fn Format.read(self, word: u64) -> Reading? {
+  reading: Reading = match self {
+    :int => :int(Int.wrap(word))
+    :bool => :bool(word != 0)
+    :f32 => :f32(F32.from_bits(u32.wrap(word)))
+    :f64 => :f64(F64.from_bits(word))
+    :u64 => :u64(word)
+  }
+
+  if reading.word() == word { reading } else { none }
+}
+
+fn Reading.word(self) -> u64 {
+  match self {
+    :int(n) => n.to_word()
+    :bool(flag) => flag.to_word()
+    :f32(x) => x.to_word()
+    :f64(x) => x.to_word()
+    :u64(bits) => bits
+  }
+}
