@@ -4,7 +4,9 @@
 pub module
 
 import ./core/history
+import ./core/report
 import ./core/schema
+import ./core/search
 import ./core/timeline
 import ./core/tracker
 import ./core/values
@@ -24,3 +26,14 @@ pub type Limits = history.Limits
 pub type Limit = history.Limit
 pub type Tick = timeline.Tick
 pub type Agreement = timeline.Agreement
+
+// Tracing a disagreement.
+pub type Search = search.Search
+pub type Progress = search.Progress
+pub type SearchError = search.SearchError
+pub type Report = report.Report
+pub type Difference = report.Difference
+pub type Detail = report.Detail
+pub type FieldDifference = report.FieldDifference
+pub type Side = report.Side
+pub type Reading = values.Reading

@@ -4,6 +4,7 @@ import hint
 import ./change_log { Change }
 import ./history { History, Limits }
 import ./schema { Column, Field, Kind, Schema }
+import ./search { Search }
 import ./timeline { Agreement, Tick }
 import ./values { Value }
 import ./zobrist { Table }
@@ -112,6 +113,9 @@ pub fn Tracker.end_tick(edit self) -> u64 {
 pub fn Tracker.check(self, tick: Int, their_word: u64) -> Agreement {
   @history.timeline.check(tick, their_word)
 }
+
+// Starts to trace a disagreement with one peer. This copies the history.
+pub fn Tracker.search(self) -> Search { search.start(@schema, @history) }
 
 // Forgets the history, and takes the world as it is now as the start of the given tick. Call it
 // after loading a saved game or another player's snapshot.

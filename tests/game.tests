@@ -1,6 +1,6 @@
 // A small game for the other tests to play.
 
-import convoy { Field, Kind, Limits, Schema, Tracker }
+import convoy { Field, Kind, Limits, Report, Schema, Tracker }
 
 pub data Game {
   schema: Schema,
@@ -50,6 +50,24 @@ pub fn Game.play(self, edit tracker: Tracker, move: Move) {
     :speed(id, n) => tracker.set(spawned(edit tracker, @truck, id), @speed, F64(n))
     :smoke(id, n) => if tracker.find(@truck, id) is some(truck) { tracker.set(truck, @smoke, n) }
     :mass(id, n) => tracker.set(spawned(edit tracker, @trailer, id), @mass, n)
+  }
+}
+
+pub fn Game.play_tick(self, edit tracker: Tracker, moves: [Move]) {
+  for move in moves { @play(edit tracker, move) }
+  _ = tracker.end_tick()
+}
+
+// Runs a search between two players, and returns the report that each gets.
+pub fn investigate(one: Tracker, other: Tracker) -> (Report, Report) {
+  var ours = one.search(), theirs = other.search()
+  var to_us = theirs.opening(), to_them = ours.opening()
+  loop {
+    match (ours.receive(to_us), theirs.receive(to_them)) {
+      (:send(from_us), :send(from_them)) => (to_us, to_them) = (from_them, from_us)
+      (:done(our_report), :done(their_report)) => return (our_report, their_report)
+      else => panic("one player has finished, and left the other waiting")
+    }
   }
 }
 

@@ -1,0 +1,113 @@
+// Traces a desync with one peer. Both players run the same steps, and send two messages:
+// 1. The sums of their retained ticks, from which both find the tick where they split.
+// 2. What that one tick changed, from which both find the fields.
+
+import bytes { Bytes }
+import ./deltas { Delta }
+import ./history { History }
+import ./report { Report }
+import ./schema { Schema }
+import ./split { find_split, is_split }
+import ./timeline { Timeline }
+
+// The sums come with the schema's fingerprint. A delta is none if it has been overwritten.
+type Message = sums(u64, Timeline) | changes(Int, Delta?)
+Message is Bytes
+
+type Stage = awaiting_sums | awaiting_changes(Int, Delta?) | finished
+
+// It has its own copy of the history, so the game can go on while the messages travel.
+pub type Search { schema: Schema, history: History, theirs: Timeline, stage: Stage }
+  claim if @stage is :awaiting_changes(tick, _) {
+    is_split(:began_in(tick), @history.timeline, @theirs)
+  }
+
+// What to do after a message.
+pub type Progress = send(List<u8>) | done(Report)
+
+pub type SearchError = malformed | different_schema | out_of_turn | inconsistent
+
+pub SearchError is Shown {
+  fn text(self) -> Text {
+    match self {
+      :malformed => "the peer's message can't be read"
+      :different_schema => "the peer's game has other kinds or fields"
+      :out_of_turn => "the peer's message isn't the one that comes next"
+      :inconsistent => "the peer's changes don't fit its sums, or the world that they started from"
+    }
+  }
+}
+
+pub fn start(take declared: Schema, take retained: History) -> Search {
+  theirs = Timeline { first_tick: 0, start_sum: 0 }
+  Search { schema: declared, history: retained, theirs, stage: :awaiting_sums }
+}
+
+// The first message to send to the peer. It has to go before any that `receive` returns.
+pub fn Search.opening(self) -> List<u8> {
+  bytes.encode(Message.sums(@schema.fingerprint(), @history.timeline))
+}
+
+// Takes the peer's next message. One that's refused leaves the search as it was.
+pub fn Search.receive(edit self, message: [u8]) -> Progress fails SearchError {
+  claim never panics
+  claim if fails { identical(self, old self) }
+  claim identical(@history, old @history)
+  claim if succeeds and result is :done(found) { is_right(found, @history.timeline, @theirs) }
+
+  decoded = bytes.try_decode<Message>(message) else fail :malformed
+  match take decoded {
+    :sums(fingerprint, theirs) => @receive_sums(fingerprint, theirs)
+    :changes(tick, theirs) => {
+      found = @report_on(tick, theirs)
+      @stage = :finished
+      :done(found)
+    }
+  }
+}
+
+fn Search.receive_sums(edit self, fingerprint: u64, take theirs: Timeline) -> Progress
+    fails SearchError {
+  if @stage is not :awaiting_sums { fail :out_of_turn }
+  if fingerprint != @schema.fingerprint() { fail :different_schema }
+
+  @theirs = theirs
+  @stage = :finished
+  match find_split(@history.timeline, @theirs) {
+    :predates(tick) => :done(:predates_history(tick))
+    :none_in(first, last) => :done(:no_difference(first, last))
+    :no_shared_ticks => :done(:no_shared_ticks)
+    :began_in(tick) => {
+      ours = @history.changes_in(tick).map(changes => deltas.delta_of(changes))
+      reply = bytes.encode(Message.changes(tick, ours))
+      @stage = :awaiting_changes(tick, ours)
+      :send(reply)
+    }
+  }
+}
+
+fn Search.report_on(self, their_tick: Int, their_delta: Delta?) -> Report fails SearchError {
+  :awaiting_changes(tick, our_delta) = @stage else fail :out_of_turn
+  if their_tick != tick { fail :out_of_turn }
+  ours = our_delta else return :changes_lost(tick)
+  theirs = their_delta else return :changes_lost(tick)
+
+  // Otherwise a damaged message, or one from a third player, could blame an innocent field.
+  reached = @theirs.sum_before(tick).map(sum => sum +% deltas.effect_on_sum(theirs))
+  if reached != @theirs.sum_after(tick) or not deltas.start_alike(ours, theirs) {
+    fail :inconsistent
+  }
+
+  mismatches = deltas.find_mismatches(ours, theirs)
+  :diverged(tick, report.describe(@schema, mismatches) else fail :inconsistent)
+}
+
+// Whether a report is the right one for two timelines, leaving aside which fields it lists.
+spec fn is_right(found: Report, ours: Timeline, theirs: Timeline) -> Bool {
+  match found {
+    :diverged(tick, _) | :changes_lost(tick) => is_split(:began_in(tick), ours, theirs)
+    :predates_history(tick) => is_split(:predates(tick), ours, theirs)
+    :no_difference(first, last) => is_split(:none_in(first, last), ours, theirs)
+    :no_shared_ticks => is_split(:no_shared_ticks, ours, theirs)
+  }
+}

@@ -1,0 +1,102 @@
+import convoy { Tracker }
+import ./game { Game, Move, investigate, new_game }
+
+// Two players who agree in tick 0, make the given moves in tick 1, and agree on the next two.
+fn split_in_tick_1(game: Game, ours: [Move], theirs: [Move], ticks: Size = 9) -> [Tracker; 2] {
+  var players = [game.tracker(ticks), game.tracker(ticks)]
+  for at in 0..2 {
+    game.play_tick(edit players[at], [:fuel(0, 1), :mass(0, 1)])
+    game.play_tick(edit players[at], if at == 0 { ours } else { theirs })
+    game.play_tick(edit players[at], [:speed(0, 1)])
+    game.play_tick(edit players[at], [:speed(0, 2)])
+  }
+
+  players
+}
+
+test "both players learn the tick, the object and the field" {
+  [one, other] = split_in_tick_1(new_game(), [:fuel(0, 2), :smoke(0, 1)], [:smoke(0, 2)])
+  (ours, theirs) = investigate(one, other)
+  heading = "The worlds split in tick 1.\n"
+  expect "{ours}" == heading + "  truck 0, fuel: was 1, and became 2 here but 1 there"
+  expect "{theirs}" == heading + "  truck 0, fuel: was 1, and became 1 here but 2 there"
+}
+
+test "the oldest retained tick is traced, and a split before it blames no field" {
+  [one, other] = split_in_tick_1(new_game(), [:fuel(0, 2)], [], ticks: 3)
+  expect investigate(one, other).0 is :diverged(1, _)
+
+  [forgetful, another] = split_in_tick_1(new_game(), [:fuel(0, 2)], [], ticks: 2)
+  expect investigate(forgetful, another) == (:predates_history(2), :predates_history(2))
+  expect investigate(one, another) == (:predates_history(2), :predates_history(2))
+}
+
+test "a tick with more changes than the history holds blames no field" {
+  game = new_game()
+  var roomy = game.tracker(), cramped = game.tracker(changes: 2)
+  game.play_tick(edit roomy, [:fuel(0, 1), :speed(0, 1)])
+  game.play_tick(edit cramped, [:fuel(0, 2), :speed(0, 1)])
+  expect investigate(roomy, cramped) == (:changes_lost(0), :changes_lost(0))
+}
+
+test "cosmetic and repeated values take no room in the history" {
+  game = new_game()
+  var one = game.tracker(changes: 2), other = game.tracker(changes: 2)
+  game.play_tick(edit one, [:fuel(0, 1), :fuel(0, 1), :smoke(0, 1), :smoke(0, 2)])
+  game.play_tick(edit other, [:fuel(0, 2)])
+  expect investigate(one, other).0 is :diverged(0, _)
+}
+
+test "a player who joins late is compared from the tick that they joined in" {
+  game = new_game()
+  var host = game.tracker(), guest = game.tracker()
+  for fuel in [1, 2] { game.play_tick(edit host, [:fuel(0, fuel)]) }
+  game.play(edit guest, :fuel(0, 2))
+  guest.restart(2)
+
+  game.play_tick(edit host, [:toggle_truck(0)])
+  game.play_tick(edit guest, [])
+  (ours, _) = investigate(host, guest)
+  expect "{ours}" == "The worlds split in tick 2.\n  truck 0: despawned only here"
+}
+
+test "the game can outrun its history while a search goes on" {
+  game = new_game()
+  var players = split_in_tick_1(game, [:fuel(0, 2)], [])
+  var ours = players[0].search(), theirs = players[1].search()
+  for _ in 0..20 { game.play_tick(edit players[0], [:toggle_truck(1)]) }
+  expect ours.receive(theirs.opening()) is :send(_)
+  :send(changes) = theirs.receive(ours.opening()) else panic("the changes come next")
+  expect ours.receive(changes) is :done(:diverged(1, _))
+}
+
+test "a message that's cut short, repeated or early is refused, and the search can go on" {
+  [one, other] = split_in_tick_1(new_game(), [:fuel(0, 2)], [:toggle_trailer(0), :speed(1, 1)])
+  var ours = one.search(), theirs = other.search()
+  sums = theirs.opening()
+  :send(changes) = theirs.receive(ours.opening()) else panic("the changes come next")
+
+  expect ours.receive(changes) fails :out_of_turn
+  for size in 0..sums.size { expect ours.receive(sums[..size]) fails :malformed }
+  expect ours.receive(sums) is :send(_)
+  expect ours.receive(sums) fails :out_of_turn
+  for size in 0..changes.size { expect ours.receive(changes[..size]) fails :malformed }
+  expect ours.receive(changes) is :done(:diverged(1, _))
+  expect ours.receive(changes) fails :out_of_turn
+}
+
+test "a third player's changes are refused" {
+  [one, other] = split_in_tick_1(new_game(), [:fuel(0, 2)], [])
+  [_, third] = split_in_tick_1(new_game(), [], [:mass(0, 2)])
+  var ours = one.search(), stray = third.search()
+  expect ours.receive(other.search().opening()) is :send(_)
+  :send(changes) = stray.receive(ours.opening()) else panic("the changes come next")
+  expect ours.receive(changes) fails :inconsistent
+}
+
+test "a peer with another schema is refused" {
+  var newer = new_game()
+  _ = newer.schema.field<Int>(newer.truck, "gear")
+  var ours = new_game().tracker().search()
+  expect ours.receive(newer.tracker().search().opening()) fails :different_schema
+}
