@@ -1,5 +1,6 @@
 // The plain version: a world as a Map of names, which calls none of the package's code.
 
+import convoy { Detail, Difference, FieldDifference, Reading, Report }
 import splitmix
 import xxh
 import ./game { Move }
@@ -50,4 +51,102 @@ pub fn World.checksum(self) -> u64 {
 fn hash(id: Int, field: u64, value: u64) -> u64 {
   key = splitmix.mix(u64.wrap(id)) ^ field
   splitmix.mix(key ^ value) -% splitmix.mix(key)
+}
+
+// A player who forgets nothing. worlds[n] is the world before tick n, and counts[n] is how many
+// changes that tick made.
+pub data Player {
+  max_ticks: Int,
+  max_changes: Int,
+  worlds: List<World> = [World {}],
+  counts: List<Int> = [],
+}
+
+pub fn Player.play_tick(edit self, moves: [Move]) {
+  var world = @worlds[@counts.size], count = 0
+  for move in moves {
+    before = world
+    world.play(move)
+    count += count_changes(before, world)
+  }
+
+  @worlds.push(world)
+  @counts.push(count)
+}
+
+fn count_changes(before: World, after: World) -> Int {
+  var count = 0
+  for object in Set.of(before.objects.keys() + after.objects.keys()) {
+    if before.objects.has(object) != after.objects.has(object) { count += 1 }
+    for name in ["fuel", "speed", "mass"] {
+      if before.value(object, name) != after.value(object, name) { count += 1 }
+    }
+  }
+
+  count
+}
+
+fn World.value(self, object: (Text, Int), name: Str) -> Int {
+  fields = @objects.get(object) else return 0
+  fields.get(name) else 0
+}
+
+fn Player.retains(self, tick: Int) -> Bool { @counts.size - @max_ticks <= tick < @counts.size }
+
+fn Player.has_lost(self, tick: Int) -> Bool {
+  @counts[tick] > 0 and @counts[tick..].sum() > @max_changes
+}
+
+// The report that we should get, found by comparing whole worlds.
+pub fn expected_report(us: Player, them: Player) -> Report {
+  var ticks = List<Int>()
+  for tick in 0..us.counts.size {
+    if us.retains(tick) and them.retains(tick) { ticks.push(tick) }
+  }
+
+  if ticks.is_empty() { return :no_shared_ticks }
+  for tick in ticks {
+    if us.worlds[tick + 1] == them.worlds[tick + 1] { continue }
+    if us.worlds[tick] != them.worlds[tick] { return :predates_history(tick) }
+    if us.has_lost(tick) or them.has_lost(tick) { return :changes_lost(tick) }
+    return :diverged(tick, differences(us.worlds[tick], us.worlds[tick + 1], them.worlds[tick + 1]))
+  }
+
+  :no_difference(ticks[0], ticks[ticks.size - 1])
+}
+
+fn differences(before: World, ours: World, theirs: World) -> List<Difference> {
+  var found = List<Difference>()
+  for object in Set.of(ours.objects.keys() + theirs.objects.keys()).keys().sorted() {
+    (kind, id) = object
+    is_here = ours.objects.has(object)
+    if is_here != theirs.objects.has(object) {
+      detail: Detail = if before.objects.has(object) {
+        :despawned_only(if is_here { :there } else { :here })
+      } else {
+        :spawned_only(if is_here { :here } else { :there })
+      }
+
+      found.push(Difference { kind, id, detail })
+      continue
+    }
+
+    for name in ["fuel", "mass", "speed"] {
+      if ours.value(object, name) == theirs.value(object, name) { continue }
+      field = FieldDifference {
+        name,
+        before: before.reading(object, name),
+        here: ours.reading(object, name),
+        there: theirs.reading(object, name),
+      }
+
+      found.push(Difference { kind, id, detail: :field(field) })
+    }
+  }
+
+  found
+}
+
+fn World.reading(self, object: (Text, Int), name: Str) -> Reading {
+  if name == "speed" { :f64(F64(@value(object, name))) } else { :int(@value(object, name)) }
 }

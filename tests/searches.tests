@@ -1,5 +1,7 @@
 import convoy { Tracker }
+import random
 import ./game { Game, Move, investigate, new_game }
+import ./model { Player, expected_report }
 
 // Two players who agree in tick 0, make the given moves in tick 1, and agree on the next two.
 fn split_in_tick_1(game: Game, ours: [Move], theirs: [Move], ticks: Size = 9) -> [Tracker; 2] {
@@ -99,4 +101,74 @@ test "a peer with another schema is refused" {
   _ = newer.schema.field<Int>(newer.truck, "gear")
   var ours = new_game().tracker().search()
   expect ours.receive(newer.tracker().search().opening()) fails :different_schema
+}
+
+test "changes that have a flipped bit are refused" {
+  [one, other] = split_in_tick_1(new_game(), [:fuel(0, 2)], [:toggle_trailer(0), :speed(1, 1)])
+  var waiting = one.search(), theirs = other.search()
+  expect waiting.receive(theirs.opening()) is :send(_)
+  :send(changes) = theirs.receive(waiting.opening()) else panic("the changes come next")
+
+  for bit in 0..8 * changes.size {
+    var ours = copy waiting, damaged = copy changes
+    damaged[bit / 8] ^= u8(1) << (bit % 8)
+    expect ours.receive(damaged) fails _
+  }
+}
+
+fn random_moves(edit rng: random.Rng, count: Size) -> List<Move> {
+  List.filled_by(count, _ => {
+    (id, amount) = (rng.below(2), rng.below(3))
+    moves: [Move; 6] = [
+      :toggle_truck(id),
+      :toggle_trailer(id),
+      :fuel(id, amount),
+      :speed(id, amount),
+      :smoke(id, amount),
+      :mass(id, amount),
+    ]
+
+    moves[rng.below(6)]
+  })
+}
+
+// Each player has their own limits, sometimes makes a move of their own, and may be behind. After
+// each of their ticks, the reports are compared with the plain version's. Returns the reports.
+fn play_at_random(seed: u64) -> List<convoy.Report> {
+  game = new_game()
+  var rng = random.new(seed), reports = List<convoy.Report>()
+  script = List.filled_by(12, _ => random_moves(edit rng, rng.below(4)))
+  var models = List.filled_by(2, _ => {
+    Player { max_ticks: 1 + rng.below(8), max_changes: 1 + rng.below(24) }
+  })
+
+  var trackers = models.map(player => game.tracker(player.max_ticks, player.max_changes))
+  for _ in 0..2 * script.size {
+    at = rng.below(2)
+    common = script.get(trackers[at].tick()) else continue
+    moves = common + random_moves(edit rng, if rng.below(4) == 0 { 2 } else { 0 })
+    game.play_tick(edit trackers[at], moves)
+    models[at].play_tick(moves)
+
+    (ours, theirs) = investigate(trackers[0], trackers[1])
+    expect ours == expected_report(models[0], models[1])
+    expect theirs == expected_report(models[1], models[0])
+    reports.push(ours)
+  }
+
+  reports
+}
+
+test "the reports are those of a plain version that keeps whole worlds" (seed: u64) {
+  expect not play_at_random(seed).is_empty()
+}
+
+test "random games reach every kind of report" {
+  var reports = List<convoy.Report>()
+  for seed in 0..20 { reports.append(play_at_random(u64(seed))) }
+  expect reports.any(found => found is :diverged(_, differences) and differences.size > 1)
+  expect reports.any(found => found is :changes_lost(_))
+  expect reports.any(found => found is :predates_history(_))
+  expect reports.any(found => found is :no_difference(_, _))
+  expect reports.any(found => found is :no_shared_ticks)
 }
