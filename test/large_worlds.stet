@@ -1,0 +1,81 @@
+// Plays worlds of up to a million trucks, with one wrong bit, and checks that it's traced. It also
+// prints how long each part took, so it's the benchmark.
+
+import convoy { Field, Limits, Object, Progress, Report, Schema, Tracker }
+
+const field_count = 8
+
+data WrongAnswer { what: Text }
+
+type Player { tracker: Tracker, fields: List<Field<Int>>, trucks: List<Object> }
+
+fn Player.new(truck_count: Size, limits: Limits) -> Player {
+  var schema = Schema.new(), fields = List<Field<Int>>(), trucks = List<Object>()
+  truck = schema.kind("truck")
+  for n in 0..field_count { fields.push(schema.field<Int>(truck, "field_{n}")) }
+  var tracker = Tracker(schema, limits)
+  for id in 0..truck_count { trucks.push(tracker.spawn(truck, id)) }
+  tracker.restart(0)
+  Player { tracker, fields, trucks }
+}
+
+fn Player.change_every_field(edit self) {
+  value = 2 * (@tracker.tick() + 1)
+  for truck in @trucks {
+    for field in @fields { @tracker.set(truck, field, value) }
+  }
+}
+
+fn reply_in(progress: Progress) -> List<u8> {
+  :send(reply) = progress else fail WrongAnswer { what: "the search ended early" }
+  reply
+}
+
+fn investigate(one: Tracker, other: Tracker) -> Report {
+  var ours = one.search(), theirs = other.search()
+  start = Clock.monotonic()
+  _ = reply_in(ours.receive(theirs.opening()))
+  changes = reply_in(theirs.receive(ours.opening()))
+  :done(report) = ours.receive(changes) else fail WrongAnswer { what: "the search didn't end" }
+  sent = theirs.opening().size + changes.size
+  Console.print("  a search: {Clock.monotonic() - start}, and {sent.with_commas()} bytes each way")
+  report
+}
+
+fn run(truck_count: Size, ticks: Size, limits: Limits) {
+  Console.print(
+    "{truck_count.with_commas()} trucks, whose {field_count} fields change in each tick"
+  )
+  var one = Player(truck_count, limits), other = Player(truck_count, limits)
+  start = Clock.monotonic()
+  for _ in 0..ticks {
+    one.change_every_field()
+    other.change_every_field()
+    if one.tracker.end_tick() != other.tracker.end_tick() { fail WrongAnswer { what: "a word" } }
+  }
+
+  seconds = (Clock.monotonic() - start).float_seconds()
+  each_change = 1e9 * seconds / F64(2 * ticks * truck_count * field_count)
+  Console.print("  a change: {each_change.to_fixed(1)} ns")
+
+  one.change_every_field()
+  other.change_every_field()
+  last = truck_count - 1
+  value = 2 * (ticks + 1)
+  other.tracker.set(other.trucks[last], other.fields[3], value + 1)
+  _ = other.tracker.end_tick()
+  if one.tracker.end_tick() != one.tracker.checksum_from_scratch() {
+    fail WrongAnswer { what: "the running checksum" }
+  }
+
+  report = "{investigate(one.tracker, other.tracker)}"
+  expected = "The worlds split in tick {ticks}.\n  truck {last}, field_3: was {value - 2}, and"
+    + " became {value} here but {value + 1} there"
+  if report != expected { fail WrongAnswer { what: report } }
+}
+
+fn main() {
+  run(1000, ticks: 2000, limits: Limits {})
+  run(100_000, ticks: 20, limits: Limits {})
+  run(1_000_000, ticks: 2, limits: Limits { changes: 8_000_001 })
+}
