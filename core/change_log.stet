@@ -20,6 +20,8 @@ pub fn ChangeLog.push(edit self, change: Change) {
     @get(number) == (old self).get(number)
   }
 
+  // The ring is usually larger than the cache.
+  @ring.prefetch(@next_slot + 32)
   @ring[@next_slot] = change
   @next_slot = if @next_slot + 1 == @ring.size { 0 } else { @next_slot + 1 }
   @count += 1
