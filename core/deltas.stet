@@ -1,4 +1,4 @@
-// The second step of a search: comparing what one tick did to two worlds that began it alike.
+// The last step of a search: comparing what one tick did to two worlds that began it alike.
 
 import ./change_log { Change }
 import ./zobrist
@@ -29,8 +29,7 @@ pub fn delta_of(changes: [Change]) -> Delta {
 pub fn effect_on_sum(delta: Delta) -> u64 {
   var effect: u64 = 0
   for place, step in delta {
-    key = zobrist.key_of(zobrist.hash_id(place.id), place.field)
-    effect = effect -% zobrist.hash(key, step.before) +% zobrist.hash(key, step.after)
+    effect = effect +% zobrist.effect(place.id, place.field, step.before, step.after)
   }
 
   effect

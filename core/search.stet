@@ -1,24 +1,27 @@
-// Traces a desync with one peer. Both players run the same steps, and send two messages:
+// Traces a desync with one peer. Both players run the same steps, and send up to three messages:
 // 1. The sums of their retained ticks, from which both find the tick where they split.
-// 2. What that one tick changed, from which both find the fields.
+// 2. What that tick added to the sum of each group of objects, from which both find the groups.
+// 3. What it changed in those groups, from which both find the objects and fields.
 
 import bytes { Bytes }
 import ./deltas { Delta }
+import ./groups { GroupEffects }
 import ./history { History }
 import ./report { Report }
 import ./schema { Schema }
 import ./split { find_split, is_split }
 import ./timeline { Timeline }
 
-// The sums come with the schema's fingerprint. A delta is none if it has been overwritten.
-type Message = sums(u64, Timeline) | changes(Int, Delta?)
+// The sums come with the schema's fingerprint. The groups come with their tick, and are none if
+// its changes have been overwritten.
+type Message = sums(u64, Timeline) | groups(Int, GroupEffects?) | changes(Delta)
 Message is Bytes
 
-type Stage = awaiting_sums | awaiting_changes(Int, Delta?) | finished
+type Stage = awaiting_sums | awaiting_groups(Int) | awaiting_changes(Int, Delta) | finished
 
 // It has its own copy of the history, so the game can go on while the messages travel.
 pub type Search { schema: Schema, history: History, theirs: Timeline, stage: Stage }
-  claim if @stage is :awaiting_changes(tick, _) {
+  claim if @stage is :awaiting_groups(tick) | :awaiting_changes(tick, _) {
     is_split(:began_in(tick), @history.timeline, @theirs)
   }
 
@@ -56,14 +59,14 @@ pub fn Search.receive(edit self, message: [u8]) -> Progress fails SearchError {
   claim if succeeds and result is :done(found) { is_right(found, @history.timeline, @theirs) }
 
   decoded = bytes.try_decode<Message>(message) else fail :malformed
-  match take decoded {
+  progress = match take decoded {
     :sums(fingerprint, theirs) => @receive_sums(fingerprint, theirs)
-    :changes(tick, theirs) => {
-      found = @report_on(tick, theirs)
-      @stage = :finished
-      :done(found)
-    }
+    :groups(tick, theirs) => @receive_groups(tick, theirs)
+    :changes(theirs) => @receive_changes(theirs)
   }
+
+  if progress is :done(_) { @stage = :finished }
+  progress
 }
 
 fn Search.receive_sums(edit self, fingerprint: u64, take theirs: Timeline) -> Progress
@@ -72,34 +75,47 @@ fn Search.receive_sums(edit self, fingerprint: u64, take theirs: Timeline) -> Pr
   if fingerprint != @schema.fingerprint() { fail :different_schema }
 
   @theirs = theirs
-  @stage = :finished
   match find_split(@history.timeline, @theirs) {
     :predates(tick) => :done(:predates_history(tick))
     :none_in(first, last) => :done(:no_difference(first, last))
     :no_shared_ticks => :done(:no_shared_ticks)
     :began_in(tick) => {
-      ours = @history.changes_in(tick).map(changes => deltas.delta_of(changes))
-      reply = bytes.encode(Message.changes(tick, ours))
-      @stage = :awaiting_changes(tick, ours)
-      :send(reply)
+      @stage = :awaiting_groups(tick)
+      ours = @history.changes_in(tick).map(changes => groups.effects_of(changes))
+      :send(bytes.encode(Message.groups(tick, ours)))
     }
   }
 }
 
-fn Search.report_on(self, their_tick: Int, their_delta: Delta?) -> Report fails SearchError {
-  :awaiting_changes(tick, our_delta) = @stage else fail :out_of_turn
-  if their_tick != tick { fail :out_of_turn }
-  ours = our_delta else return :changes_lost(tick)
-  theirs = their_delta else return :changes_lost(tick)
+fn Search.receive_groups(edit self, their_tick: Int, their_effects: GroupEffects?) -> Progress
+    fails SearchError {
+  :awaiting_groups(tick) = @stage else fail :out_of_turn
+  if their_tick != tick { fail :inconsistent }
 
-  // Otherwise a damaged message, or one from a third player, could blame an innocent field.
-  reached = @theirs.sum_before(tick).map(sum => sum +% deltas.effect_on_sum(theirs))
+  theirs = their_effects else return :done(:changes_lost(tick))
+  reached = @theirs.sum_before(tick).map(sum => sum +% groups.total(theirs))
+  if reached != @theirs.sum_after(tick) { fail :inconsistent }
+
+  changes = @history.changes_in(tick) else return :done(:changes_lost(tick))
+  ours = deltas.delta_of(groups.disputed(changes, theirs))
+  reply = bytes.encode(Message.changes(ours))
+  @stage = :awaiting_changes(tick, ours)
+  :send(reply)
+}
+
+fn Search.receive_changes(self, theirs: Delta) -> Progress fails SearchError {
+  :awaiting_changes(tick, ours) = @stage else fail :out_of_turn
+
+  // Taking their changes in place of ours has to turn our sum into theirs. Otherwise a damaged
+  // message, or one from a third player, could blame an innocent field.
+  gap = deltas.effect_on_sum(theirs) -% deltas.effect_on_sum(ours)
+  reached = @history.timeline.sum_after(tick).map(sum => sum +% gap)
   if reached != @theirs.sum_after(tick) or not deltas.start_alike(ours, theirs) {
     fail :inconsistent
   }
 
   mismatches = deltas.find_mismatches(ours, theirs)
-  :diverged(tick, report.describe(@schema, mismatches) else fail :inconsistent)
+  :done(:diverged(tick, report.describe(@schema, mismatches) else fail :inconsistent))
 }
 
 // Whether a report is the right one for two timelines, leaving aside which fields it lists.

@@ -28,6 +28,12 @@ pub fn hash(key: u64, value: u64) -> u64 {
   splitmix.mix(key ^ value) -% splitmix.mix(key)
 }
 
+// How much a change to one field adds to the checksum.
+pub fn effect(id: Int, field: u64, before: u64, after: u64) -> u64 {
+  key = key_of(hash_id(id), field)
+  hash(key, after) -% hash(key, before)
+}
+
 pub fn Table.new() -> Table { Table {} }
 
 // Adds cells that hold 0, and returns the position of the first.

@@ -9,9 +9,9 @@ test "both players trace the rounding bug to the first truck that's out of Bruno
   expect stdout.out.utf8_lossy().lines() == [
     "Ada, in tick 305: a word doesn't match.",
     "Bruno, in tick 305: a word doesn't match.",
-    "Ada, in tick 316: The worlds split in tick 298.",
+    "Ada, in tick 322: The worlds split in tick 298.",
     "{field} 24.441687358301213 here but 24.44168735830121 there",
-    "Bruno, in tick 316: The worlds split in tick 298.",
+    "Bruno, in tick 322: The worlds split in tick 298.",
     "{field} 24.44168735830121 here but 24.441687358301213 there",
   ]
 }

@@ -32,13 +32,19 @@ fn reply_in(progress: Progress) -> List<u8> {
 }
 
 fn investigate(one: Tracker, other: Tracker) -> Report {
-  var ours = one.search(), theirs = other.search()
   start = Clock.monotonic()
-  _ = reply_in(ours.receive(theirs.opening()))
-  changes = reply_in(theirs.receive(ours.opening()))
-  :done(report) = ours.receive(changes) else fail WrongAnswer { what: "the search didn't end" }
-  sent = theirs.opening().size + changes.size
-  Console.print("  a search: {Clock.monotonic() - start}, and {sent.with_commas()} bytes each way")
+  var ours = one.search(), theirs = other.search()
+  var to_us = theirs.opening(), to_them = ours.opening(), sent = to_us.size
+  for _ in 0..2 {
+    (to_us, to_them) = (reply_in(theirs.receive(to_them)), reply_in(ours.receive(to_us)))
+    sent += to_us.size
+  }
+
+  :done(report) = ours.receive(to_us) else fail WrongAnswer { what: "the search didn't end" }
+  each_player = (Clock.monotonic() - start) / 2
+  Console.print(
+    "  a search: {each_player.ms()} ms a player, and {sent.with_commas()} bytes each way"
+  )
   report
 }
 

@@ -62,38 +62,69 @@ test "a player who joins late is compared from the tick that they joined in" {
   expect "{ours}" == "The worlds split in tick 2.\n  truck 0: despawned only here"
 }
 
+// The three messages that the second player sends to the first.
+fn messages_to(one: Tracker, other: Tracker) -> List<List<u8>> {
+  var ours = one.search(), theirs = other.search()
+  var sent = List.filled(1, theirs.opening()), to_them = ours.opening()
+  for round in 0..2 {
+    :send(from_them) = theirs.receive(to_them) else panic("the search ended early")
+    :send(from_us) = ours.receive(sent[round]) else panic("the search ended early")
+    sent.push(from_them)
+    to_them = from_us
+  }
+
+  sent
+}
+
 test "the game can outrun its history while a search goes on" {
   game = new_game()
   var players = split_in_tick_1(game, [:fuel(0, 2)], [])
-  var ours = players[0].search(), theirs = players[1].search()
+  messages = messages_to(players[0], players[1])
+  var ours = players[0].search()
   for _ in 0..20 { game.play_tick(edit players[0], [:toggle_truck(1)]) }
-  expect ours.receive(theirs.opening()) is :send(_)
-  :send(changes) = theirs.receive(ours.opening()) else panic("the changes come next")
-  expect ours.receive(changes) is :done(:diverged(1, _))
+  expect ours.receive(messages[0]) is :send(_) and ours.receive(messages[1]) is :send(_)
+  expect ours.receive(messages[2]) is :done(:diverged(1, _))
 }
 
 test "a message that's cut short, repeated or early is refused, and the search can go on" {
   [one, other] = split_in_tick_1(new_game(), [:fuel(0, 2)], [:toggle_trailer(0), :speed(1, 1)])
-  var ours = one.search(), theirs = other.search()
-  sums = theirs.opening()
-  :send(changes) = theirs.receive(ours.opening()) else panic("the changes come next")
+  messages = messages_to(one, other)
+  var ours = one.search()
+  for round, message in messages {
+    for at, wrong in messages {
+      if at != round { expect ours.receive(wrong) fails :out_of_turn }
+    }
 
-  expect ours.receive(changes) fails :out_of_turn
-  for size in 0..sums.size { expect ours.receive(sums[..size]) fails :malformed }
-  expect ours.receive(sums) is :send(_)
-  expect ours.receive(sums) fails :out_of_turn
-  for size in 0..changes.size { expect ours.receive(changes[..size]) fails :malformed }
-  expect ours.receive(changes) is :done(:diverged(1, _))
-  expect ours.receive(changes) fails :out_of_turn
+    for size in 0..message.size { expect ours.receive(message[..size]) fails :malformed }
+    expect (ours.receive(message) is :done(:diverged(1, _))) == (round == 2)
+  }
+
+  for message in messages { expect ours.receive(message) fails :out_of_turn }
 }
 
-test "a third player's changes are refused" {
+test "a third player's groups and changes are refused" {
   [one, other] = split_in_tick_1(new_game(), [:fuel(0, 2)], [])
   [_, third] = split_in_tick_1(new_game(), [], [:mass(0, 2)])
-  var ours = one.search(), stray = third.search()
-  expect ours.receive(other.search().opening()) is :send(_)
-  :send(changes) = stray.receive(ours.opening()) else panic("the changes come next")
-  expect ours.receive(changes) fails :inconsistent
+  (messages, strays) = (messages_to(one, other), messages_to(one, third))
+  var ours = one.search()
+  for round in 1..3 {
+    expect ours.receive(messages[round - 1]) is :send(_)
+    expect ours.receive(strays[round]) fails :inconsistent
+  }
+}
+
+test "groups and changes that have a flipped bit are refused" {
+  [one, other] = split_in_tick_1(new_game(), [:fuel(0, 2)], [:toggle_trailer(0), :speed(1, 1)])
+  messages = messages_to(one, other)
+  var ours = one.search()
+  for round in 1..3 {
+    expect ours.receive(messages[round - 1]) is :send(_)
+    for bit in 0..8 * messages[round].size {
+      var damaged = copy messages[round]
+      damaged[bit / 8] ^= u8(1) << (bit % 8)
+      expect ours.receive(damaged) fails _
+    }
+  }
 }
 
 test "a peer with another schema is refused" {
@@ -101,19 +132,6 @@ test "a peer with another schema is refused" {
   _ = newer.schema.field<Int>(newer.truck, "gear")
   var ours = new_game().tracker().search()
   expect ours.receive(newer.tracker().search().opening()) fails :different_schema
-}
-
-test "changes that have a flipped bit are refused" {
-  [one, other] = split_in_tick_1(new_game(), [:fuel(0, 2)], [:toggle_trailer(0), :speed(1, 1)])
-  var waiting = one.search(), theirs = other.search()
-  expect waiting.receive(theirs.opening()) is :send(_)
-  :send(changes) = theirs.receive(waiting.opening()) else panic("the changes come next")
-
-  for bit in 0..8 * changes.size {
-    var ours = copy waiting, damaged = copy changes
-    damaged[bit / 8] ^= u8(1) << (bit % 8)
-    expect ours.receive(damaged) fails _
-  }
 }
 
 fn random_moves(edit rng: random.Rng, count: Size) -> List<Move> {
