@@ -57,6 +57,11 @@ pub fn Search.receive(edit self, message: [u8]) -> Progress fails SearchError {
   claim if fails { identical(self, old self) }
   claim identical(@history, old @history)
   claim if succeeds and result is :done(found) { is_right(found, @history.timeline, @theirs) }
+  claim if succeeds and bytes.try_decode<Message>(message) is some(:sums(_, sent)) {
+    identical(@theirs, sent)
+  } else {
+    identical(@theirs, old @theirs)
+  }
 
   decoded = bytes.try_decode<Message>(message) else fail :malformed
   progress = match take decoded {

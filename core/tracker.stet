@@ -90,6 +90,7 @@ pub fn Tracker.find(self, kind: Kind, id: Int) -> Object? {
 // Reports a field's new value, in constant time. For a cosmetic field, it does nothing.
 pub fn Tracker.set<T: Value>(edit self, object: Object, field: Field<T>, value: T)
     fails TrackerError {
+  claim never allocates
   claim if field.is_cosmetic() { succeeds and identical(self, old self) }
   claim if fails { identical(self, old self) }
 
