@@ -1,6 +1,5 @@
 // One player's copy of the shared world.
 
-import hint
 import ./change_log { Change }
 import ./history { History, Limits }
 import ./schema { Column, Field, Kind, Schema }
@@ -142,8 +141,6 @@ inline fn Tracker.cell_of(self, object: Object, column: Column) -> Int fails Tra
 
 // The object may be gone, or have been spawned again in another row.
 fn Tracker.look_up_cell(self, object: Object, column: Column) -> Int fails TrackerError {
-  hint.no_inline()
-
   row = @row_of(object)
   if @schema.kinds[object.kind].codes.get(column.position) != column.code { fail :not_in_schema }
   row + column.position

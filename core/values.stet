@@ -3,6 +3,7 @@
 // Peers hash these names, so renaming one changes every checksum.
 pub type Format = int | bool | f32 | f64 | u64
 
+// A game's own type can be a Value too, if its words are ones that its format can have.
 pub trait Value {
   const format: Format
   to_word(self) -> u64 uses nothing
