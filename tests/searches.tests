@@ -190,3 +190,26 @@ test "random games reach every kind of report" {
   expect reports.any(found => found is :no_difference(_, _))
   expect reports.any(found => found is :no_shared_ticks)
 }
+
+type Forged { word: u64 }
+
+Forged is convoy.Value {
+  format = :bool
+  fn to_word(self) -> u64 { @word }
+}
+
+test "a peer's value that its field can't have is refused, even if the sums fit" {
+  var schema = convoy.Schema.new()
+  truck = schema.kind("truck")
+  brake = schema.field<Forged>(truck, "brake")
+  var players = List.filled(2, Tracker(schema, convoy.Limits { changes: 10 }))
+  for at, edit player in players {
+    player.set(player.spawn(truck, 1), brake, Forged { word: u64(1 + at) })
+    _ = player.end_tick()
+  }
+
+  messages = messages_to(players[0], players[1])
+  var ours = players[0].search()
+  expect ours.receive(messages[0]) is :send(_) and ours.receive(messages[1]) is :send(_)
+  expect ours.receive(messages[2]) fails :inconsistent
+}
