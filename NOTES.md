@@ -12,3 +12,14 @@
 5. No innocent field is blamed: a field in a report was the same for both players before that tick, and had the two values shown after it.
 6. Reporting a change takes constant time, and the history never outgrows its limits.
 7. Nothing that a peer sends can crash the game.
+
+## Other rules
+- Floats are compared by their bits, so 0 and -0 differ. All NaNs count as one value.
+- Only the world at the end of a tick counts. Players may make their changes in any order, and by different routes.
+- A split that later heals is still the one that's reported, if it's the earliest retained.
+- A spawn takes one change in the history, and a despawn takes one more than the object's fields that aren't 0. Setting a field to the value that it has takes none.
+- A checksum depends on the names and types of the kinds and fields, and not on the order they're declared in. A search with a peer whose schema has another fingerprint is refused.
+- Each kind has its own ids. An Object stands for its kind and id: `set` and `despawn` refuse it after a despawn, and accept it again if that id is spawned again.
+- Setting a cosmetic field is never refused, even on an object that's gone.
+- A report's differences are sorted by kind, id and field. An object that only one player has is listed without its fields.
+- A Search gives one report, and then refuses every message. Another desync needs a new Search.
