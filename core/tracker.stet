@@ -34,6 +34,8 @@ const vacant_key: u64 = 0
 
 // Starts at tick 0, with an empty world.
 pub fn Tracker.new(take schema: Schema, limits: Limits = Limits {}) -> Tracker {
+  claim result.history.max_ticks == limits.ticks
+
   var rosters = Map<u64, Roster>()
   for kind, _ in schema.kinds { rosters[kind] = Roster {} }
   Tracker { schema, cells: Table.new(), rosters, history: History(limits) }
