@@ -19,8 +19,8 @@ fn Player.new(truck_count: Size, limits: Limits) -> Player {
   Player { tracker, fields, trucks }
 }
 
-fn Player.change_every_field(edit self) {
-  value = 2 * (@tracker.tick() + 1)
+fn Player.change_every_field(edit self, error: Int = 0) {
+  value = 2 * (@tracker.tick() + 1) + error
   for truck in @trucks {
     for field in @fields { @tracker.set(truck, field, value) }
   }
@@ -80,8 +80,22 @@ fn run(truck_count: Size, ticks: Size, limits: Limits) {
   if report != expected { fail WrongAnswer { what: report } }
 }
 
+// This is the worst case for a search, since no group can be left out.
+fn run_with_every_field_wrong(truck_count: Size) {
+  Console.print("{truck_count.with_commas()} trucks, whose fields all differ")
+  var one = Player(truck_count, Limits {}), other = Player(truck_count, Limits {})
+  one.change_every_field()
+  other.change_every_field(error: 1)
+  _ = (one.tracker.end_tick(), other.tracker.end_tick())
+  report = investigate(one.tracker, other.tracker)
+  if not (report is :diverged(0, found) and found.size == truck_count * field_count) {
+    fail WrongAnswer { what: "the number of differences" }
+  }
+}
+
 fn main() {
   run(1000, ticks: 2000, limits: Limits {})
   run(100_000, ticks: 20, limits: Limits {})
   run(1_000_000, ticks: 2, limits: Limits { changes: 8_000_001 })
+  run_with_every_field_wrong(100_000)
 }
