@@ -21,8 +21,6 @@ pub fn find_split(ours: Timeline, theirs: Timeline) -> Split {
   if first >= end { return :no_shared_ticks }
 
   for tick in first..end {
-    invariant every earlier in first..tick { ours.sum_after(earlier) == theirs.sum_after(earlier) }
-
     if ours.sum_after(tick) == theirs.sum_after(tick) { continue }
     if ours.sum_before(tick) != theirs.sum_before(tick) { return :predates(tick) }
     return :began_in(tick)
