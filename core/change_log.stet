@@ -1,10 +1,17 @@
 // A ring that holds the latest changes. They're numbered from 0, in the order they were made.
 
+import ./zobrist
+
 // The field is a code from the schema. A spawn or a despawn changes the kind's own code.
 pub data Change { id: Int, field: u64, before: u64, after: u64 }
 
-pub type ChangeLog { ring: List<Change>, next_slot: Size, pub readonly count: Int }
-  where next_slot < ring.size and count >= 0
+pub type ChangeLog {
+  ring: List<Change>,
+  next_slot: Size,
+  pub readonly count: Int,
+  // What all the changes have added to the checksum, including those that are gone.
+  pub readonly sum: u64 = 0,
+} where next_slot < ring.size and count >= 0
 
 pub fn ChangeLog.new(capacity: Size) -> ChangeLog {
   require capacity >= 1
@@ -25,6 +32,7 @@ pub fn ChangeLog.push(edit self, change: Change) {
   @ring[@next_slot] = change
   @next_slot = if @next_slot + 1 == @ring.size { 0 } else { @next_slot + 1 }
   @count += 1
+  @sum = @sum +% zobrist.effect(change.id, change.field, change.before, change.after)
 }
 
 // Returns none if the change has been overwritten, or hasn't been made.

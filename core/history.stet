@@ -32,17 +32,22 @@ pub fn History.new(limits: Limits) -> History {
   }
 }
 
-pub fn History.restart(edit self, tick: Tick, sum: u64) {
-  @timeline = Timeline { first_tick: tick, start_sum: sum }
+pub fn History.restart(edit self, tick: Tick) {
+  @timeline = Timeline { first_tick: tick, start_sum: @sum() }
   @starts = Deque.of([@log.count])
 }
 
 pub fn History.record(edit self, change: Change) { @log.push(change) }
 
-pub fn History.end_tick(edit self, sum: u64) {
+// The checksum of the world, after all the changes that have been recorded.
+pub fn History.sum(self) -> u64 { @log.sum }
+
+// Returns the tick's sum.
+pub fn History.end_tick(edit self) -> u64 {
   if @timeline.sums.size == @max_ticks { @starts.pop_front() }
   @starts.push_back(@log.count)
-  @timeline.push(sum, @max_ticks)
+  @timeline.push(@log.sum, @max_ticks)
+  @log.sum
 }
 
 // Returns the changes of a retained tick, or none if any of them has been overwritten.

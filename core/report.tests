@@ -6,7 +6,7 @@ fn mismatch(id: Int, field: u64, before: u64, ours: u64, theirs: u64) -> Mismatc
 }
 
 fn code_of<T: Value>(edit declared: Schema, kind: schema.Kind, name: Str) -> u64 {
-  declared.field<T>(kind, name).column?.code else panic("the field isn't cosmetic")
+  declared.field<T>(kind, name).column.code()
 }
 
 fn lines(declared: Schema, mismatches: [Mismatch]) -> List<Text>? {

@@ -4,27 +4,34 @@
 // them in the same order, or have the same cosmetic fields.
 
 import xxh
+import ./cells { Column }
 import ./values { Format, Value }
 
 pub type Kind { internal code: u64 }
 
-// A cosmetic field has no column, so there's nowhere that its value could be kept.
-pub type Field<T> { internal column: Column? }
-
-// An object is a row of cells. The first says that it exists, and has the kind's own code.
-pub data Column { kind: u64, code: u64, position: Size }
+// A cosmetic field has no column of its own, so there's nowhere that its value could be kept. It's
+// marked by an offset of 0, which takes less time to test than an optional does.
+pub type Field<T> { internal column: Column }
 
 pub data FieldInfo { kind: u64, name: Text, format: Format }
 
 pub data KindInfo {
   name: Text,
-  // The code of each cell in a row.
-  codes: List<u64>,
+  // The first is for the objects' tags.
+  columns: List<Column>,
   // This has the cosmetic fields too.
   field_names: Set<Text>,
-}
+} where columns.size >= 1
 
-pub type Schema { internal kinds: Map<u64, KindInfo>, internal fields: Map<u64, FieldInfo> }
+pub type Schema {
+  internal readonly kinds: Map<u64, KindInfo>,
+  internal fields: Map<u64, FieldInfo>,
+}
+  tested claim every kind, info in @kinds {
+    info.columns[0].salt == 0 and every position, column in info.columns {
+      column.kind == kind and column.offset == position * cells.run_size
+    }
+  }
 
 pub type SchemaError = duplicate_name(Text) | foreign_kind
 
@@ -43,7 +50,7 @@ pub fn Schema.new() -> Schema { Schema { kinds: Map(), fields: Map() } }
 pub fn Schema.kind(edit self, name: Str) -> Kind fails SchemaError {
   code = xxh.xxh64(name)
   if @kinds.has(code) { fail :duplicate_name(name) }
-  @kinds[code] = KindInfo { name, codes: [code], field_names: Set() }
+  @kinds[code] = KindInfo { name, columns: [Column(code, code, 0)], field_names: Set() }
   Kind { code }
 }
 
@@ -53,9 +60,9 @@ pub fn Schema.field<T: Value>(edit self, kind: Kind, name: Str) -> Field<T> fail
 
   @reserve_name(kind, name)
   code = xxh.xxh64("{name}: {T.format.name}", seed: kind.code)
-  edit codes = @kinds[kind.code].codes
-  column = Column { kind: kind.code, code, position: codes.size }
-  codes.push(code)
+  edit columns = @kinds[kind.code].columns
+  column = Column(kind.code, code, columns.size)
+  columns.push(column)
   @fields[code] = FieldInfo { kind: kind.code, name, format: T.format }
   Field { column }
 }
@@ -66,10 +73,10 @@ pub fn Schema.cosmetic_field<T: Value>(edit self, kind: Kind, name: Str) -> Fiel
   claim if succeeds { result.is_cosmetic() }
 
   @reserve_name(kind, name)
-  Field { column: none }
+  Field { column: Column(kind.code, kind.code, 0) }
 }
 
-pub fn Field.is_cosmetic(self) -> Bool { @column is none }
+pub fn Field.is_cosmetic(self) -> Bool { @column.offset == 0 }
 
 fn Schema.reserve_name(edit self, kind: Kind, name: Str) fails SchemaError {
   edit info = @kinds.get(kind.code) else fail :foreign_kind
@@ -82,7 +89,7 @@ fn Schema.reserve_name(edit self, kind: Kind, name: Str) fails SchemaError {
 pub fn Schema.fingerprint(self) -> u64 {
   var sum: u64 = 0
   for _, info in @kinds {
-    for code in info.codes { sum = sum +% code }
+    for column in info.columns { sum = sum +% column.code() }
   }
 
   sum

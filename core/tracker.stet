@@ -1,21 +1,34 @@
 // One player's copy of the shared world.
 
+import ./cells { Cells, Column, tag_of, vacancy_mark }
 import ./change_log { Change }
 import ./history { History, Limits }
-import ./schema { Column, Field, Kind, Schema }
+import ./schema { Field, Kind, Schema }
 import ./search { Search }
 import ./timeline { Agreement, Tick }
 import ./values { Value }
-import ./zobrist { Table }
+import ./zobrist
 
 // Names an object by its kind and id. The row only saves a lookup, and is checked before it's used,
 // so an Object that's kept too long can't change whatever has taken its place.
-pub type Object { kind: u64, pub readonly id: Int, id_hash: u64, row: Size }
+pub type Object { pub readonly id: Int, tag: u64, row: Size }
 
-// Where the objects of one kind are in the table, and the rows that despawned ones have left.
+fn Object.kind(self) -> u64 { @tag ^ zobrist.hash_id(@id) }
+
+// Where the objects of one kind are, and the rows of its blocks that are vacant.
 type Roster { rows: Map<Int, Size> = Map(), vacant_rows: List<Size> = [] }
 
-pub type Tracker { schema: Schema, cells: Table, rosters: Map<u64, Roster>, history: History }
+pub type Tracker { schema: Schema, cells: Cells, rosters: Map<u64, Roster>, history: History }
+  // The running checksum always equals one computed from scratch.
+  tested claim @history.sum() == @cells.sum_from_scratch()
+  tested claim every kind, roster in @rosters {
+    @schema.kinds.get(kind) is some(info) and roster.fits(@cells, info.columns[0])
+  }
+
+spec fn Roster.fits(self, world: Cells, tags: Column) -> Bool {
+  (every id, row in @rows { world.has(row, tag_of(tags.kind, id), tags) })
+    and every row in @vacant_rows { world.has(row, vacancy_mark(row), tags) }
+}
 
 pub type TrackerError = already_spawned(Int) | not_spawned(Int) | wrong_kind | not_in_schema
 
@@ -30,22 +43,20 @@ pub TrackerError is Shown {
   }
 }
 
-const vacant_key: u64 = 0
-
 // Starts at tick 0, with an empty world.
 pub fn Tracker.new(take schema: Schema, limits: Limits = Limits {}) -> Tracker {
   claim result.history.max_ticks == limits.ticks
 
   var rosters = Map<u64, Roster>()
   for kind, _ in schema.kinds { rosters[kind] = Roster {} }
-  Tracker { schema, cells: Table.new(), rosters, history: History(limits) }
+  Tracker { schema, cells: Cells.new(), rosters, history: History(limits) }
 }
 
 // The checksum of the world as it is now.
 pub fn Tracker.checksum(self) -> u64 {
-  claim result == @checksum_from_scratch()
+  tested claim result == @checksum_from_scratch()
 
-  @cells.sum
+  @history.sum()
 }
 
 // The same number, found the slow way by hashing every field again.
@@ -59,13 +70,17 @@ pub fn Tracker.spawn(edit self, kind: Kind, id: Int) -> Object fails TrackerErro
   edit roster = @rosters.get(kind.code) else fail :not_in_schema
   if roster.rows.has(id) { fail :already_spawned(id) }
 
-  codes = @schema.kinds[kind.code].codes
-  row = roster.vacant_rows.pop() else @cells.grow(codes.size)
+  tag = tag_of(kind.code, id)
+  if roster.vacant_rows.all(row => vacancy_mark(row) == tag) {
+    roster.vacant_rows.append(@cells.add_block(@schema.kinds[kind.code].columns))
+  }
+
+  found = roster.vacant_rows.find_last_where(row => vacancy_mark(row) != tag)
+  row = roster.vacant_rows.remove(found else panic("a new block has many rows"))
   roster.rows[id] = row
-  object = object_at(kind.code, id, row)
-  for position, code in codes { @cells.rekey(row + position, object.key(code)) }
-  @write(row, id, kind.code, 1)
-  object
+  _ = @cells.write(row, tag)
+  @history.record(Change { id, field: kind.code, before: 0, after: 1 })
+  Object { id, tag, row }
 }
 
 // Removes an object, with all its fields.
@@ -73,30 +88,36 @@ pub fn Tracker.despawn(edit self, object: Object) fails TrackerError {
   claim if fails { identical(self, old self) }
 
   row = @row_of(object)
-  edit roster = @rosters[object.kind]
+  kind = object.kind()
+  edit roster = @rosters[kind]
   roster.rows.swap_remove(object.id)
   roster.vacant_rows.push(row)
-  for position in 0..@schema.kinds[object.kind].codes.size {
-    @write(row + position, object.id, @schema.kinds[object.kind].codes[position], 0)
-    @cells.rekey(row + position, vacant_key)
+  _ = @cells.write(row, vacancy_mark(row))
+  @history.record(Change { id: object.id, field: kind, before: 1, after: 0 })
+  for column in @schema.kinds[kind].columns[1..] {
+    write(edit @cells, edit @history, Object { ..object, row }, column, 0)
   }
 }
 
 // Looks up an object that has been spawned. Keeping the Object is faster.
 pub fn Tracker.find(self, kind: Kind, id: Int) -> Object? {
   roster = try @rosters.get(kind.code)
-  object_at(kind.code, id, try roster.rows.get(id))
+  Object { id, tag: tag_of(kind.code, id), row: try roster.rows.get(id) }
 }
 
 // Reports a field's new value, in constant time. For a cosmetic field, it does nothing.
-pub fn Tracker.set<T: Value>(edit self, object: Object, field: Field<T>, value: T)
+pub inline fn Tracker.set<T: Value>(edit self, object: Object, field: Field<T>, value: T)
     fails TrackerError {
   claim never allocates
   claim if field.is_cosmetic() { succeeds and identical(self, old self) }
   claim if fails { identical(self, old self) }
 
-  column = field.column else return
-  @write(@cell_of(object, column), object.id, column.code, value.to_word())
+  if field.is_cosmetic() { return }
+  if @cells.has(object.row, object.tag, field.column) {
+    write(edit @cells, edit @history, object, field.column, value.to_word())
+  } else {
+    @look_up_and_write(object, field.column, value.to_word())
+  }
 }
 
 // The tick in progress, which the changes that are reported now belong to.
@@ -104,11 +125,11 @@ pub fn Tracker.tick(self) -> Int { @history.timeline.next_tick() }
 
 // Ends the tick in progress, and returns the word to send to the other players.
 pub fn Tracker.end_tick(edit self) -> u64 {
-  claim result == @checksum_from_scratch() and identical(@cells, old @cells)
+  tested claim result == @checksum_from_scratch()
+  claim identical(@cells, old @cells)
   claim @tick() == (old self).tick() + 1 and @check((old self).tick(), result) == :agrees
 
-  @history.end_tick(@cells.sum)
-  @cells.sum
+  @history.end_tick()
 }
 
 // Compares another player's word for a tick with ours.
@@ -124,37 +145,27 @@ pub fn Tracker.search(self) -> Search { search.start(@schema, @history) }
 pub fn Tracker.restart(edit self, tick: Tick) {
   claim @tick() == tick and identical(@cells, old @cells)
 
-  @history.restart(tick, @cells.sum)
+  @history.restart(tick)
 }
 
 // Every change to a value comes through here, so that the history misses none.
-inline fn Tracker.write(edit self, at: Int, id: Int, field: u64, value: u64) {
-  before = @cells.write(at, value)
-  if before != value { @history.record(Change { id, field, before, after: value }) }
-}
-
-inline fn Tracker.cell_of(self, object: Object, column: Column) -> Int fails TrackerError {
-  if column.kind != object.kind { fail :wrong_kind }
-
-  at = object.row + column.position
-  key = object.key(column.code)
-  if key != vacant_key and @cells.has_key_at(at, key) { at } else { @look_up_cell(object, column) }
+inline fn write(edit world: Cells, edit past: History, object: Object, column: Column, value: u64) {
+  before = world.write(object.row + column.offset, value)
+  if before != value {
+    past.record(Change { id: object.id, field: column.code(), before, after: value })
+  }
 }
 
 // The object may be gone, or have been spawned again in another row.
-fn Tracker.look_up_cell(self, object: Object, column: Column) -> Int fails TrackerError {
+fn Tracker.look_up_and_write(edit self, object: Object, column: Column, value: u64)
+    fails TrackerError {
+  if column.kind != object.kind() { fail :wrong_kind }
   row = @row_of(object)
-  if @schema.kinds[object.kind].codes.get(column.position) != column.code { fail :not_in_schema }
-  row + column.position
+  if not @cells.has(row, object.tag, column) { fail :not_in_schema }
+  write(edit @cells, edit @history, Object { ..object, row }, column, value)
 }
 
 fn Tracker.row_of(self, object: Object) -> Size fails TrackerError {
-  roster = @rosters.get(object.kind) else fail :not_in_schema
+  roster = @rosters.get(object.kind()) else fail :not_in_schema
   roster.rows.get(object.id) else fail :not_spawned(object.id)
 }
-
-fn object_at(kind: u64, id: Int, row: Size) -> Object {
-  Object { kind, id, id_hash: zobrist.hash_id(id), row }
-}
-
-fn Object.key(self, field: u64) -> u64 { zobrist.key_of(@id_hash, field) }

@@ -1,33 +1,10 @@
-type Place = Int where 0 <= it < 4
-
-fn table_of_four() -> Table {
-  var cells = Table.new()
-  _ = cells.grow(4)
-  for at in 0..4 { cells.rekey(at, splitmix.mix(u64(at + 1))) }
-  cells
-}
-
-test "the running sum equals one from scratch" (writes: List<(Place, u64)>) {
-  var cells = table_of_four()
-  for (at, value) in writes {
-    _ = cells.write(at, value)
-    expect cells.sum == cells.sum_from_scratch()
-  }
-}
-
 test "a change of one value changes the sum, and undoing it restores it" (a: u64, b: u64) {
-  var cells = table_of_four()
-  _ = cells.write(2, a)
-  sum = cells.sum
-  expect cells.write(2, b) == a
-  expect (cells.sum == sum) == (a == b)
-  expect cells.write(2, a) == b
-  expect cells.sum == sum
+  expect (effect(2, 7, a, b) == 0) == (a == b)
+  expect effect(2, 7, a, b) +% effect(2, 7, b, a) == 0
 }
 
-test "two cells that swap their values change the sum" {
-  var one = table_of_four(), other = table_of_four()
-  _ = (one.write(0, 5), one.write(1, 6))
-  _ = (other.write(0, 6), other.write(1, 5))
-  expect one.sum != other.sum
+test "two objects that swap their values change the sum" {
+  expect effect(0, 7, 0, 5) +% effect(1, 7, 0, 6) != effect(0, 7, 0, 6) +% effect(1, 7, 0, 5)
 }
+
+test "an id can be found from its hash" (id: Int) { expect unhash_id(hash_id(id)) == id }

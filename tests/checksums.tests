@@ -123,3 +123,28 @@ test "a restart keeps the world and forgets the ticks" {
   expect tracker.check(0, word) == :not_retained
   expect tracker.end_tick() == word and tracker.check(500, word) == :agrees
 }
+
+test "an Object from another tracker stands for its kind and id" {
+  game = new_game()
+  var tracker = game.tracker(), other = game.tracker(), world = World {}
+  for move in [Move.toggle_trailer(0), :toggle_truck(1), :toggle_truck(0)] {
+    game.play(edit tracker, move)
+    world.play(move)
+  }
+
+  // This truck has the row and the id that the trailer has in the first tracker.
+  truck = other.spawn(game.truck, 0)
+  expect tracker.set(truck, game.mass, 1) fails :wrong_kind
+  tracker.set(truck, game.fuel, 2)
+  world.play(:fuel(0, 2))
+  expect tracker.checksum() == world.checksum()
+  expect game.tracker().set(truck, game.fuel, 2) fails :not_spawned(0)
+}
+
+test "a field from a schema that has it in another position is refused" {
+  game = new_game()
+  var schema = Schema.new(), tracker = game.tracker()
+  truck = schema.kind("truck")
+  speed = schema.field<F64>(truck, "speed")
+  expect tracker.set(tracker.spawn(truck, 1), speed, 1.0) fails :not_in_schema
+}

@@ -1,0 +1,23 @@
+fn trucks() -> (Tracker, Kind, Field<u64>) {
+  var declared = Schema.new()
+  truck = declared.kind("truck")
+  plate = declared.field<u64>(truck, "plate")
+  (Tracker(declared, Limits { changes: 10 }), truck, plate)
+}
+
+test "an object whose tag is the mark of a vacant row is given another row" {
+  var (tracker, truck, plate) = trucks()
+  object = tracker.spawn(truck, cells.id_of(truck.code, vacancy_mark(each(1, 2))))
+  expect tracker.checksum() == tracker.checksum_from_scratch()
+  tracker.despawn(object)
+  expect tracker.set(object, plate, 1) fails :not_spawned(_)
+}
+
+test "a value that looks like an object's tag isn't taken for one" {
+  var (tracker, truck, plate) = trucks()
+  for id in 0..cells.run_size { _ = tracker.spawn(truck, id) }
+  host = tracker.find(truck, 0) else panic("it was spawned")
+  stranger = Object { id: -1, tag: tag_of(truck.code, -1), row: host.row + plate.column.offset }
+  tracker.set(host, plate, stranger.tag)
+  expect tracker.set(stranger, plate, 1) fails :not_spawned(-1)
+}
