@@ -1,7 +1,9 @@
 // The last step of a search: comparing what one tick did to two worlds that began it alike.
 
-import ./change_log { Change }
 import ./zobrist
+
+// The field is a code from the schema. A spawn or a despawn changes the kind's own code.
+pub data Change { id: Int, field: u64, before: u64, after: u64 }
 
 // One field of one object.
 pub data Place { id: Int, field: u64 }

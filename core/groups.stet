@@ -1,7 +1,7 @@
 // The second step of a search: narrowing a tick's changes to a few objects, so that the players
 // needn't send them all. Objects are dealt into groups by id, and each group has its own sum.
 
-import ./change_log { Change }
+import ./deltas { Change }
 import ./zobrist
 
 // How much one tick added to the checksum, in each group.

@@ -1,6 +1,9 @@
 // The sums of the latest ticks, and the changes that were made in them.
 
-import ./change_log { Change, ChangeLog }
+import ./archive { Archive }
+import ./batch { Batch, Flip }
+import ./cells { Cells }
+import ./change_log { ChangeLog }
 import ./timeline { Tick, Timeline }
 
 pub type Limit = Size where it >= 1
@@ -9,14 +12,17 @@ pub type Limit = Size where it >= 1
 pub data Limits {
   // This is ten seconds, at 60 ticks a second.
   ticks: Limit = 600,
-  // Each takes 32 bytes, which are allocated at the start.
+  // Each takes 16 bytes, which are allocated at the start.
   changes: Limit = 1 << 20,
 }
 
 pub type History {
   pub readonly timeline: Timeline,
   pub readonly max_ticks: Limit,
+  max_changes: Limit,
+  // The batch's changes come after the log's.
   log: ChangeLog,
+  latest: Batch,
   // The number of each retained tick's first change, and then that of the tick in progress.
   starts: Deque<Int>,
 }
@@ -27,33 +33,64 @@ pub fn History.new(limits: Limits) -> History {
   History {
     timeline: Timeline { first_tick: 0, start_sum: 0 },
     max_ticks: limits.ticks,
+    max_changes: limits.changes,
     log: ChangeLog(limits.changes),
+    latest: Batch.new(),
     starts: Deque.of([0]),
   }
 }
 
 pub fn History.restart(edit self, tick: Tick) {
   @timeline = Timeline { first_tick: tick, start_sum: @sum() }
-  @starts = Deque.of([@log.count])
+  @starts = Deque.of([@change_count()])
 }
 
-pub fn History.record(edit self, change: Change) { @log.push(change) }
+// Whether a change can be recorded without a call of make_room.
+pub fn History.has_room(self) -> Bool { not @latest.is_full() }
+
+pub fn History.make_room(edit self) {
+  claim @has_room()
+
+  if @has_room() { return }
+  @log.push(@latest)
+  @latest.clear()
+}
+
+// Records that a field was set. That takes no room if its value stayed the same.
+pub inline fn History.record(edit self, at: Size, key: u64, before: u64, after: u64) {
+  require @has_room()
+
+  @latest.push(at, key, before, after)
+}
+
+// Records a spawn or a despawn.
+pub fn History.record_tag(edit self, flip: Flip, effect: u64) {
+  @make_room()
+  @latest.push_with_effect(flip, effect)
+}
 
 // The checksum of the world, after all the changes that have been recorded.
-pub fn History.sum(self) -> u64 { @log.sum }
+pub fn History.sum(self) -> u64 { @latest.sum() }
 
 // Returns the tick's sum.
 pub fn History.end_tick(edit self) -> u64 {
+  sum = @latest.settle()
   if @timeline.sums.size == @max_ticks { @starts.pop_front() }
-  @starts.push_back(@log.count)
-  @timeline.push(@log.sum, @max_ticks)
-  @log.sum
+  @starts.push_back(@change_count())
+  @timeline.push(sum, @max_ticks)
+  sum
 }
 
-// Returns the changes of a retained tick, or none if any of them has been overwritten.
-pub fn History.changes_in(self, tick: Int) -> List<Change>? {
-  require @timeline.first_tick <= tick < @timeline.next_tick()
-
-  at = tick - @timeline.first_tick
-  @log.between(@starts[at], @starts[at + 1])
+// Keeps what's needed to find any retained tick's changes later, given the world as it is now.
+pub fn History.archive(self, world: Cells) -> Archive {
+  Archive {
+    first_tick: @timeline.first_tick,
+    starts: @starts,
+    oldest: @change_count() - @max_changes,
+    log: @log,
+    latest: List.filled_by(@latest.count, slot => @latest.flip(slot)),
+    world,
+  }
 }
+
+fn History.change_count(self) -> Int { @log.count + @latest.count }

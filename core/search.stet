@@ -4,9 +4,9 @@
 // 3. What it changed in those groups, from which both find the objects and fields.
 
 import bytes { Bytes }
-import ./deltas { Delta }
+import ./archive { Archive }
+import ./deltas { Change, Delta }
 import ./groups { GroupEffects }
-import ./history { History }
 import ./report { Report }
 import ./schema { Schema }
 import ./split { find_split, is_split }
@@ -17,12 +17,17 @@ import ./timeline { Timeline }
 type Message = sums(u64, Timeline) | groups(Int, GroupEffects?) | changes(Delta)
 Message is Bytes
 
-type Stage = awaiting_sums | awaiting_groups(Int) | awaiting_changes(Int, Delta) | finished
+// Each stage keeps only what the later ones need, so the archive is let go at the first message.
+type Stage =
+  | awaiting_sums(Archive)
+  | awaiting_groups(Int, List<Change>?)
+  | awaiting_changes(Int, Delta)
+  | finished
 
 // It has its own copy of the history, so the game can go on while the messages travel.
-pub type Search { schema: Schema, history: History, theirs: Timeline, stage: Stage }
-  claim if @stage is :awaiting_groups(tick) | :awaiting_changes(tick, _) {
-    is_split(:began_in(tick), @history.timeline, @theirs)
+pub type Search { schema: Schema, ours: Timeline, theirs: Timeline, stage: Stage }
+  claim if @stage is :awaiting_groups(tick, _) | :awaiting_changes(tick, _) {
+    is_split(:began_in(tick), @ours, @theirs)
   }
 
 // What to do after a message.
@@ -41,22 +46,20 @@ pub SearchError is Shown {
   }
 }
 
-pub fn start(take declared: Schema, take retained: History) -> Search {
+pub fn start(take declared: Schema, take ours: Timeline, take retained: Archive) -> Search {
   theirs = Timeline { first_tick: 0, start_sum: 0 }
-  Search { schema: declared, history: retained, theirs, stage: :awaiting_sums }
+  Search { schema: declared, ours, theirs, stage: :awaiting_sums(retained) }
 }
 
 // The first message to send to the peer. It has to go before any that `receive` returns.
-pub fn Search.opening(self) -> List<u8> {
-  bytes.encode(Message.sums(@schema.fingerprint(), @history.timeline))
-}
+pub fn Search.opening(self) -> List<u8> { bytes.encode(Message.sums(@schema.fingerprint(), @ours)) }
 
 // Takes the peer's next message. One that's refused leaves the search as it was.
 pub fn Search.receive(edit self, message: [u8]) -> Progress fails SearchError {
-  claim never panics
+  tested claim never panics
   claim if fails { identical(self, old self) }
-  claim identical(@history, old @history)
-  claim if succeeds and result is :done(found) { is_right(found, @history.timeline, @theirs) }
+  claim identical(@ours, old @ours)
+  claim if succeeds and result is :done(found) { is_right(found, @ours, @theirs) }
   claim if succeeds and bytes.try_decode<Message>(message) is some(:sums(_, sent)) {
     identical(@theirs, sent)
   } else {
@@ -76,32 +79,35 @@ pub fn Search.receive(edit self, message: [u8]) -> Progress fails SearchError {
 
 fn Search.receive_sums(edit self, fingerprint: u64, take theirs: Timeline) -> Progress
     fails SearchError {
-  if @stage is not :awaiting_sums { fail :out_of_turn }
+  if @stage is not :awaiting_sums(_) { fail :out_of_turn }
   if fingerprint != @schema.fingerprint() { fail :different_schema }
 
   @theirs = theirs
-  match find_split(@history.timeline, @theirs) {
+  match find_split(@ours, @theirs) {
     :predates(tick) => :done(:predates_history(tick))
     :none_in(first, last) => :done(:no_difference(first, last))
     :no_shared_ticks => :done(:no_shared_ticks)
     :began_in(tick) => {
-      @stage = :awaiting_groups(tick)
-      ours = @history.changes_in(tick).map(changes => groups.effects_of(changes))
-      :send(bytes.encode(Message.groups(tick, ours)))
+      :awaiting_sums(retained) =
+        take replace(edit @stage, :finished) else panic("it was just tested")
+      changes = retained.into_changes(tick)
+      reply = bytes.encode(Message.groups(tick, changes.map(all => groups.effects_of(all))))
+      @stage = :awaiting_groups(tick, changes)
+      :send(reply)
     }
   }
 }
 
 fn Search.receive_groups(edit self, their_tick: Int, their_effects: GroupEffects?) -> Progress
     fails SearchError {
-  :awaiting_groups(tick) = @stage else fail :out_of_turn
+  :awaiting_groups(tick, our_changes) = @stage else fail :out_of_turn
   if their_tick != tick { fail :inconsistent }
 
   theirs = their_effects else return :done(:changes_lost(tick))
   reached = @theirs.sum_before(tick).map(sum => sum +% groups.total(theirs))
   if reached != @theirs.sum_after(tick) { fail :inconsistent }
 
-  changes = @history.changes_in(tick) else return :done(:changes_lost(tick))
+  changes = our_changes else return :done(:changes_lost(tick))
   ours = deltas.delta_of(groups.disputed(changes, theirs))
   reply = bytes.encode(Message.changes(ours))
   @stage = :awaiting_changes(tick, ours)
@@ -114,7 +120,7 @@ fn Search.receive_changes(self, theirs: Delta) -> Progress fails SearchError {
   // Taking their changes in place of ours has to turn our sum into theirs. Otherwise a damaged
   // message, or one from a third player, could blame an innocent field.
   gap = deltas.effect_on_sum(theirs) -% deltas.effect_on_sum(ours)
-  reached = @history.timeline.sum_after(tick).map(sum => sum +% gap)
+  reached = @ours.sum_after(tick).map(sum => sum +% gap)
   if reached != @theirs.sum_after(tick) or not deltas.start_alike(ours, theirs) {
     fail :inconsistent
   }

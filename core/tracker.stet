@@ -1,7 +1,7 @@
 // One player's copy of the shared world.
 
+import ./batch { Flip }
 import ./cells { Cells, Column, tag_of, vacancy_mark }
-import ./change_log { Change }
 import ./history { History, Limits }
 import ./schema { Field, Kind, Schema }
 import ./search { Search }
@@ -78,8 +78,9 @@ pub fn Tracker.spawn(edit self, kind: Kind, id: Int) -> Object fails TrackerErro
   found = roster.vacant_rows.find_last_where(row => vacancy_mark(row) != tag)
   row = roster.vacant_rows.remove(found else panic("a new block has many rows"))
   roster.rows[id] = row
-  _ = @cells.write(row, tag)
-  @history.record(Change { id, field: kind.code, before: 0, after: 1 })
+  flip = Flip { at: row, bits: vacancy_mark(row) ^ tag }
+  _ = @cells.flip(flip)
+  @history.record_tag(flip, effect: zobrist.hash(tag, 1))
   Object { id, tag, row }
 }
 
@@ -92,9 +93,11 @@ pub fn Tracker.despawn(edit self, object: Object) fails TrackerError {
   edit roster = @rosters[kind]
   roster.rows.swap_remove(object.id)
   roster.vacant_rows.push(row)
-  _ = @cells.write(row, vacancy_mark(row))
-  @history.record(Change { id: object.id, field: kind, before: 1, after: 0 })
+  flip = Flip { at: row, bits: object.tag ^ vacancy_mark(row) }
+  _ = @cells.flip(flip)
+  @history.record_tag(flip, effect: 0 -% zobrist.hash(object.tag, 1))
   for column in @schema.kinds[kind].columns[1..] {
+    @history.make_room()
     write(edit @cells, edit @history, Object { ..object, row }, column, 0)
   }
 }
@@ -113,10 +116,10 @@ pub inline fn Tracker.set<T: Value>(edit self, object: Object, field: Field<T>, 
   claim if fails { identical(self, old self) }
 
   if field.is_cosmetic() { return }
-  if @cells.has(object.row, object.tag, field.column) {
+  if @cells.has(object.row, object.tag, field.column) and @history.has_room() {
     write(edit @cells, edit @history, object, field.column, value.to_word())
   } else {
-    @look_up_and_write(object, field.column, value.to_word())
+    @set_slowly(object, field.column, value.to_word())
   }
 }
 
@@ -137,8 +140,10 @@ pub fn Tracker.check(self, tick: Int, their_word: u64) -> Agreement {
   @history.timeline.check(tick, their_word)
 }
 
-// Starts to trace a disagreement with one peer. This copies the history.
-pub fn Tracker.search(self) -> Search { search.start(@schema, @history) }
+// Starts to trace a disagreement with one peer. This copies the history and the world.
+pub fn Tracker.search(self) -> Search {
+  search.start(@schema, @history.timeline, @history.archive(@cells))
+}
 
 // Forgets the history, and takes the world as it is now as the start of the given tick. Call it
 // after loading a saved game or another player's snapshot.
@@ -150,19 +155,27 @@ pub fn Tracker.restart(edit self, tick: Tick) {
 
 // Every change to a value comes through here, so that the history misses none.
 inline fn write(edit world: Cells, edit past: History, object: Object, column: Column, value: u64) {
-  before = world.write(object.row + column.offset, value)
-  if before != value {
-    past.record(Change { id: object.id, field: column.code(), before, after: value })
-  }
+  at = object.row + column.offset
+  past.record(at, column.key(object.tag), before: world.write(at, value), after: value)
 }
 
-// The object may be gone, or have been spawned again in another row.
-fn Tracker.look_up_and_write(edit self, object: Object, column: Column, value: u64)
-    fails TrackerError {
+// The history may need room, and the object may be gone or have been spawned again in another row.
+fn Tracker.set_slowly(edit self, object: Object, column: Column, value: u64) fails TrackerError {
+  row = if @cells.has(object.row, object.tag, column) {
+    object.row
+  } else {
+    @look_up(object, column)
+  }
+
+  @history.make_room()
+  write(edit @cells, edit @history, Object { ..object, row }, column, value)
+}
+
+fn Tracker.look_up(self, object: Object, column: Column) -> Size fails TrackerError {
   if column.kind != object.kind() { fail :wrong_kind }
   row = @row_of(object)
   if not @cells.has(row, object.tag, column) { fail :not_in_schema }
-  write(edit @cells, edit @history, Object { ..object, row }, column, value)
+  row
 }
 
 fn Tracker.row_of(self, object: Object) -> Size fails TrackerError {

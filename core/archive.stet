@@ -1,0 +1,64 @@
+// A history as it was when a search began.
+//
+// The history only says which bits of which cells were flipped. Flipping them again takes the world
+// back to the start of a tick, and playing the tick from there shows the objects and their values.
+
+import ./batch { Flip }
+import ./cells { Cells, id_of, vacancy_mark }
+import ./change_log { ChangeLog }
+import ./deltas { Change }
+
+pub data Archive {
+  first_tick: Int,
+  // The number of each retained tick's first change, and then that of the tick in progress.
+  starts: Deque<Int>,
+  // The number of the oldest change that's within the limit.
+  oldest: Int,
+  log: ChangeLog,
+  // The changes that come after the log's, and the world after those.
+  latest: List<Flip>,
+  world: Cells,
+}
+
+// Returns all the changes of a retained tick, or none if any is past the limit, since a part could
+// blame the wrong field.
+pub fn Archive.into_changes(take self, tick: Int) -> List<Change>? {
+  (from, to) = (@starts[tick - @first_tick], @starts[tick - @first_tick + 1])
+  if from == to { return [] }
+  if from < @oldest { return none }
+
+  edit world = @world
+  replay(@log, @latest, from, @log.count + @latest.size, flip => { _ = world.flip(flip) })
+
+  var changes = List<Change>(), despawned: u64 = 0
+  changes.reserve_exact(to - from)
+  replay(@log, @latest, from, to, flip => changes.push(play(edit world, edit despawned, flip)))
+  changes
+}
+
+fn replay(log: ChangeLog, latest: [Flip], from: Int, to: Int, visit: fn(Flip)) {
+  log.replay(from, min(to, log.count), visit)
+  for number in max(from, log.count)..to { visit(latest[number - log.count]) }
+}
+
+// A despawn vacates its row and then clears its fields, so its tag has to be remembered for those.
+inline fn play(edit world: Cells, edit despawned: u64, flip: Flip) -> Change {
+  column = world.column_at(flip.at)
+  row = flip.at - column.offset
+  occupant = world.word_at(row)
+  is_vacant = occupant == vacancy_mark(row)
+  before = world.flip(flip)
+  after = before ^ flip.bits
+  if flip.at != row {
+    id = id_of(column.kind, if is_vacant { despawned } else { occupant })
+    return Change { id, field: column.code(), before, after }
+  }
+
+  field = column.kind
+  if is_vacant {
+    return Change { id: id_of(column.kind, after), field, before: 0, after: 1 }
+  }
+
+  despawned = occupant
+  Change { id: id_of(column.kind, occupant), field, before: 1, after: 0 }
+}
