@@ -5,18 +5,19 @@
 
 import ./batch { Flip }
 import ./cells { Cells, id_of, vacancy_mark }
-import ./change_log { ChangeLog }
 import ./deltas { Change }
+import ./page { Page }
 
 pub data Archive {
   first_tick: Int,
   // The number of each retained tick's first change, and then that of the tick in progress.
   starts: Deque<Int>,
-  // The number of the oldest change that's within the limit.
+  // The changes in oldest..end are in the pages, apart from the latest few.
   oldest: Int,
-  log: ChangeLog,
-  // The changes that come after the log's, and the world after those.
+  end: Int,
+  pages: List<Frozen<Page>>,
   latest: List<Flip>,
+  // The world after all of those changes.
   world: Cells,
 }
 
@@ -27,18 +28,22 @@ pub fn Archive.into_changes(take self, tick: Int) -> List<Change>? {
   if from == to { return [] }
   if from < @oldest { return none }
 
-  edit world = @world
-  replay(@log, @latest, from, @log.count + @latest.size, flip => { _ = world.flip(flip) })
+  var world = replace(edit @world, Cells.new())
+  @replay(from, @end, flip => { _ = world.flip(flip) })
 
   var changes = List<Change>(), despawned: u64 = 0
   changes.reserve_exact(to - from)
-  replay(@log, @latest, from, to, flip => changes.push(play(edit world, edit despawned, flip)))
+  @replay(from, to, flip => changes.push(play(edit world, edit despawned, flip)))
   changes
 }
 
-fn replay(log: ChangeLog, latest: [Flip], from: Int, to: Int, visit: fn(Flip)) {
-  log.replay(from, min(to, log.count), visit)
-  for number in max(from, log.count)..to { visit(latest[number - log.count]) }
+fn Archive.replay(self, from: Int, to: Int, visit: fn(Flip)) {
+  for full in @pages {
+    if from < full.end and full.first < to { full.value.replay(from, to, visit) }
+  }
+
+  first_latest = @end - @latest.size
+  for number in max(from, first_latest)..to { visit(@latest[number - first_latest]) }
 }
 
 // A despawn vacates its row and then clears its fields, so its tag has to be remembered for those.

@@ -12,7 +12,7 @@ pub type Limit = Size where it >= 1
 pub data Limits {
   // This is ten seconds, at 60 ticks a second.
   ticks: Limit = 600,
-  // Each takes 16 bytes, which are allocated at the start.
+  // Each usually takes 8 to 10 bytes.
   changes: Limit = 1 << 20,
 }
 
@@ -43,6 +43,7 @@ pub fn History.new(limits: Limits) -> History {
 pub fn History.restart(edit self, tick: Tick) {
   @timeline = Timeline { first_tick: tick, start_sum: @sum() }
   @starts = Deque.of([@change_count()])
+  @log.seal(@oldest_change())
 }
 
 // Whether a change can be recorded without a call of make_room.
@@ -78,6 +79,7 @@ pub fn History.end_tick(edit self) -> u64 {
   if @timeline.sums.size == @max_ticks { @starts.pop_front() }
   @starts.push_back(@change_count())
   @timeline.push(sum, @max_ticks)
+  @log.seal(@oldest_change())
   sum
 }
 
@@ -86,11 +88,15 @@ pub fn History.archive(self, world: Cells) -> Archive {
   Archive {
     first_tick: @timeline.first_tick,
     starts: @starts,
-    oldest: @change_count() - @max_changes,
-    log: @log,
+    oldest: @oldest_change(),
+    pages: @log.share(@oldest_change()),
+    end: @change_count(),
     latest: List.filled_by(@latest.count, slot => @latest.flip(slot)),
     world,
   }
 }
 
 fn History.change_count(self) -> Int { @log.count + @latest.count }
+
+// The number of the oldest change that's within both limits.
+fn History.oldest_change(self) -> Int { max(@starts[0], @change_count() - @max_changes) }

@@ -140,7 +140,7 @@ pub fn Tracker.check(self, tick: Int, their_word: u64) -> Agreement {
   @history.timeline.check(tick, their_word)
 }
 
-// Starts to trace a disagreement with one peer. This copies the history and the world.
+// Starts to trace a disagreement with one peer. This copies the world, and shares the history.
 pub fn Tracker.search(self) -> Search {
   search.start(@schema, @history.timeline, @history.archive(@cells))
 }
