@@ -7,65 +7,70 @@
 import ./batch { Batch, batch_size }
 import ./page { Page, max_batch_words }
 
-// Most ticks only reach the first few pages, which are small. The others are large enough for the
-// allocator to take straight from the system, so they use no memory until a tick needs them.
-const small_page_count = 4
-const small_page_words = 1 << 13
-const large_page_words = 1 << 16
+// These are enough for most ticks.
+const page_count = 4
+const page_words = 1 << 13
 
 pub type ChangeLog {
   sealed: Deque<Frozen<Page>> = Deque(),
-  // The pages before the current one are full, and those after it are spare.
+  // The pages before the current one are full, and those after it are empty. The last is for a tick
+  // that overflows the others. It has room for all the changes that the history may hold, but the
+  // system gives it no memory until it's written to.
   open: List<Page>,
   current: Size = 0,
+  last_tick_overflowed: Bool = false,
   pub readonly count: Int = 0,
-} where current < open.size
+} where open.size == page_count + 1
 
-// The spare pages have room for more than `capacity` changes, however badly they pack.
 pub fn ChangeLog.new(capacity: Size) -> ChangeLog {
-  var batches_left = capacity / batch_size + 1, open = List<Page>()
-  while batches_left > 0 {
-    most = if open.size < small_page_count { small_page_words } else { large_page_words }
-    size = min(most, batches_left * max_batch_words)
-    if not open.is_empty() { batches_left -= size / max_batch_words }
-    open.push(Page(size))
-  }
-
+  most = (capacity / batch_size + 1) * max_batch_words
+  var open = List.filled_by(page_count, _ => Page(min(most, page_words)))
+  open.push(Page(most))
   ChangeLog { open }
 }
 
-// A tick that uses up the spare pages has more changes than the history may hold, so it will never
+// A tick that fills even the last page has more changes than the history may hold, so it will never
 // be read. The rest of its batches are only counted.
 pub fn ChangeLog.push(edit self, full: Batch) {
-  is_stored = @open[@current].end == @count and @open[@current].push(full)
-  if not is_stored and @current + 1 < @open.size {
-    @current += 1
-    @open[@current].start_at(@count)
-    if not @open[@current].push(full) { panic("every page has room for a batch") }
-  }
-
+  while @current < @open.size and not @open[@current].push(@count, full) { @current += 1 }
   @count += batch_size
 }
 
-// Seals the full pages, replaces the spares that were used, and lets go of the changes before the
-// given number.
+// Seals the full pages, puts empty ones in their place, and lets go of the changes before the given
+// number.
 pub fn ChangeLog.seal(edit self, oldest: Int) {
-  for at in 1..=@current {
-    spare = recycle(edit @sealed, oldest, @open[at].size()) else Page(@open[at].size())
-    next = replace(edit @open[at], spare)
-    @sealed.push_back(Frozen.of(replace(edit @open[0], next)))
+  for edit full in @open[..min(@current, page_count)] {
+    empty = empty_page(edit @sealed, oldest, full.size())
+    @sealed.push_back(Frozen.of(replace(edit full, empty)))
   }
 
-  @current = 0
+  has_overflowed = @current >= page_count
+  edit overflow = @open[page_count]
+  if has_overflowed {
+    @sealed.push_back(Frozen.of(overflow.trimmed()))
+    overflow.clear()
+  } else {
+    // The memory goes back to the system.
+    if @last_tick_overflowed { overflow = Page(overflow.size()) }
+    if @current > 0 { @open.swap(0, @current) }
+  }
+
+  (@current, @last_tick_overflowed) = (0, has_overflowed)
 
   // One page that has expired is kept, for a tick that needs more than usual.
   while @sealed.get(1) is some(second) and second.end <= oldest { @sealed.pop_front() }
 }
 
-fn recycle(edit sealed: Deque<Frozen<Page>>, oldest: Int, size: Size) -> Page? {
-  if (try sealed.first()).end > oldest { return none }
-  expired = try sealed.pop_front()
-  if expired.value.size() == size { expired.into_owned() } else { none }
+// Uses the oldest page again, if it has expired.
+fn empty_page(edit sealed: Deque<Frozen<Page>>, oldest: Int, size: Size) -> Page {
+  has_expired = sealed.first() is some(first) and first.end <= oldest
+  if has_expired and sealed.pop_front() is some(expired) and expired.value.size() == size {
+    var recycled = expired.into_owned()
+    recycled.clear()
+    return recycled
+  }
+
+  Page(size)
 }
 
 // The pages that have the changes from the given number on. Only the open ones are copied.
@@ -75,7 +80,7 @@ pub fn ChangeLog.share(self, oldest: Int) -> List<Frozen<Page>> {
     if full.end > oldest { pages.push(full) }
   }
 
-  for open in @open[..@current + 1] {
+  for open in @open {
     if open.end > oldest { pages.push(Frozen.of(open.trimmed())) }
   }
 

@@ -37,18 +37,21 @@ pub fn Page.new(size: Size) -> Page {
 
 pub fn Page.size(self) -> Size { @words.size }
 
-// Empties the page, for the changes from the given number on.
-pub fn Page.start_at(edit self, number: Int) { (@first, @end, @used) = (number, number, 0) }
+fn Page.batch_count(self) -> Int { (@end - @first) / batch_size }
+
+pub fn Page.clear(edit self) { (@first, @end, @used) = (0, 0, 0) }
 
 // A copy without the unused room.
 pub fn Page.trimmed(self) -> Page {
-  Page { first: @first, end: @end, shapes: @shapes, words: @words[..@used], used: @used }
+  shapes = @shapes[..@batch_count()]
+  Page { first: @first, end: @end, shapes, words: @words[..@used], used: @used }
 }
 
-// Adds a full batch, or returns false if it doesn't fit.
-pub simd fn Page.push(edit self, full: Batch) -> Bool {
+// Adds a full batch whose first change has the given number, or returns false if it doesn't fit.
+pub simd fn Page.push(edit self, number: Int, full: Batch) -> Bool {
   shape = shape_of(full)
   if shape.words() > @words.size - @used { return false }
+  if @used == 0 { (@first, @end) = (number, number) }
 
   edit words = @words[@used..@used + batch_size]
   for row in 0..batch_size / 8 {
@@ -65,7 +68,7 @@ pub simd fn Page.push(edit self, full: Batch) -> Bool {
     fill_plane(edit @words[start..start + plane_size], full.bits, shape.first_bit(plane))
   }
 
-  @shapes[(@end - @first) / batch_size] = shape
+  @shapes[@batch_count()] = shape
   @end += batch_size
   @used += shape.words()
   true
@@ -99,7 +102,7 @@ inline fn fill_plane(edit plane: [u64], bits: [u64; batch_size], first_bit: Int)
 // Visits those of its changes whose numbers are in from..to, in order.
 pub fn Page.replay(self, from: Int, to: Int, visit: fn(Flip)) {
   var start: Size = 0
-  for at, shape in @shapes[..(@end - @first) / batch_size] {
+  for at, shape in @shapes[..@batch_count()] {
     (number, words) = (@first + at * batch_size, @words[start..start + shape.words()])
     for slot in max(from - number, 0)..min(to - number, batch_size) {
       visit(unpack(words, shape, slot))

@@ -26,18 +26,17 @@ test "changes of every width are read back" {
   cell_width = each(1, 15, 16, 17, 32, 33, 48, 49, 56)
   for width in 1..=64 {
     flips = random_flips(edit seed, cell_width, width)
-    page.start_at(0)
-    expect page.push(batch_of(flips))
+    page.clear()
+    expect page.push(0, batch_of(flips))
     expect flips_in(page, 0, batch_size) == flips
   }
 }
 
 test "any range of a page is read back" (widths: [(Width, Width); 5], from: u16, size: u16) {
   var seed: u64 = 1, page = Page(4 * batch_size), all = List<Flip>()
-  page.start_at(512)
   for (cell_width, width) in widths {
     flips = random_flips(edit seed, cell_width, width)
-    if page.push(batch_of(flips)) { all.append(flips) }
+    if page.push(512 + all.size, batch_of(flips)) { all.append(flips) }
   }
 
   expect page.end == 512 + all.size and all.size >= 2 * batch_size
