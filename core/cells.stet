@@ -9,7 +9,6 @@
 // An object's row is the position of its tag, and its value for a field is at that plus the
 // column's offset. The tag says which object has the row, and the label which column has the run.
 
-import ./batch { Flip }
 import ./zobrist
 
 pub const run_size = 512
@@ -38,7 +37,7 @@ pub fn Column.key(self, tag: u64) -> u64 { tag ^ @salt }
 fn Column.label(self) -> u64 { @salt +% u64(@offset) }
 
 // There's a column for each run.
-pub type Cells { words: List<u64> = [], columns: List<Column> = [] }
+pub type Cells { pub readonly words: List<u64> = [], pub readonly columns: List<Column> = [] }
   tested claim @words.size == run_size * @columns.size
 
 pub fn Cells.new() -> Cells { Cells {} }
@@ -71,13 +70,6 @@ pub inline fn Cells.has(self, row: Size, tag: u64, column: Column) -> Bool {
 
 // Stores a value or a tag, and returns the one that it replaced.
 pub inline fn Cells.write(edit self, at: Int, word: u64) -> u64 { replace(edit @words[at], word) }
-
-// Makes a change or undoes it, and returns the word that it replaced.
-pub fn Cells.flip(edit self, flip: Flip) -> u64 { @write(flip.at, @words[flip.at] ^ flip.bits) }
-
-pub fn Cells.word_at(self, at: Int) -> u64 { @words[at] }
-
-pub fn Cells.column_at(self, at: Size) -> Column { @columns[at / run_size] }
 
 pub fn Cells.sum_from_scratch(self) -> u64 {
   var sum: u64 = 0

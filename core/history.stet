@@ -1,6 +1,6 @@
 // The sums of the latest ticks, and the changes that were made in them.
 
-import ./archive { Archive }
+import ./archive { Archive, Flips }
 import ./batch { Batch, Flip }
 import ./cells { Cells }
 import ./change_log { ChangeLog }
@@ -85,15 +85,10 @@ pub fn History.end_tick(edit self) -> u64 {
 
 // Keeps what's needed to find any retained tick's changes later, given the world as it is now.
 pub fn History.archive(self, world: Cells) -> Archive {
-  Archive {
-    first_tick: @timeline.first_tick,
-    starts: @starts,
-    oldest: @oldest_change(),
-    pages: @log.share(@oldest_change()),
-    end: @change_count(),
-    latest: List.filled_by(@latest.count, slot => @latest.flip(slot)),
-    world,
-  }
+  oldest = @oldest_change()
+  latest = List.filled_by(@latest.count, slot => @latest.flip(slot))
+  flips = Flips { oldest, end: @change_count(), pages: @log.share(oldest), latest }
+  Archive(@timeline.first_tick, @starts, flips, world)
 }
 
 fn History.change_count(self) -> Int { @log.count + @latest.count }

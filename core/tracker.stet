@@ -78,8 +78,7 @@ pub fn Tracker.spawn(edit self, kind: Kind, id: Int) -> Object fails TrackerErro
   found = roster.vacant_rows.find_last_where(row => vacancy_mark(row) != tag)
   row = roster.vacant_rows.remove(found else panic("a new block has many rows"))
   roster.rows[id] = row
-  flip = Flip { at: row, bits: vacancy_mark(row) ^ tag }
-  _ = @cells.flip(flip)
+  flip = Flip { at: row, bits: @cells.write(row, tag) ^ tag }
   @history.record_tag(flip, effect: zobrist.hash(tag, 1))
   Object { id, tag, row }
 }
@@ -93,8 +92,7 @@ pub fn Tracker.despawn(edit self, object: Object) fails TrackerError {
   edit roster = @rosters[kind]
   roster.rows.swap_remove(object.id)
   roster.vacant_rows.push(row)
-  flip = Flip { at: row, bits: object.tag ^ vacancy_mark(row) }
-  _ = @cells.flip(flip)
+  flip = Flip { at: row, bits: @cells.write(row, vacancy_mark(row)) ^ vacancy_mark(row) }
   @history.record_tag(flip, effect: 0 -% zobrist.hash(object.tag, 1))
   for column in @schema.kinds[kind].columns[1..] {
     @history.make_room()
@@ -140,7 +138,8 @@ pub fn Tracker.check(self, tick: Int, their_word: u64) -> Agreement {
   @history.timeline.check(tick, their_word)
 }
 
-// Starts to trace a disagreement with one peer. This copies the world, and shares the history.
+// Starts to trace a disagreement with one peer. This shares the history, and copies as much of
+// the world as is needed to read it.
 pub fn Tracker.search(self) -> Search {
   search.start(@schema, @history.timeline, @history.archive(@cells))
 }

@@ -43,7 +43,7 @@ fn investigate(one: Tracker, other: Tracker) -> Report {
   :done(report) = ours.receive(to_us) else fail WrongAnswer { what: "the search didn't end" }
   each_player = (Clock.monotonic() - start) / 2
   Console.print(
-    "  a search: {each_player.ms()} ms a player, and {sent.with_commas()} bytes each way"
+    "  a search: {(1e3 * each_player.float_seconds()).to_fixed(1)} ms a player, and {sent.with_commas()} bytes each way"
   )
   report
 }
@@ -93,9 +93,26 @@ fn run_with_every_field_wrong(truck_count: Size) {
   }
 }
 
+// The history is far smaller than the world.
+fn run_at_rest(truck_count: Size) {
+  Console.print("{truck_count.with_commas()} trucks, of which one moves")
+  var players = List.filled_by(2, _ => Player(truck_count, Limits { changes: 1000 }))
+  for at, edit player in players {
+    player.tracker.set(player.trucks[5], player.fields[0], 1 + at)
+    _ = player.tracker.end_tick()
+  }
+
+  report = "{investigate(players[0].tracker, players[1].tracker)}"
+  if report
+      != "The worlds split in tick 0.\n  truck 5, field_0: was 0, and became 1 here but 2 there" {
+    fail WrongAnswer { what: report }
+  }
+}
+
 fn main() {
   run(1000, ticks: 2000, limits: Limits {})
   run(100_000, ticks: 20, limits: Limits {})
   run(1_000_000, ticks: 2, limits: Limits { changes: 8_000_001 })
   run_with_every_field_wrong(100_000)
+  run_at_rest(1_000_000)
 }
