@@ -22,8 +22,15 @@ pub fn id_of(kind: u64, tag: u64) -> Int { zobrist.unhash_id(tag ^ kind) }
 // the one row whose mark is its own tag.
 pub fn vacancy_mark(row: Size) -> u64 { u64(row) }
 
-// The salt turns an object's tag into its key for this field.
-pub data Column { kind: u64, salt: u64, offset: Size }
+pub data Column {
+  kind: u64,
+  // This turns an object's tag into its key for this field.
+  salt: u64,
+  offset: Size,
+  // A record with an array in it is read in place. Without this one, every `set` would begin by
+  // loading all three words, and take about 7% longer.
+  by_reference: [u64; 0] = [0; 0],
+}
 
 // The tags are at position 0, and have the kind's own code.
 pub fn Column.new(kind: u64, code: u64, position: Size) -> Column {
