@@ -18,7 +18,6 @@ pub type ChangeLog {
   // system gives it no memory until it's written to.
   open: List<Page>,
   current: Size = 0,
-  last_tick_overflowed: Bool = false,
   pub readonly count: Int = 0,
 } where open.size == page_count + 1
 
@@ -44,18 +43,14 @@ pub fn ChangeLog.seal(edit self, oldest: Int) {
     @sealed.push_back(Frozen.of(replace(edit full, empty)))
   }
 
-  has_overflowed = @current >= page_count
-  edit overflow = @open[page_count]
-  if has_overflowed {
-    @sealed.push_back(Frozen.of(overflow.trimmed()))
-    overflow.clear()
-  } else {
-    // The memory goes back to the system.
-    if @last_tick_overflowed { overflow = Page(overflow.size()) }
-    if @current > 0 { @open.swap(0, @current) }
+  if @current >= page_count {
+    @sealed.push_back(Frozen.of(@open[page_count].trimmed()))
+    @open[page_count].clear()
+  } else if @current > 0 {
+    @open.swap(0, @current)
   }
 
-  (@current, @last_tick_overflowed) = (0, has_overflowed)
+  @current = 0
 
   // One page that has expired is kept, for a tick that needs more than usual.
   while @sealed.get(1) is some(second) and second.end <= oldest { @sealed.pop_front() }
