@@ -30,7 +30,7 @@ pub data Column {
   // A record with an array in it is read in place. Without this one, every `set` would begin by
   // loading all three words, and take about 7% longer.
   by_reference: [u64; 0] = [0; 0],
-}
+} where offset % run_size == 0
 
 // The tags are at position 0, and have the kind's own code.
 pub fn Column.new(kind: u64, code: u64, position: Size) -> Column {
@@ -45,7 +45,7 @@ fn Column.label(self) -> u64 { @salt +% u64(@offset) }
 
 // There's a column for each run.
 pub type Cells { pub readonly words: List<u64> = [], pub readonly columns: List<Column> = [] }
-  tested claim @words.size == run_size * @columns.size
+  claim @words.size == run_size * @columns.size
 
 pub fn Cells.new() -> Cells { Cells {} }
 

@@ -41,8 +41,9 @@ pub fn History.new(limits: Limits) -> History {
 }
 
 pub fn History.restart(edit self, tick: Tick) {
-  @timeline = Timeline { first_tick: tick, start_sum: @sum() }
-  @starts = Deque.of([@change_count()])
+  (sum, start) = (@sum(), @change_count())
+  @timeline = Timeline { first_tick: tick, start_sum: sum }
+  @starts = Deque.of([start])
   @log.seal(@oldest_change())
 }
 
@@ -75,9 +76,9 @@ pub fn History.sum(self) -> u64 { @latest.sum() }
 
 // Returns the tick's sum.
 pub fn History.end_tick(edit self) -> u64 {
-  sum = @latest.settle()
+  (sum, start) = (@latest.settle(), @change_count())
   if @timeline.sums.size == @max_ticks { @starts.pop_front() }
-  @starts.push_back(@change_count())
+  @starts.push_back(start)
   @timeline.push(sum, @max_ticks)
   @log.seal(@oldest_change())
   sum

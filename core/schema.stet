@@ -27,7 +27,7 @@ pub type Schema {
   internal readonly kinds: Map<u64, KindInfo>,
   internal fields: Map<u64, FieldInfo>,
 }
-  tested claim every kind, info in @kinds {
+  claim every kind, info in @kinds {
     info.columns[0].salt == 0 and every position, column in info.columns {
       column.kind == kind and column.offset == position * cells.run_size
     }

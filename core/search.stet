@@ -56,7 +56,18 @@ pub fn Search.opening(self) -> List<u8> { bytes.encode(Message.sums(@schema.fing
 
 // Takes the peer's next message. One that's refused leaves the search as it was.
 pub fn Search.receive(edit self, message: [u8]) -> Progress fails SearchError {
-  tested claim never panics
+  // The exceptions read our own history back. All that they get from the message is a tick.
+  claim never panics except [
+    Archive.into_changes,
+    archive.Flips.replay,
+    archive.play,
+    page.Page.batch_count,
+    page.Page.replay,
+    page.unpack,
+    snapshot.Snapshot.column_at,
+    snapshot.Snapshot.flip,
+  ]
+
   claim if fails { identical(self, old self) }
   claim identical(@ours, old @ours)
   claim if succeeds and result is :done(found) { is_right(found, @ours, @theirs) }

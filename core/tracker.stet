@@ -12,6 +12,7 @@ import ./zobrist
 // Names an object by its kind and id. The row only saves a lookup, and is checked before it's used,
 // so an Object that's kept too long can't change whatever has taken its place.
 pub type Object { pub readonly id: Int, tag: u64, row: Size }
+  tested claim @tag != vacancy_mark(@row)
 
 fn Object.kind(self) -> u64 { @tag ^ zobrist.hash_id(@id) }
 
@@ -160,6 +161,8 @@ inline fn write(edit world: Cells, edit past: History, object: Object, column: C
 
 // The history may need room, and the object may be gone or have been spawned again in another row.
 fn Tracker.set_slowly(edit self, object: Object, column: Column, value: u64) fails TrackerError {
+  require column.offset > 0
+
   row = if @cells.has(object.row, object.tag, column) {
     object.row
   } else {

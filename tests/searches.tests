@@ -127,6 +127,17 @@ test "groups and changes that have a flipped bit are refused" {
   }
 }
 
+test "sums that have a flipped bit don't make a search panic, or blame anything" {
+  [one, other] = split_in_tick_1(new_game(), [:fuel(0, 2)], [:toggle_trailer(0)], ticks: 3)
+  opening = other.search().opening()
+  for bit in 0..8 * opening.size {
+    var damaged = copy opening, ours = one.search()
+    damaged[bit / 8] ^= u8(1) << (bit % 8)
+    progress = ours.receive(damaged) catch _ { continue }
+    expect progress is :send(_) | :done(:predates_history(1..=3) | :no_shared_ticks)
+  }
+}
+
 test "a peer with another schema is refused" {
   var newer = new_game()
   _ = newer.schema.field<Int>(newer.truck, "gear")
