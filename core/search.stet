@@ -24,7 +24,7 @@ type Stage =
   | awaiting_changes(Int, Delta)
   | finished
 
-// It has its own copy of the history, so the game can go on while the messages travel.
+// It keeps the history as it was at the start, so the game can go on while the messages travel.
 pub type Search { schema: Schema, ours: Timeline, theirs: Timeline, stage: Stage }
   claim if @stage is :awaiting_groups(tick, _) | :awaiting_changes(tick, _) {
     is_split(:began_in(tick), @ours, @theirs)
