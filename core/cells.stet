@@ -13,6 +13,10 @@ import ./zobrist
 
 pub const run_size = 512
 
+// A label is the column's salt and then its offset. One word for both would let a field from
+// another schema be taken for one of ours, and be hashed under the wrong key.
+pub const label_size = 2
+
 // A tag is the key of the fact that an object exists, which is hashed as a field that holds 1.
 pub fn tag_of(kind: u64, id: Int) -> u64 { zobrist.key_of(zobrist.hash_id(id), kind) }
 
@@ -41,11 +45,9 @@ pub fn Column.code(self) -> u64 { @kind ^ @salt }
 
 pub fn Column.key(self, tag: u64) -> u64 { tag ^ @salt }
 
-fn Column.label(self) -> u64 { @salt +% u64(@offset) }
-
 // There's a column for each run.
 pub type Cells { pub readonly words: List<u64> = [], pub readonly columns: List<Column> = [] }
-  claim @words.size == run_size * @columns.size
+  where words.size == run_size * columns.size
 
 pub fn Cells.new() -> Cells { Cells {} }
 
@@ -54,12 +56,13 @@ pub fn Cells.add_block(edit self, columns: [Column]) -> List<Size> {
   first = @words.size
   for column in columns {
     @columns.push(column)
-    @words.push(column.label())
-    @words.grow_by(run_size - 1, 0)
+    @words.push(column.salt)
+    @words.push(u64(column.offset))
+    @words.grow_by(run_size - label_size, 0)
   }
 
   var rows = List<Size>()
-  for row in reverse first + 1..first + run_size {
+  for row in reverse first + label_size..first + run_size {
     @words[row] = vacancy_mark(row)
     rows.push(row)
   }
@@ -72,7 +75,11 @@ pub fn Cells.add_block(edit self, columns: [Column]) -> List<Size> {
 // that's what shows that the row holds a tag and not a value.
 pub inline fn Cells.has(self, row: Size, tag: u64, column: Column) -> Bool {
   at = row + column.offset
-  at < @words.size and @words[at & ~(run_size - 1)] == column.label() and @words[row] == tag
+  label = at & ~(run_size - 1)
+  at < @words.size
+    and @words[label] == column.salt
+    and @words[label + 1] == u64(column.offset)
+    and @words[row] == tag
 }
 
 // Stores a value or a tag, and returns the one that it replaced.
@@ -81,7 +88,7 @@ pub inline fn Cells.write(edit self, at: Int, word: u64) -> u64 { replace(edit @
 pub fn Cells.sum_from_scratch(self) -> u64 {
   var sum: u64 = 0
   for run, column in @columns {
-    for at in run * run_size + 1..(run + 1) * run_size {
+    for at in run * run_size + label_size..(run + 1) * run_size {
       row = at - column.offset
       if @words[row] == vacancy_mark(row) { continue }
       sum = sum +% zobrist.hash(column.key(@words[row]), if at == row { 1 } else { @words[at] })

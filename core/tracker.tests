@@ -7,7 +7,8 @@ fn trucks() -> (Tracker, Kind, Field<u64>) {
 
 test "an object whose tag is the mark of a vacant row is given another row" {
   var (tracker, truck, plate) = trucks()
-  object = tracker.spawn(truck, cells.id_of(truck.code, vacancy_mark(each(1, 2))))
+  object =
+    tracker.spawn(truck, cells.id_of(truck.code, vacancy_mark(cells.label_size + each(0, 1))))
   expect tracker.checksum() == tracker.checksum_from_scratch()
   tracker.despawn(object)
   expect tracker.set(object, plate, 1) fails :not_spawned(_)
@@ -20,4 +21,18 @@ test "a value that looks like an object's tag isn't taken for one" {
   stranger = Object { id: -1, tag: tag_of(truck.code, -1), row: host.row + plate.column.offset }
   tracker.set(host, plate, stranger.tag)
   expect tracker.set(stranger, plate, 1) fails :not_spawned(-1)
+}
+
+test "a field from another schema isn't taken for one whose salt and offset add up to the same" {
+  var declared = Schema.new()
+  (sign, truck) = (declared.kind("sign"), declared.kind("truck"))
+  plate = declared.field<u64>(truck, "plate")
+  var tracker = Tracker(declared, Limits { changes: 10 })
+  (post, _) = (tracker.spawn(sign, 1), tracker.spawn(truck, 1))
+
+  // Two runs after the signs' tags come the trucks' plates.
+  salt = plate.column.salt -% u64(cells.run_size)
+  height = Field<u64> { column: Column { kind: sign.code, salt, offset: 2 * cells.run_size } }
+  expect tracker.set(post, height, 3) fails :not_in_schema
+  expect tracker.checksum() == tracker.checksum_from_scratch()
 }
