@@ -19,6 +19,7 @@
 - A split that later heals is still the one that's reported, if it's the earliest retained.
 - A spawn takes one change in the history, and a despawn takes one more than the object's fields that aren't 0. Setting a field to the value that it has takes none.
 - A checksum depends on the names and types of the kinds and fields, and not on the order they're declared in. A search with a peer whose schema has another fingerprint is refused.
+- A kind or a field whose hash collides with an earlier one's is refused as `:duplicate_name`.
 - Each kind has its own ids. An Object stands for its kind and id: `set` and `despawn` refuse it after a despawn, and accept it again if that id is spawned again.
 - Setting a cosmetic field is never refused, even on an object that's gone.
 - A report's differences are sorted by kind, id and field. An object that only one player has is listed without its fields.

@@ -25,12 +25,24 @@ pub data KindInfo {
 
 pub type Schema {
   internal readonly kinds: Map<u64, KindInfo>,
-  internal fields: Map<u64, FieldInfo>,
+  internal readonly fields: Map<u64, FieldInfo>,
+  // The column that has each code, and the kind whose field has each salt. Messages tell columns
+  // apart by the one and labels by the other, so a name whose hash would repeat either is refused.
+  internal readonly columns: Map<u64, Column>,
+  internal readonly salts: Map<u64, u64>,
 }
   claim every kind, info in @kinds {
     info.columns[0].salt == 0 and every position, column in info.columns {
-      column.kind == kind and column.offset == position * cells.run_size
+      column.kind == kind
+        and column.offset == position * cells.run_size
+        and @columns.get(column.code()) == column
+        and (position == 0 or @salts.get(column.salt) == kind)
     }
+  }
+  claim every code, column in @columns {
+    column.code() == code
+      and @kinds.get(column.kind) is some(info)
+      and info.columns.get(column.offset / cells.run_size) == column
   }
 
 pub type SchemaError = duplicate_name(Text) | foreign_kind
@@ -44,13 +56,17 @@ pub SchemaError is Shown {
   }
 }
 
-pub fn Schema.new() -> Schema { Schema { kinds: Map(), fields: Map() } }
+pub fn Schema.new() -> Schema {
+  Schema { kinds: Map(), fields: Map(), columns: Map(), salts: Map() }
+}
 
 // Declares a kind of object, such as "truck".
 pub fn Schema.kind(edit self, name: Str) -> Kind fails SchemaError {
   code = xxh.xxh64(name)
-  if @kinds.has(code) { fail :duplicate_name(name) }
-  @kinds[code] = KindInfo { name, columns: [Column(code, code, 0)], field_names: Set() }
+  if @columns.has(code) { fail :duplicate_name(name) }
+  tags = Column(code, code, 0)
+  @kinds[code] = KindInfo { name, columns: [tags], field_names: Set() }
+  @columns[code] = tags
   Kind { code }
 }
 
@@ -58,11 +74,13 @@ pub fn Schema.kind(edit self, name: Str) -> Kind fails SchemaError {
 pub fn Schema.field<T: Value>(edit self, kind: Kind, name: Str) -> Field<T> fails SchemaError {
   claim if succeeds { not result.is_cosmetic() }
 
-  @reserve_name(kind, name)
+  info = @kinds.get(kind.code) else fail :foreign_kind
   code = xxh.xxh64("{name}: {T.format.name}", seed: kind.code)
-  edit columns = @kinds[kind.code].columns
-  column = Column(kind.code, code, columns.size)
-  columns.push(column)
+  column = Column(kind.code, code, info.columns.size)
+  if @columns.has(code) or @salts.has(column.salt) { fail :duplicate_name("{info.name}.{name}") }
+
+  @reserve_name(kind, name)
+  @add_column(column)
   @fields[code] = FieldInfo { kind: kind.code, name, format: T.format }
   Field { column }
 }
@@ -82,6 +100,16 @@ fn Schema.reserve_name(edit self, kind: Kind, name: Str) fails SchemaError {
   edit info = @kinds.get(kind.code) else fail :foreign_kind
   if info.field_names.has(name) { fail :duplicate_name("{info.name}.{name}") }
   info.field_names.add(name)
+}
+
+fn Schema.add_column(edit self, column: Column) {
+  proved require not @columns.has(column.code()) and not @salts.has(column.salt)
+  proved require @kinds.get(column.kind) is some(info)
+    and column.offset == info.columns.size * cells.run_size
+
+  @kinds[column.kind].columns.push(column)
+  @columns[column.code()] = column
+  @salts[column.salt] = column.kind
 }
 
 // A hash of the kinds and of the fields that aren't cosmetic. Players can only compare their

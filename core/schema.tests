@@ -33,3 +33,15 @@ test "a kind from another schema is refused" {
   var ships = Schema.new(), trucks = truck_with([])
   expect trucks.field<Int>(ships.kind("ship"), "draft") fails :foreign_kind
 }
+
+// These names were found by running xxh64 backward.
+test "a name whose hash collides with another's is refused" {
+  var schema = truck_with(["fuel"])
+  (truck, trailer) = (Kind { code: xxh.xxh64("truck") }, schema.kind("trailer"))
+
+  // The first two have the code of fuel, the third that of truck, and the last the salt of fuel.
+  expect schema.kind("f0006118Aq1zt3UE") fails :duplicate_name(_)
+  expect schema.field<Int>(truck, "f0183248JMqna4bc") fails :duplicate_name(_)
+  expect schema.field<Int>(trailer, "f0033292GleXCmXY") fails :duplicate_name(_)
+  expect schema.field<Int>(trailer, "f0052347gNaH9xpI") fails :duplicate_name(_)
+}
