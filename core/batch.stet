@@ -4,6 +4,8 @@
 // times faster for eight changes at once, so they wait here until there's a batch of them. The
 // batch has a fixed size, so a change and a look at the sum both still take constant time.
 
+part proofs/batch
+
 import splitmix
 import ./zobrist
 
@@ -26,24 +28,41 @@ pub type Batch {
 }
   claim @hashed <= @count
 
-pub fn Batch.new() -> Batch { Batch {} }
+// The sum after all the changes, whether or not they've been hashed yet.
+pub spec fn Batch.total(self) -> u64 {
+  opaque
+
+  @hashed_sum +% plain_effect(@inputs[@hashed..@count], @bits[@hashed..@count])
+}
+
+pub fn Batch.new() -> Batch {
+  claim result.count == 0 and result.total() == 0
+
+  Batch {}
+}
 
 pub fn Batch.is_full(self) -> Bool { @count == batch_size }
 
 // Adds a change, unless the value stayed the same. That's hard to predict, so it takes no branch.
 pub inline fn Batch.push(edit self, at: Size, key: u64, before: u64, after: u64) {
   require not @is_full()
+  claim @total() == (old self).total() -% zobrist.hash(key, before) +% zobrist.hash(key, after)
 
+  spec was = self
   (slot, bits) = (@count, before ^ after)
   @cells[slot] = u64(at)
   @bits[slot] = bits
   @inputs[slot] = key ^ before
   @count = slot + 1 - Int(bits < 1)
+  prove @inputs[@hashed..slot] == was.inputs[@hashed..slot]
+  prove @bits[@hashed..slot] == was.bits[@hashed..slot]
+  proof effect_of_change(key, before, after)
 }
 
 // Adds a change whose effect on the sum doesn't follow from its bits.
 pub fn Batch.push_with_effect(edit self, flip: Flip, effect: u64) {
   require not @is_full()
+  claim @total() == (old self).total() +% effect
 
   @push(flip.at, key: 0, before: 0, after: flip.bits)
   @hashed_sum = @hashed_sum +% effect -% zobrist.hash(0, flip.bits)
@@ -52,11 +71,15 @@ pub fn Batch.push_with_effect(edit self, flip: Flip, effect: u64) {
 pub fn Batch.flip(self, slot: Size) -> Flip { Flip { at: Int(@cells[slot]), bits: @bits[slot] } }
 
 pub fn Batch.sum(self) -> u64 {
+  claim result == @total()
+
   @hashed_sum +% effect_of(@inputs[@hashed..@count], @bits[@hashed..@count])
 }
 
 // Returns the sum, and keeps it so that these changes needn't be hashed again.
 pub fn Batch.settle(edit self) -> u64 {
+  claim result == @total() and @total() == (old self).total()
+
   @hashed_sum = @sum()
   @hashed = @count
   @hashed_sum
@@ -64,16 +87,23 @@ pub fn Batch.settle(edit self) -> u64 {
 
 // Forgets the changes, and keeps their sum.
 pub fn Batch.clear(edit self) {
+  claim @count == 0 and @total() == (old self).total()
+
   @hashed_sum = @sum()
   (@hashed, @count) = (0, 0)
 }
 
 simd fn effect_of(inputs: [u64], bits: [u64]) -> u64 {
   require inputs.size == bits.size
+  claim result == plain_effect(inputs, bits)
 
   var sums = [u64(0); 8], at: Size = 0
   while at + 8 <= inputs.size {
+    invariant at <= inputs.size and wrapped_sum(sums) == plain_effect(inputs[..at], bits[..at])
+
     for k in 0..8 {
+      invariant wrapped_sum(sums) == plain_effect(inputs[..at + k], bits[..at + k])
+
       sums[k] = sums[k] +% effect_of_one(inputs[at + k], bits[at + k])
     }
 
@@ -81,8 +111,18 @@ simd fn effect_of(inputs: [u64], bits: [u64]) -> u64 {
   }
 
   var sum: u64 = 0
-  for k in 0..8 { sum = sum +% sums[k] }
-  for k in at..inputs.size { sum = sum +% effect_of_one(inputs[k], bits[k]) }
+  for k in 0..8 {
+    invariant sum == wrapped_sum(sums[..k])
+
+    sum = sum +% sums[k]
+  }
+
+  for k in at..inputs.size {
+    invariant sum == plain_effect(inputs[..k], bits[..k])
+
+    sum = sum +% effect_of_one(inputs[k], bits[k])
+  }
+
   sum
 }
 
