@@ -9,6 +9,8 @@
 // An object's row is the position of its tag, and its value for a field is at that plus the
 // column's offset. The tag says which object has the row, and the label which column has the run.
 
+part proofs/cells
+
 import ./zobrist
 
 pub const run_size = 512
@@ -18,7 +20,11 @@ pub const run_size = 512
 pub const label_size = 2
 
 // A tag is the key of the fact that an object exists, which is hashed as a field that holds 1.
-pub fn tag_of(kind: u64, id: Int) -> u64 { zobrist.key_of(zobrist.hash_id(id), kind) }
+pub fn tag_of(kind: u64, id: Int) -> u64 {
+  claim id_of(kind, result) == id
+
+  zobrist.key_of(zobrist.hash_id(id), kind)
+}
 
 pub fn id_of(kind: u64, tag: u64) -> Int { zobrist.unhash_id(tag ^ kind) }
 
@@ -48,25 +54,119 @@ pub fn Column.key(self, tag: u64) -> u64 { tag ^ @salt }
 // There's a column for each run.
 pub type Cells { pub readonly words: List<u64> = [], pub readonly columns: List<Column> = [] }
   where words.size == run_size * columns.size
+  claim every run, column in @columns {
+    @words[run * run_size] == column.salt and @words[run * run_size + 1] == column.offset
+  }
+  // A run's offset leads back to the tags of its own kind.
+  claim every run, column in @columns {
+    column.position() <= run
+      and @columns[run - column.position()].offset == 0
+      and @columns[run - column.position()].kind == column.kind
+  }
+  // The fields of a vacant row are 0, ready for its next object.
+  claim every at in 0..@words.size {
+    if @is_field(at) and @is_vacant(@row_of(at)) { @words[at] == 0 }
+  }
 
-pub fn Cells.new() -> Cells { Cells {} }
+pub spec fn Column.position(self) -> Int { @offset / run_size }
+
+pub spec fn Cells.is_cell(self, at: Int) -> Bool {
+  0 <= at < @words.size and at % run_size >= label_size
+}
+
+pub spec fn Cells.is_row(self, at: Int) -> Bool { @is_cell(at) and @column_at(at).offset == 0 }
+
+pub spec fn Cells.is_field(self, at: Int) -> Bool { @is_cell(at) and @column_at(at).offset > 0 }
+
+pub spec fn Cells.is_vacant(self, row: Int) -> Bool { @is_cell(row) and @words[row] == row }
+
+pub spec fn Cells.column_at(self, at: Int) -> Column {
+  require 0 <= at < @words.size
+
+  @columns[at / run_size]
+}
+
+pub spec fn Cells.row_of(self, at: Int) -> Int {
+  require 0 <= at < @words.size
+
+  at - @column_at(at).offset
+}
+
+// Whether all the fields in a row are 0.
+pub spec fn Cells.is_blank(self, row: Int) -> Bool {
+  every at in 0..@words.size {
+    if @is_field(at) and @row_of(at) == row { @words[at] == 0 }
+  }
+}
+
+// What one cell adds to the checksum.
+pub spec fn Cells.hash_at(self, at: Int) -> u64 {
+  if not @is_cell(at) or @is_vacant(@row_of(at)) { return 0 }
+  zobrist.hash(@column_at(at).key(@words[@row_of(at)]), if @is_row(at) { 1 } else { @words[at] })
+}
+
+// The checksum of the world.
+pub spec fn Cells.total(self) -> u64 {
+  opaque
+
+  u64(@sum_below(@words.size).floor_mod(1 << 64))
+}
+
+pub fn Cells.new() -> Cells {
+  claim result.words.is_empty() and result.total() == 0
+
+  Cells {}
+}
 
 // Adds a block with the given columns, and returns its rows, the last one first.
 pub fn Cells.add_block(edit self, columns: [Column]) -> List<Size> {
-  first = @words.size
-  for column in columns {
+  spec first = old @words.size
+  proved require columns.size > 0 and every position, column in columns {
+    column.offset == position * run_size and column.kind == columns[0].kind
+  }
+
+  claim @columns == old @columns + columns and @total() == (old self).total()
+  claim every at in 0..first { @words[at] == (old @words)[at] }
+  claim every at in first..@words.size {
+    if @is_cell(at) { @is_vacant(@row_of(at)) }
+  }
+
+  claim result.size == run_size - label_size
+  claim every k, row in result { row == first + run_size - 1 - k }
+
+  spec was = self
+  start = @words.size
+  for position, column in columns {
+    invariant @columns == was.columns + columns[..position]
+    invariant every at in 0..start { @words[at] == was.words[at] }
+    invariant every run in was.columns.size..@columns.size {
+      @words[run * run_size] == @columns[run].salt
+        and @words[run * run_size + 1] == @columns[run].offset
+    }
+
+    invariant every at in start..@words.size { at % run_size < label_size or @words[at] == 0 }
+
     @columns.push(column)
     @words.push(column.salt)
     @words.push(u64(column.offset))
     @words.grow_by(run_size - label_size, 0)
   }
 
+  spec blank = @words
   var rows = List<Size>()
-  for row in reverse first + label_size..first + run_size {
+  for row in reverse start + label_size..start + run_size {
+    invariant @words.size == blank.size and every at in 0..blank.size {
+      @words[at] == if row <= at < start + run_size { u64(at) } else { blank[at] }
+    }
+
+    invariant rows.size == start + run_size - row
+    invariant every k, each in rows { each == start + run_size - 1 - k }
+
     @words[row] = vacancy_mark(row)
     rows.push(row)
   }
 
+  proof vacant_rows_add_nothing(was, self)
   rows
 }
 
@@ -74,6 +174,14 @@ pub fn Cells.add_block(edit self, columns: [Column]) -> List<Size> {
 // from another tracker and the column from another schema. The label is checked first, since
 // that's what shows that the row holds a tag and not a value.
 pub inline fn Cells.has(self, row: Size, tag: u64, column: Column) -> Bool {
+  claim if row % run_size >= label_size {
+    result
+      == (@is_cell(row + column.offset)
+        and @column_at(row + column.offset).salt == column.salt
+        and @column_at(row + column.offset).offset == column.offset
+        and @words[row] == tag)
+  }
+
   at = row + column.offset
   label = at & ~(run_size - 1)
   at < @words.size
@@ -82,13 +190,31 @@ pub inline fn Cells.has(self, row: Size, tag: u64, column: Column) -> Bool {
     and @words[row] == tag
 }
 
-// Stores a value or a tag, and returns the one that it replaced.
-pub inline fn Cells.write(edit self, at: Int, word: u64) -> u64 { replace(edit @words[at], word) }
+// Stores a value or a tag, and returns the one that it replaced. A tag can only change while its
+// fields are 0, since their keys come from it.
+pub inline fn Cells.write(edit self, at: Int, word: u64) -> u64 {
+  proved require @is_cell(at)
+    and if @is_row(at) { @is_blank(at) } else { not @is_vacant(@row_of(at)) }
+  claim result == (old @words)[at] and @words == (old @words).with_item_at(at, word)
+  claim @columns == old @columns
+  claim @total() == (old self).total() -% (old self).hash_at(at) +% @hash_at(at)
+
+  spec was = self
+  before = replace(edit @words[at], word)
+  proof one_hash_changes(was, self, at)
+  before
+}
 
 pub fn Cells.sum_from_scratch(self) -> u64 {
+  claim result == @total()
+
   var sum: u64 = 0
   for run, column in @columns {
+    invariant sum == @sum_below(run * run_size).floor_mod(1 << 64)
+
     for at in run * run_size + label_size..(run + 1) * run_size {
+      invariant sum == @sum_below(at).floor_mod(1 << 64)
+
       row = at - column.offset
       if @words[row] == vacancy_mark(row) { continue }
       sum = sum +% zobrist.hash(column.key(@words[row]), if at == row { 1 } else { @words[at] })

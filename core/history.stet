@@ -5,6 +5,7 @@ import ./batch { Batch, Flip }
 import ./cells { Cells }
 import ./change_log { ChangeLog }
 import ./timeline { Tick, Timeline }
+import ./zobrist
 
 pub type Limit = Size where it >= 1
 
@@ -27,9 +28,15 @@ pub type History {
   starts: Deque<Int>,
 }
   claim @timeline.sums.size <= @max_ticks and @starts.size == @timeline.sums.size + 1
+  claim every pub method except [record, record_tag] { @total() == (old self).total() }
+
+// The checksum that all the recorded changes add up to.
+pub spec fn History.total(self) -> u64 { @latest.total() }
 
 // Starts at tick 0, with an empty world.
 pub fn History.new(limits: Limits) -> History {
+  claim result.total() == 0 and result.max_ticks == limits.ticks
+
   History {
     timeline: Timeline { first_tick: 0, start_sum: 0 },
     max_ticks: limits.ticks,
@@ -61,21 +68,30 @@ pub fn History.make_room(edit self) {
 // Records that a field was set. That takes no room if its value stayed the same.
 pub inline fn History.record(edit self, at: Size, key: u64, before: u64, after: u64) {
   require @has_room()
+  claim @total() == (old self).total() -% zobrist.hash(key, before) +% zobrist.hash(key, after)
 
   @latest.push(at, key, before, after)
 }
 
 // Records a spawn or a despawn.
 pub fn History.record_tag(edit self, flip: Flip, effect: u64) {
+  claim @total() == (old self).total() +% effect
+
   @make_room()
   @latest.push_with_effect(flip, effect)
 }
 
 // The checksum of the world, after all the changes that have been recorded.
-pub fn History.sum(self) -> u64 { @latest.sum() }
+pub fn History.sum(self) -> u64 {
+  claim result == @total()
+
+  @latest.sum()
+}
 
 // Returns the tick's sum.
 pub fn History.end_tick(edit self) -> u64 {
+  claim result == @total()
+
   (sum, start) = (@latest.settle(), @change_count())
   if @timeline.sums.size == @max_ticks { @starts.pop_front() }
   @starts.push_back(start)

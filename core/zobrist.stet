@@ -4,9 +4,16 @@
 // depend on their order. Adding is used and not XOR, under which a mistake that's made twice would
 // cancel out.
 
+part proofs/zobrist
+
 import splitmix
 
-pub fn hash_id(id: Int) -> u64 { splitmix.mix(u64.wrap(id)) }
+pub fn hash_id(id: Int) -> u64 {
+  claim unhash_id(result) == id
+
+  proof mix_is_undone(u64.wrap(id))
+  splitmix.mix(u64.wrap(id))
+}
 
 // The inverse of hash_id. It undoes each step of SplitMix64, whose multipliers have these inverses.
 pub fn unhash_id(id_hash: u64) -> Int {
