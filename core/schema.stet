@@ -44,6 +44,9 @@ pub type Schema {
       and @kinds.get(column.kind) is some(info)
       and info.columns.get(column.offset / cells.run_size) == column
   }
+  claim every method {
+    every code, column in old @columns { @columns.get(code) == column }
+  }
 
 pub type SchemaError = duplicate_name(Text) | foreign_kind
 
@@ -62,6 +65,8 @@ pub fn Schema.new() -> Schema {
 
 // Declares a kind of object, such as "truck".
 pub fn Schema.kind(edit self, name: Str) -> Kind fails SchemaError {
+  claim if succeeds { @kinds.has(result.code) }
+
   code = xxh.xxh64(name)
   if @columns.has(code) { fail :duplicate_name(name) }
   tags = Column(code, code, 0)
@@ -72,7 +77,11 @@ pub fn Schema.kind(edit self, name: Str) -> Kind fails SchemaError {
 
 // Declares a field that all players have to agree on. It starts as 0 or false in each object.
 pub fn Schema.field<T: Value>(edit self, kind: Kind, name: Str) -> Field<T> fails SchemaError {
-  claim if succeeds { not result.is_cosmetic() }
+  claim if succeeds { not result.is_cosmetic() and result.column.kind == kind.code }
+  claim if succeeds {
+    not (old @columns).has(result.column.code())
+      and @columns.get(result.column.code()) == result.column
+  }
 
   info = @kinds.get(kind.code) else fail :foreign_kind
   code = xxh.xxh64("{name}: {T.format.name}", seed: kind.code)

@@ -2,6 +2,7 @@
 
 import ./batch { Flip }
 import ./cells { Cells, Column, label_size, run_size, tag_of, vacancy_mark }
+import ./deltas { Place }
 import ./history { History, Limits }
 import ./schema { Field, Kind, Schema }
 import ./search { Search }
@@ -17,9 +18,22 @@ pub type Object { pub readonly id: Int, tag: u64, row: Size }
 
 fn Object.kind(self) -> u64 { @tag ^ zobrist.hash_id(@id) }
 
+spec fn Object.place(self, column: Column) -> Place { Place { id: @id, field: column.code() } }
+
+spec fn Object.owns(self, place: Place, declared: Schema) -> Bool {
+  place.id == @id and declared.columns.get(place.field) is some(column) and column.kind == @kind()
+}
+
 pub type Tracker { world: World, history: History }
   // The running checksum always equals one computed from scratch.
   claim @history.total() == @world.cells.total()
+
+spec fn Tracker.has(self, kind: u64, id: Int) -> Bool { @world.row_of(kind, id) is not none }
+
+// Whether the column is one of the schema's, and is for this kind of object.
+spec fn Tracker.accepts(self, object: Object, column: Column) -> Bool {
+  column.kind == object.kind() and @world.schema.columns.get(column.code()) == column
+}
 
 pub type TrackerError = already_spawned(Int) | not_spawned(Int) | wrong_kind | not_in_schema
 
@@ -37,6 +51,8 @@ pub TrackerError is Shown {
 // Starts at tick 0, with an empty world.
 pub fn Tracker.new(take schema: Schema, limits: Limits = Limits {}) -> Tracker {
   claim result.history.max_ticks == limits.ticks
+  claim identical(result.world.schema, schema)
+    and every place: Place { result.world.value(place) == 0 }
 
   Tracker { world: World(schema), history: History(limits) }
 }
@@ -54,6 +70,15 @@ pub fn Tracker.checksum_from_scratch(self) -> u64 { @world.cells.sum_from_scratc
 // Adds an object whose fields are all 0 or false. All players have to give it the same id. Each
 // kind has its own ids.
 pub fn Tracker.spawn(edit self, kind: Kind, id: Int) -> Object fails TrackerError {
+  claim succeeds == (@world.schema.kinds.has(kind.code) and not (old self).has(kind.code, id))
+  claim if succeeds {
+    result.id == id and result.kind() == kind.code and @has(kind.code, id)
+  }
+
+  claim if succeeds {
+    (old @world).becomes(@world, Place { id, field: kind.code }, 1)
+  }
+
   claim if fails { identical(self, old self) }
 
   if not @world.schema.kinds.has(kind.code) { fail :not_in_schema }
@@ -68,6 +93,12 @@ pub fn Tracker.spawn(edit self, kind: Kind, id: Int) -> Object fails TrackerErro
 
 // Removes an object, with all its fields.
 pub fn Tracker.despawn(edit self, object: Object) fails TrackerError {
+  claim succeeds == (old self).has(object.kind(), object.id)
+  claim not @has(object.kind(), object.id) and identical(@world.schema, old @world.schema)
+  claim every place: Place {
+    object.owns(place, @world.schema) or @world.value(place) == (old @world).value(place)
+  }
+
   claim if fails { identical(self, old self) }
 
   (row, kind) = (@row_of(object), object.kind())
@@ -79,6 +110,9 @@ pub fn Tracker.despawn(edit self, object: Object) fails TrackerError {
 
 // Looks up an object that has been spawned. Keeping the Object is faster.
 pub fn Tracker.find(self, kind: Kind, id: Int) -> Object? {
+  claim (result is not none) == @has(kind.code, id)
+  claim if result is some(object) { object.id == id and object.kind() == kind.code }
+
   Object { id, tag: tag_of(kind.code, id), row: try @world.row_of(kind.code, id) }
 }
 
@@ -86,6 +120,13 @@ pub fn Tracker.find(self, kind: Kind, id: Int) -> Object? {
 pub inline fn Tracker.set<T: Value>(edit self, object: Object, field: Field<T>, value: T)
     fails TrackerError {
   claim never allocates
+
+  // A valid value is accepted, and stored under its object and field. Nothing else changes.
+  claim if not field.is_cosmetic() and (old self).accepts(object, field.column) {
+    succeeds == (old self).has(object.kind(), object.id)
+      and (fails or (old @world).becomes(@world, object.place(field.column), value.to_word()))
+  }
+
   claim if field.is_cosmetic() { succeeds and identical(self, old self) }
   claim if fails { identical(self, old self) }
 
@@ -129,6 +170,7 @@ inline fn write(edit now: World, edit past: History, object: Object, column: Col
   claim unhashed(now, past) == unhashed(old now, old past)
   claim now.cells.words == (old now.cells.words).with_item_at(object.row + column.offset, value)
   claim now.keeps_objects(old now)
+  claim (old now).becomes(now, (old now).place_at(object.row + column.offset), value)
 
   at = object.row + column.offset
   past.record(at, column.key(object.tag), before: now.write(at, value), after: value)
@@ -139,6 +181,9 @@ fn clear_fields(edit now: World, edit past: History, object: Object) {
   proved require now.cells.column_at(object.row).kind == object.kind()
   claim unhashed(now, past) == unhashed(old now, old past)
   claim now.keeps_objects(old now) and now.cells.is_blank(object.row)
+  claim every place: Place {
+    object.owns(place, now.schema) or now.value(place) == (old now).value(place)
+  }
 
   spec was = now
   proof row_has_cells(was, object.row)
@@ -146,10 +191,14 @@ fn clear_fields(edit now: World, edit past: History, object: Object) {
     invariant now.keeps_objects(was) and now.cells.words[object.row] == object.tag
     invariant every done in 1..position { now.cells.words[object.row + done * run_size] == 0 }
     invariant unhashed(now, past) == unhashed(was, old past)
+    invariant every place: Place {
+      object.owns(place, was.schema) or now.value(place) == was.value(place)
+    }
 
     column = copy now.cells.columns[object.row / run_size + position]
     prove was.cells.is_field(object.row + position * run_size)
     prove column.offset == position * run_size
+    proof field_is_found(now, object, column)
     past.make_room()
     write(edit now, edit past, object, column, 0)
   }
@@ -170,8 +219,14 @@ spec fn Object.has_field(self, stored: Cells, column: Column) -> Bool {
 inline fn Tracker.set_word(edit self, object: Object, column: Column, value: u64)
     fails TrackerError {
   proved require column.offset > 0
+  claim if (old self).accepts(object, column) {
+    succeeds == (old self).has(object.kind(), object.id)
+      and (fails or (old @world).becomes(@world, object.place(column), value))
+  }
+
   claim if fails { identical(self, old self) }
 
+  proof field_is_found(@world, object, column)
   if @world.cells.has(object.row, object.tag, column) and @history.has_room() {
     write(edit @world, edit @history, object, column, value)
   } else {
@@ -182,19 +237,34 @@ inline fn Tracker.set_word(edit self, object: Object, column: Column, value: u64
 // The history may need room, and the object may be gone or have been spawned again in another row.
 fn Tracker.set_slowly(edit self, object: Object, column: Column, value: u64) fails TrackerError {
   require column.offset > 0
+  claim if (old self).accepts(object, column) {
+    succeeds == (old self).has(object.kind(), object.id)
+      and (fails or (old @world).becomes(@world, object.place(column), value))
+  }
+
   claim if fails { identical(self, old self) }
 
+  proof field_is_found(@world, object, column)
   row = if @world.cells.has(object.row, object.tag, column) {
     object.row
   } else {
     @look_up(object, column)
   }
 
+  proof field_is_found(@world, Object { ..object, row }, column)
   @history.make_room()
   write(edit @world, edit @history, Object { ..object, row }, column, value)
 }
 
 fn Tracker.look_up(self, object: Object, column: Column) -> Size fails TrackerError {
+  claim if @accepts(object, column) { succeeds == @has(object.kind(), object.id) }
+  claim if succeeds {
+    @world.cells.is_row(result) and not @world.cells.is_vacant(result)
+  }
+
+  claim if succeeds { @world.cells.has(result, object.tag, column) }
+
+  proof place_has_cell(@world, object.place(column))
   if column.kind != object.kind() { fail :wrong_kind }
   row = @row_of(object)
   if not @world.cells.has(row, object.tag, column) { fail :not_in_schema }
@@ -214,4 +284,21 @@ fn Tracker.row_of(self, object: Object) -> Size fails TrackerError {
   if not @world.schema.kinds.has(object.kind()) { fail :not_in_schema }
   prove tag_of(object.kind(), object.id) == object.tag
   @world.row_of(object.kind(), object.id) else fail :not_spawned(object.id)
+}
+
+// A label and a tag that match are those of the right field and object.
+proof fn field_is_found(now: World, object: Object, column: Column) {
+  claim if object.has_field(now.cells, column)
+      and column.kind == object.kind()
+      and now.schema.columns.get(column.code()) == column {
+    now.place_at(object.row + column.offset) == object.place(column)
+      and now.row_of(object.kind(), object.id) == object.row
+  } by {
+    at = object.row + column.offset
+    cell_has_place(now, at)
+    prove now.schema.salts.get(column.salt) == column.kind
+    prove now.schema.salts.get(column.salt) == now.cells.column_at(at).kind
+    prove now.cells.column_at(at) == column
+    prove tag_of(object.kind(), object.id) == object.tag
+  }
 }

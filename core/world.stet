@@ -94,22 +94,30 @@ pub fn World.column_count(self, kind: u64) -> Size { @schema.kinds[kind].columns
 
 pub fn World.row_of(self, kind: u64, id: Int) -> Size? { try (try @rosters.get(kind)).rows.get(id) }
 
+pub fn World.has_room(self, kind: u64, id: Int) -> Bool {
+  tag = tag_of(kind, id)
+  @rosters.get(kind) is some(roster) and roster.vacant_rows.any(row => vacancy_mark(row) != tag)
+}
+
 // Sees that there's a vacant row for an object.
 pub fn World.make_room(edit self, kind: u64, id: Int) {
   proved require @schema.kinds.has(kind)
   claim identical(@schema, old @schema) and @cells.total() == (old @cells).total()
   claim every place: Place { @value(place) == (old self).value(place) }
+  claim @has_room(kind, id) and @row_of(kind, id) == (old self).row_of(kind, id)
 
-  if @rosters[kind].vacant_rows.any(row => vacancy_mark(row) != tag_of(kind, id)) { return }
+  if @has_room(kind, id) { return }
 
   spec was = self
   @rosters[kind].vacant_rows.append(@cells.add_block(@schema.kinds[kind].columns))
   proof no_value_changes(was, self)
+  spec (rows, kept) = (@rosters[kind].vacant_rows, was.rosters[kind].vacant_rows.size)
+  prove rows[kept] != rows[kept + 1]
 }
 
 // Gives a vacant row to an object, and returns it.
 pub fn World.add(edit self, kind: u64, id: Int) -> Size {
-  proved require @schema.kinds.has(kind) and @row_of(kind, id) is none
+  proved require @has_room(kind, id) and @row_of(kind, id) is none
   claim @row_of(kind, id) == result and (old @cells).is_vacant(result)
   claim @cells.words == (old @cells.words).with_item_at(result, tag_of(kind, id))
   claim @cells.columns == old @cells.columns
