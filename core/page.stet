@@ -28,7 +28,7 @@ pub type Page {
   shapes: List<Shape>,
   words: List<u64>,
   used: Size = 0,
-}
+} where shapes.size == words.size / batch_size
 
 pub fn Page.new(size: Size) -> Page {
   shapes = List.filled(size / batch_size, Shape { cell_width: 1, planes: 0 })
@@ -41,9 +41,9 @@ fn Page.batch_count(self) -> Int { (@end - @first) / batch_size }
 
 pub fn Page.clear(edit self) { (@first, @end, @used) = (0, 0, 0) }
 
-// A copy without the unused room.
+// A copy without the unused room. It may be cleared and filled again, with narrower batches.
 pub fn Page.trimmed(self) -> Page {
-  shapes = @shapes[..@batch_count()]
+  shapes = @shapes[..@used / batch_size]
   Page { first: @first, end: @end, shapes, words: @words[..@used], used: @used }
 }
 

@@ -242,3 +242,20 @@ test "a search still has its history after the game has overwritten it many time
 
   for (search, plain) in searches { compare_search(search, twins.fingerprint, plain) }
 }
+
+// A page holds 32 batches of narrow changes, or 31 with the spawn. Four wide batches take the room
+// of five.
+test "an overflow that's just the size of a page can be used again as one" {
+  set_time_limit(120s)
+  var twins = Twins(Limits { ticks: 1 }, 0), value: u64 = 0
+  twins.spawn(0, 1)
+  for (narrow, wide) in [((4 * 32 + 26) * 256 - 1, 4 * 256 + 1), (0, 0), (9000, 0), (20_000, 0)] {
+    for n in 0..narrow + wide {
+      value = if n < narrow { (value + 1) & 0xff } else { ~value }
+      twins.set(0, 0, value)
+    }
+
+    twins.end_tick()
+    twins.compare()
+  }
+}
