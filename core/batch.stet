@@ -25,8 +25,11 @@ pub type Batch {
   // The sum covers this many of the changes, and those of all earlier batches.
   hashed: Count = 0,
   hashed_sum: u64 = 0,
+  pub readonly flips: ProofOnly<List<Flip>> = proof_only([]),
 }
   claim @hashed <= @count
+  claim @flips.size == @count
+    and every slot, flip in @flips { @cells[slot] == flip.at and @bits[slot] == flip.bits }
 
 // The sum after all the changes, whether or not they've been hashed yet.
 pub spec fn Batch.total(self) -> u64 {
@@ -47,6 +50,8 @@ pub fn Batch.is_full(self) -> Bool { @count == batch_size }
 pub inline fn Batch.push(edit self, at: Size, key: u64, before: u64, after: u64) {
   require not @is_full()
   claim @total() == (old self).total() -% zobrist.hash(key, before) +% zobrist.hash(key, after)
+  claim @flips
+    == old @flips + if before == after { [] } else { [Flip { at, bits: before ^ after }] }
 
   spec was = self
   (slot, bits) = (@count, before ^ after)
@@ -54,6 +59,7 @@ pub inline fn Batch.push(edit self, at: Size, key: u64, before: u64, after: u64)
   @bits[slot] = bits
   @inputs[slot] = key ^ before
   @count = slot + 1 - Int(bits < 1)
+  @flips = proof_only(if bits == 0 { @flips } else { @flips + [Flip { at, bits }] })
   prove @inputs[@hashed..slot] == was.inputs[@hashed..slot]
   prove @bits[@hashed..slot] == was.bits[@hashed..slot]
   proof effect_of_change(key, before, after)
@@ -63,12 +69,17 @@ pub inline fn Batch.push(edit self, at: Size, key: u64, before: u64, after: u64)
 pub fn Batch.push_with_effect(edit self, flip: Flip, effect: u64) {
   require not @is_full()
   claim @total() == (old self).total() +% effect
+  claim if flip.bits != 0 { @flips == old @flips + [flip] }
 
   @push(flip.at, key: 0, before: 0, after: flip.bits)
   @hashed_sum = @hashed_sum +% effect -% zobrist.hash(0, flip.bits)
 }
 
-pub fn Batch.flip(self, slot: Size) -> Flip { Flip { at: Int(@cells[slot]), bits: @bits[slot] } }
+pub fn Batch.flip(self, slot: Size) -> Flip {
+  claim if slot < @count { result == @flips[slot] }
+
+  Flip { at: Int(@cells[slot]), bits: @bits[slot] }
+}
 
 pub fn Batch.sum(self) -> u64 {
   claim result == @total()
@@ -90,7 +101,7 @@ pub fn Batch.clear(edit self) {
   claim @count == 0 and @total() == (old self).total()
 
   @hashed_sum = @sum()
-  (@hashed, @count) = (0, 0)
+  (@hashed, @count, @flips) = (0, 0, proof_only([]))
 }
 
 simd fn effect_of(inputs: [u64], bits: [u64]) -> u64 {

@@ -4,7 +4,9 @@
 // allocates. When it ends, the pages that it filled are sealed. Those never change, so searches
 // share them.
 
-import ./batch { Batch, batch_size }
+part proofs/change_log
+
+import ./batch { Batch, Flip, batch_size }
 import ./page { Page, max_batch_words }
 
 // These are enough for most ticks.
@@ -18,47 +20,164 @@ pub type ChangeLog {
   // system gives it no memory until it's written to.
   open: List<Page>,
   current: Size = 0,
-  pub readonly count: Int = 0,
+  // It has all the changes whose numbers are in oldest..count.
+  pub readonly oldest: Size = 0,
+  pub readonly count: Size = 0,
+  // All the changes that it was ever given, and how many there were when it was last sealed.
+  pub readonly flips: ProofOnly<List<Flip>> = proof_only([]),
+  pub readonly count_at_seal: ProofOnly<Size> = proof_only(0),
+  pub readonly capacity: ProofOnly<Size>,
 } where open.size == page_count + 1
+  claim @flips.size == @count and @count_at_seal <= @count
+  claim lead_up_to(@sealed.items(), first_open(@open, 0, @count), @flips, @oldest)
+  claim are_filled_in_turn(@open, @current, @flips)
+  claim if @current == @open.size { @oldest >= @count }
+  claim if @current >= page_count { @open[page_count].first >= @count_at_seal }
+  claim have_room_for(@open, @capacity) and are_full(@sealed.items(), @capacity)
+  // Of the sealed pages, only the first two can have changes that were past the limit at the seal.
+  claim every at, page in @sealed.items() {
+    page.end <= @count_at_seal and (at < 2 or @count_at_seal - page.first < @capacity)
+  }
+
+// Whether the pages have all of these changes from `oldest` up to `end`, in order.
+pub spec fn lead_up_to(pages: [Frozen<Page>], end: Int, flips: [Flip], oldest: Int) -> Bool {
+  first_in(pages, 0, end) <= oldest and every at, page in pages {
+    is_part(page.value, flips) and page.end <= first_in(pages, at + 1, end) <= max(page.end, oldest)
+  }
+}
+
+pub spec fn first_in(pages: [Frozen<Page>], at: Int, end: Int) -> Int {
+  if 0 <= at < pages.size { pages[at].first } else { end }
+}
+
+pub spec fn is_part(page: Page, flips: [Flip]) -> Bool {
+  page.end <= flips.size and page.flips == flips[page.first..page.end]
+}
+
+// The words that its pages take.
+pub spec fn ChangeLog.words(self) -> Int {
+  @sealed.items().sum(page => page.value.size()) + @open.sum(page => page.size())
+}
 
 pub fn ChangeLog.new(capacity: Size) -> ChangeLog {
+  claim result.count == 0 and result.oldest == 0 and result.capacity == capacity
+
   most = (capacity / batch_size + 1) * max_batch_words
   var open = List.filled_by(page_count, _ => Page(min(most, page_words)))
   open.push(Page(most))
-  ChangeLog { open }
+  ChangeLog { open, capacity: proof_only(capacity) }
 }
 
 // A tick that fills even the last page has more changes than the history may hold, so it will never
 // be read. The rest of its batches are only counted.
 pub fn ChangeLog.push(edit self, full: Batch) {
-  while @current < @open.size and not @open[@current].push(@count, full) { @current += 1 }
-  @count += batch_size
+  proved require full.is_full()
+  claim never allocates
+  claim @flips == old @flips + full.flips and @words() == (old self).words()
+  claim @count_at_seal == old @count_at_seal and @capacity == old @capacity
+
+  // It keeps what it has, unless this tick alone is past the limit.
+  claim @oldest == old @oldest
+    or (@oldest == @count and @count - @count_at_seal > @capacity + batch_size)
+
+  spec was = self
+  number = replace(edit @count, @count + batch_size)
+  @flips = proof_only(@flips + full.flips)
+  while @current < @open.size and not @open[@current].push(number, full) {
+    invariant identical(@open, was.open) and was.current <= @current <= was.current + 1
+    invariant @current <= @open.size
+    invariant @current == was.current or is_full(@open[was.current])
+
+    @current += 1
+  }
+
+  if @current == @open.size { @oldest = max(@oldest, @count) }
+  proof still_lead_up_to(
+    @sealed.items(),
+    first_open(was.open, 0, number),
+    was.flips,
+    was.oldest,
+    full.flips,
+    @oldest,
+  )
+  prove first_open(@open, 0, @count) == first_open(was.open, 0, number)
+  prove every at, page in @open { page.size() == was.open[at].size() }
 }
 
 // Seals the full pages, puts empty ones in their place, and lets go of the changes before the given
 // number.
-pub fn ChangeLog.seal(edit self, oldest: Int) {
-  for edit full in @open[..min(@current, page_count)] {
-    empty = empty_page(edit @sealed, oldest, full.size())
-    @sealed.push_back(Frozen.of(replace(edit full, empty)))
+pub fn ChangeLog.seal(edit self, oldest: Size) {
+  proved require oldest >= @oldest and @count - oldest <= @capacity
+  claim @flips == old @flips and @oldest == oldest
+  claim @count_at_seal == @count and @capacity == old @capacity
+
+  spec was = self
+  proof still_lead_up_to(@sealed.items(), first_open(@open, 0, @count), @flips, @oldest, [], oldest)
+  for at in 0..min(@current, page_count) {
+    invariant lead_up_to(@sealed.items(), first_open(was.open, at, @count), @flips, oldest)
+    invariant are_full(@sealed.items(), @capacity)
+    invariant @open.size == page_count + 1 and every each, page in @open {
+      page.size() == was.open[each].size()
+        and if each < at { is_empty(page) } else { identical(page, was.open[each]) }
+    }
+
+    empty = empty_page(
+      edit @sealed,
+      oldest,
+      @open[at].size(),
+      proof_only(was.open[at].first),
+      @flips,
+      @capacity,
+    )
+    proof one_more_page(
+      @sealed.items(),
+      Frozen.of(@open[at]),
+      first_open(was.open, at + 1, @count),
+      @flips,
+      oldest,
+    )
+    @sealed.push_back(Frozen.of(replace(edit @open[at], empty)))
   }
 
   if @current >= page_count {
-    @sealed.push_back(Frozen.of(@open[page_count].trimmed()))
+    overflow = Frozen.of(@open[page_count].trimmed())
+    proof one_more_page(@sealed.items(), overflow, @count, @flips, oldest)
+    @sealed.push_back(overflow)
     @open[page_count].clear()
   } else if @current > 0 {
     @open.swap(0, @current)
   }
 
-  @current = 0
+  (@current, @oldest, @count_at_seal) = (0, oldest, proof_only(@count))
 
   // One page that has expired is kept, for a tick that needs more than usual.
-  while @sealed.get(1) is some(second) and second.end <= oldest { @sealed.pop_front() }
+  while @sealed.get(1) is some(second) and second.end <= oldest {
+    invariant lead_up_to(@sealed.items(), first_open(@open, 0, @count), @flips, oldest)
+    invariant are_full(@sealed.items(), @capacity)
+
+    proof one_page_expires(@sealed.items(), first_open(@open, 0, @count), @flips, oldest)
+    @sealed.pop_front()
+  }
+
+  proof are_in_order(@sealed.items(), first_open(@open, 0, @count), @flips, oldest)
 }
 
 // Uses the oldest page again, if it has expired.
-fn empty_page(edit sealed: Deque<Frozen<Page>>, oldest: Int, size: Size) -> Page {
+fn empty_page(
+  edit sealed: Deque<Frozen<Page>>,
+  oldest: Int,
+  size: Size,
+  end: ProofOnly<Int>,
+  flips: ProofOnly<List<Flip>>,
+  capacity: ProofOnly<Size>,
+) -> Page {
+  proved require lead_up_to(sealed.items(), end, flips, oldest)
+    and are_full(sealed.items(), capacity)
+  claim lead_up_to(sealed.items(), end, flips, oldest) and are_full(sealed.items(), capacity)
+  claim is_empty(result) and result.size() == size
+
   has_expired = sealed.first() is some(first) and first.end <= oldest
+  proof if has_expired { one_page_expires(sealed.items(), end, flips, oldest) }
   if has_expired and sealed.pop_front() is some(expired) and expired.value.size() == size {
     var recycled = expired.into_owned()
     recycled.clear()
@@ -70,12 +189,31 @@ fn empty_page(edit sealed: Deque<Frozen<Page>>, oldest: Int, size: Size) -> Page
 
 // The pages that have the changes from the given number on. Only the open ones are copied.
 pub fn ChangeLog.share(self, oldest: Int) -> List<Frozen<Page>> {
+  proved require oldest >= @oldest
+  claim lead_up_to(result, @count, @flips, oldest)
+
+  spec first = first_open(@open, 0, @count)
   var pages = List<Frozen<Page>>()
-  for full in @sealed {
+  for at, full in @sealed {
+    invariant lead_up_to(pages, first_in(@sealed.items(), at, first), @flips, oldest)
+
+    proof one_more_page(pages, full, first_in(@sealed.items(), at + 1, first), @flips, oldest)
     if full.end > oldest { pages.push(full) }
   }
 
-  for open in @open {
+  for at, open in @open {
+    invariant lead_up_to(pages, first_open(@open, at, @count), @flips, oldest)
+
+    proof if not is_empty(open) {
+      one_more_page(
+        pages,
+        Frozen.of(open.trimmed()),
+        first_open(@open, at + 1, @count),
+        @flips,
+        oldest,
+      )
+    }
+
     if open.end > oldest { pages.push(Frozen.of(open.trimmed())) }
   }
 

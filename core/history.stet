@@ -28,6 +28,7 @@ pub type History {
   starts: Deque<Int>,
 }
   claim @timeline.sums.size <= @max_ticks and @starts.size == @timeline.sums.size + 1
+  claim @log.capacity == @max_changes
   claim every pub method except [record, record_tag] { @total() == (old self).total() }
 
 // The checksum that all the recorded changes add up to.
@@ -111,4 +112,6 @@ pub fn History.archive(self, world: Cells) -> Archive {
 fn History.change_count(self) -> Int { @log.count + @latest.count }
 
 // The number of the oldest change that's within both limits.
-fn History.oldest_change(self) -> Int { max(@starts[0], @change_count() - @max_changes) }
+fn History.oldest_change(self) -> Size {
+  max(max(@starts[0], @change_count() - @max_changes), @log.oldest)
+}

@@ -61,9 +61,6 @@ pub fn Search.receive(edit self, message: [u8]) -> Progress fails SearchError {
     Archive.into_changes,
     archive.Flips.replay,
     archive.play,
-    page.Page.batch_count,
-    page.Page.replay,
-    page.unpack,
     snapshot.Snapshot.column_at,
     snapshot.Snapshot.flip,
   ]
