@@ -1,6 +1,6 @@
 // The sums of the latest ticks, and the changes that were made in them.
 
-import ./archive { Archive, Flips }
+import ./archive { Archive, Flips, are_starts }
 import ./batch { Batch, Flip }
 import ./cells { Cells }
 import ./change_log { ChangeLog }
@@ -28,15 +28,20 @@ pub type History {
   starts: Deque<Int>,
 }
   claim @timeline.sums.size <= @max_ticks and @starts.size == @timeline.sums.size + 1
-  claim @log.capacity == @max_changes
-  claim every pub method except [record, record_tag] { @total() == (old self).total() }
+  claim @log.capacity == @max_changes and are_starts(@starts.items(), @flips().size)
+  claim every pub method except [record, record_tag] {
+    @total() == (old self).total() and @flips() == (old self).flips()
+  }
 
 // The checksum that all the recorded changes add up to.
 pub spec fn History.total(self) -> u64 { @latest.total() }
 
+// Every change that has been recorded, including those that it has since let go.
+pub spec fn History.flips(self) -> [Flip] { @log.flips + @latest.flips }
+
 // Starts at tick 0, with an empty world.
 pub fn History.new(limits: Limits) -> History {
-  claim result.total() == 0 and result.max_ticks == limits.ticks
+  claim result.total() == 0 and result.flips().is_empty() and result.max_ticks == limits.ticks
 
   History {
     timeline: Timeline { first_tick: 0, start_sum: 0 },
@@ -70,13 +75,16 @@ pub fn History.make_room(edit self) {
 pub inline fn History.record(edit self, at: Size, key: u64, before: u64, after: u64) {
   require @has_room()
   claim @total() == (old self).total() -% zobrist.hash(key, before) +% zobrist.hash(key, after)
+  claim @flips()
+    == (old self).flips() + if before == after { [] } else { [Flip { at, bits: before ^ after }] }
 
   @latest.push(at, key, before, after)
 }
 
 // Records a spawn or a despawn.
 pub fn History.record_tag(edit self, flip: Flip, effect: u64) {
-  claim @total() == (old self).total() +% effect
+  proved require flip.bits != 0
+  claim @total() == (old self).total() +% effect and @flips() == (old self).flips() + [flip]
 
   @make_room()
   @latest.push_with_effect(flip, effect)
@@ -103,10 +111,10 @@ pub fn History.end_tick(edit self) -> u64 {
 
 // Keeps what's needed to find any retained tick's changes later, given the world as it is now.
 pub fn History.archive(self, world: Cells) -> Archive {
-  oldest = @oldest_change()
-  latest = List.filled_by(@latest.count, slot => @latest.flip(slot))
-  flips = Flips { oldest, end: @change_count(), pages: @log.share(oldest), latest }
-  Archive(@timeline.first_tick, @starts, flips, world)
+  proved require every flip in @flips() { flip.at < world.words.size }
+  claim result.first_tick == @timeline.first_tick and result.starts.size == @timeline.sums.size + 1
+
+  Archive(@timeline.first_tick, @starts, Flips(@log, @latest, @oldest_change()), world)
 }
 
 fn History.change_count(self) -> Int { @log.count + @latest.count }

@@ -216,8 +216,3 @@ inline fn unpack(words: [u64], shape: Shape, slot: Size, flip: ProofOnly<Flip>) 
   proof all_bits_are_low(flip.bits, shape.first_bit(Int(shape.planes)))
   Flip { at, bits }
 }
-
-// Visits those of its changes whose numbers are in from..to, in order.
-pub fn Page.replay(self, from: Int, to: Int, visit: fn(Flip)) {
-  for number in max(from, @first)..min(to, @end) { visit(@get(number)) }
-}

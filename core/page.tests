@@ -17,7 +17,7 @@ fn batch_of(flips: [Flip]) -> Batch {
 
 fn flips_in(page: Page, from: Int, to: Int) -> List<Flip> {
   var found = List<Flip>()
-  page.replay(from, to, flip => found.push(flip))
+  for number in max(from, page.first)..min(to, page.end) { found.push(page.get(number)) }
   found
 }
 

@@ -29,6 +29,11 @@ pub type Search { schema: Schema, ours: Timeline, theirs: Timeline, stage: Stage
   claim if @stage is :awaiting_groups(tick, _) | :awaiting_changes(tick, _) {
     is_split(:began_in(tick), @ours, @theirs)
   }
+  claim if @stage is :awaiting_sums(retained) { has_ticks_of(retained, @ours) }
+
+spec fn has_ticks_of(retained: Archive, ours: Timeline) -> Bool {
+  retained.first_tick == ours.first_tick and retained.starts.size == ours.sums.size + 1
+}
 
 // What to do after a message.
 pub type Progress = send(List<u8>) | done(Report)
@@ -47,6 +52,8 @@ pub SearchError is Shown {
 }
 
 pub fn start(take declared: Schema, take ours: Timeline, take retained: Archive) -> Search {
+  proved require has_ticks_of(retained, ours)
+
   theirs = Timeline { first_tick: 0, start_sum: 0 }
   Search { schema: declared, ours, theirs, stage: :awaiting_sums(retained) }
 }
@@ -56,15 +63,7 @@ pub fn Search.opening(self) -> List<u8> { bytes.encode(Message.sums(@schema.fing
 
 // Takes the peer's next message. One that's refused leaves the search as it was.
 pub fn Search.receive(edit self, message: [u8]) -> Progress fails SearchError {
-  // The exceptions read our own history back. All that they get from the message is a tick.
-  claim never panics except [
-    Archive.into_changes,
-    archive.Flips.replay,
-    archive.play,
-    snapshot.Snapshot.column_at,
-    snapshot.Snapshot.flip,
-  ]
-
+  claim never panics
   claim if fails { identical(self, old self) }
   claim identical(@ours, old @ours)
   claim if succeeds and result is :done(found) { is_right(found, @ours, @theirs) }

@@ -27,6 +27,11 @@ spec fn Object.owns(self, place: Place, declared: Schema) -> Bool {
 pub type Tracker { world: World, history: History }
   // The running checksum always equals one computed from scratch.
   claim @history.total() == @world.cells.total()
+  claim is_about(@history, @world)
+
+spec fn is_about(past: History, now: World) -> Bool {
+  every flip in past.flips() { flip.at < now.cells.words.size }
+}
 
 spec fn Tracker.has(self, kind: u64, id: Int) -> Bool { @world.row_of(kind, id) is not none }
 
@@ -86,7 +91,8 @@ pub fn Tracker.spawn(edit self, kind: Kind, id: Int) -> Object fails TrackerErro
 
   @world.make_room(kind.code, id)
   (row, tag) = (@world.add(kind.code, id), tag_of(kind.code, id))
-  flip = Flip { at: row, bits: vacancy_mark(row) ^ tag }
+  prove tag != vacancy_mark(row)
+  flip = Flip { at: row, bits: tag ^ vacancy_mark(row) }
   @history.record_tag(flip, effect: zobrist.hash(tag, 1))
   Object { id, tag, row }
 }
@@ -169,7 +175,7 @@ inline fn write(edit now: World, edit past: History, object: Object, column: Col
   proved require object.has_field(now.cells, column)
   claim unhashed(now, past) == unhashed(old now, old past)
   claim now.cells.words == (old now.cells.words).with_item_at(object.row + column.offset, value)
-  claim now.keeps_objects(old now)
+  claim now.keeps_objects(old now) and if is_about(old past, old now) { is_about(past, now) }
   claim (old now).becomes(now, (old now).place_at(object.row + column.offset), value)
 
   at = object.row + column.offset
@@ -181,6 +187,7 @@ fn clear_fields(edit now: World, edit past: History, object: Object) {
   proved require now.cells.column_at(object.row).kind == object.kind()
   claim unhashed(now, past) == unhashed(old now, old past)
   claim now.keeps_objects(old now) and now.cells.is_blank(object.row)
+  claim if is_about(old past, old now) { is_about(past, now) }
   claim every place: Place {
     object.owns(place, now.schema) or now.value(place) == (old now).value(place)
   }
@@ -190,6 +197,7 @@ fn clear_fields(edit now: World, edit past: History, object: Object) {
   for position in 1..now.column_count(object.kind()) {
     invariant now.keeps_objects(was) and now.cells.words[object.row] == object.tag
     invariant every done in 1..position { now.cells.words[object.row + done * run_size] == 0 }
+    invariant if is_about(old past, was) { is_about(past, now) }
     invariant unhashed(now, past) == unhashed(was, old past)
     invariant every place: Place {
       object.owns(place, was.schema) or now.value(place) == was.value(place)

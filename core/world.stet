@@ -104,6 +104,7 @@ pub fn World.make_room(edit self, kind: u64, id: Int) {
   proved require @schema.kinds.has(kind)
   claim identical(@schema, old @schema) and @cells.total() == (old @cells).total()
   claim every place: Place { @value(place) == (old self).value(place) }
+  claim (old @cells.columns).is_prefix_of(@cells.columns)
   claim @has_room(kind, id) and @row_of(kind, id) == (old self).row_of(kind, id)
 
   if @has_room(kind, id) { return }
@@ -119,6 +120,7 @@ pub fn World.make_room(edit self, kind: u64, id: Int) {
 pub fn World.add(edit self, kind: u64, id: Int) -> Size {
   proved require @has_room(kind, id) and @row_of(kind, id) is none
   claim @row_of(kind, id) == result and (old @cells).is_vacant(result)
+  claim @cells.is_row(result) and not @cells.is_vacant(result)
   claim @cells.words == (old @cells.words).with_item_at(result, tag_of(kind, id))
   claim @cells.columns == old @cells.columns
   claim @cells.total() == (old @cells).total() +% zobrist.hash(tag_of(kind, id), 1)
