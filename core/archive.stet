@@ -3,10 +3,13 @@
 // The history only says which bits of which cells were flipped. Flipping them again takes the world
 // back to the start of a tick, and playing the tick from there shows the objects and their values.
 
+part proofs/archive
+
 import ./batch { Batch, Flip }
-import ./cells { Cells, id_of, vacancy_mark }
+import ./cells { Cells, Column, id_of, run_size, vacancy_mark }
 import ./change_log { ChangeLog, first_in, lead_up_to }
 import ./deltas { Change }
+import ./journal { Entry, Past, blank_of, entry_follows, word_in }
 import ./page { Page }
 import ./snapshot { Snapshot }
 
@@ -59,23 +62,37 @@ spec fn Flips.is_reached(self, page: Int, number: Int) -> Bool {
 }
 
 pub type Archive {
-  pub readonly first_tick: Size,
+  first_tick: Size,
   // The number of each retained tick's first change, and then that of the tick in progress.
-  pub readonly starts: Deque<Int>,
-  flips: Flips,
+  starts: Deque<Int>,
+  pub readonly flips: Flips,
   // The world after all of those changes.
   world: Snapshot,
+  pub readonly past: ProofOnly<Past>,
 }
-  claim are_starts(@starts.items(), @flips.end) and covers(@world, @flips)
+  claim @past.is_valid() and @past.first_tick == @first_tick and @past.starts == @starts.items()
+  claim @flips.are_those_of(@past.entries) and are_in(@past.entries, @world.columns)
+  claim covers(@world, @flips) and shows(@world, @past.entries)
 
-pub spec fn are_starts(starts: [Int], end: Int) -> Bool {
-  every j, start in starts {
-    0 <= start <= end and every i in 0..j { starts[i] <= start }
+pub spec fn Flips.are_those_of(self, entries: [Entry]) -> Bool {
+  entries.size == @end and every number, entry in entries { entry.flip == @all()[number] }
+}
+
+// Whether some entries are the ones that led to these cells.
+pub spec fn lead_to(entries: [Entry], world: Cells) -> Bool {
+  are_in(entries, world.columns) and every at in 0..world.words.size {
+    if world.is_cell(at) {
+      world.words[at] == word_in(entries, at, blank_of(at, world.column_at(at)))
+    }
   }
 }
 
-spec fn covers(world: Snapshot, flips: Flips) -> Bool {
-  every number in flips.oldest..flips.end { world.covers(flips.all()[number].at) }
+pub spec fn are_in(entries: [Entry], columns: [Column]) -> Bool {
+  every entry in entries {
+    entry.flip.at % run_size >= cells.label_size
+      and columns.get(entry.flip.at / run_size) == entry.column
+      and columns.get(entry.flip.at / run_size - entry.column.position())?.offset == 0
+  }
 }
 
 // Picking out the cells of one change takes about as long as copying this many.
@@ -88,13 +105,14 @@ pub fn Archive.new(
   take starts: Deque<Int>,
   take flips: Flips,
   world: Cells,
+  past: ProofOnly<Past>,
 ) -> Archive {
-  proved require are_starts(starts.items(), flips.end)
-  proved require every flip in flips.all() { flip.at < world.words.size }
-  claim result.first_tick == first_tick and result.starts.items() == starts.items()
+  proved require past.is_valid() and past.first_tick == first_tick and past.starts == starts.items()
+  proved require flips.are_those_of(past.entries) and lead_to(past.entries, world)
+  claim result.past == past and result.flips.oldest == flips.oldest
 
   if world.words.size / cells_per_change <= flips.end - flips.oldest {
-    return Archive { first_tick, starts, flips, world: Snapshot.whole(world) }
+    return Archive { first_tick, starts, flips, world: Snapshot.whole(world), past }
   }
 
   var changed = List<Size>(), page: Size = 0
@@ -107,42 +125,112 @@ pub fn Archive.new(
     changed.push(flips.get(number, edit page).at)
   }
 
-  Archive { first_tick, starts, flips, world: Snapshot.part(world, changed) }
+  Archive { first_tick, starts, flips, world: Snapshot.part(world, changed), past }
 }
 
 // Returns all the changes of a retained tick, or none if any is past the limit, since a part could
 // blame the wrong field.
 pub fn Archive.into_changes(take self, tick: Int) -> List<Change>? {
-  proved require 0 <= tick - @first_tick < @starts.size - 1
+  proved require @past.retains(tick)
   claim never panics
+  claim if result is some(changes) {
+    @past.has_changes(tick, changes)
+  } else {
+    @past.start_of(tick) < min(@past.start_of(tick + 1), @flips.oldest)
+  }
 
   (from, to) = (@starts[tick - @first_tick], @starts[tick - @first_tick + 1])
   if from == to { return [] }
   if from < @flips.oldest { return none }
 
+  spec entries = @past.entries
   Archive { flips, world: present, .. } = take self
-  var world = present, page: Size = 0
-  for number in from..flips.end {
-    invariant flips.is_reached(page, number) and covers(world, flips)
+  var world = present
+  rewind(edit world, flips, from, proof_only(entries))
 
-    world.flip(flips.get(number, edit page))
-  }
-
-  var changes = List<Change>(), despawned: u64 = 0
+  var changes = List<Change>(), despawned: u64 = 0, page: Size = 0
   changes.reserve_exact(to - from)
-  page = 0
   for number in from..to {
     invariant flips.is_reached(page, number) and covers(world, flips)
+    invariant are_in(entries, world.columns) and shows(world, entries[..number])
+    invariant number == from or remembers(despawned, entries[number - 1])
+    invariant changes.size == number - from
+    invariant every at, change in changes { change == entries[from + at].change }
 
-    changes.push(play(edit world, edit despawned, flips.get(number, edit page)))
+    proof entry_follows(entries, number)
+    prove entries[..number + 1] == entries[..number] + [entries[number]]
+    flip = flips.get(number, edit page)
+    changes.push(
+      play(
+        edit world,
+        edit despawned,
+        flip,
+        proof_only(entries[number]),
+        proof_only(entries[..number]),
+      )
+    )
   }
 
   changes
 }
 
+// Undoes the changes from the given number on. Their order doesn't matter.
+fn rewind(edit world: Snapshot, flips: Flips, from: Int, entries: ProofOnly<List<Entry>>) {
+  proved require flips.oldest <= from <= flips.end and flips.are_those_of(entries)
+  proved require covers(world, flips) and shows(world, entries)
+  claim never panics
+  claim world.columns == old world.columns
+    and covers(world, flips)
+    and shows(world, entries[..from])
+
+  spec present = world
+  var page: Size = 0
+  for number in from..flips.end {
+    invariant flips.is_reached(page, number) and world.columns == present.columns
+    invariant every at: Int {
+      world.get(at)
+        == if present.get(at) is some(word) {
+          word ^ word_in(entries[from..number], at, 0)
+        } else {
+          none
+        }
+    }
+
+    prove entries[from..number + 1] == entries[from..number] + [entries[number]]
+    flip = flips.get(number, edit page)
+    proof flips_join(
+      present.get(flip.at) else 0,
+      word_in(entries[from..number], flip.at, 0),
+      flip.bits,
+    )
+    world.flip(flip)
+  }
+
+  prove every at: Size { shows_cell(world, entries[..from], at) } by {
+    if present.columns.get(at / run_size) is some(column) {
+      flipping_again_undoes(entries, from, at, blank_of(at, column))
+    }
+  }
+}
+
 // A despawn vacates its row and then clears its fields, so its tag has to be remembered for those.
-inline fn play(edit world: Snapshot, edit despawned: u64, flip: Flip) -> Change {
-  proved require world.covers(flip.at)
+inline fn play(
+  edit world: Snapshot,
+  edit despawned: u64,
+  flip: Flip,
+  entry: ProofOnly<Entry>,
+  earlier: ProofOnly<List<Entry>>,
+) -> Change {
+  proved require entry.flip == flip and entry.follows(earlier) and are_in([entry], world.columns)
+  proved require world.covers(flip.at) and shows(world, earlier)
+  proved require if entry.is_clearing {
+    earlier.last() is some(last) and remembers(despawned, last)
+  }
+
+  claim never panics
+  claim result == entry.change and remembers(despawned, entry)
+  claim shows(world, earlier + [entry]) and world.columns == old world.columns
+  claim every at: Int { (world.get(at) is none) == ((old world).get(at) is none) }
 
   column = world.column_at(flip.at)
   row = flip.at - column.offset

@@ -99,6 +99,13 @@ pub spec fn Cells.is_blank(self, row: Int) -> Bool {
   }
 }
 
+// Whether these are some earlier cells, and more whose rows are all vacant.
+pub spec fn Cells.extends(self, earlier: Cells) -> Bool {
+  earlier.columns.is_prefix_of(@columns)
+    and (every at in 0..earlier.words.size { @words[at] == earlier.words[at] })
+    and every at in earlier.words.size..@words.size { not @is_cell(at) or @is_vacant(@row_of(at)) }
+}
+
 // What one cell adds to the checksum.
 pub spec fn Cells.hash_at(self, at: Int) -> u64 {
   if not @is_cell(at) or @is_vacant(@row_of(at)) { return 0 }
@@ -126,11 +133,7 @@ pub fn Cells.add_block(edit self, columns: [Column]) -> List<Size> {
   }
 
   claim @columns == old @columns + columns and @total() == (old self).total()
-  claim every at in 0..first { @words[at] == (old @words)[at] }
-  claim every at in first..@words.size {
-    if @is_cell(at) { @is_vacant(@row_of(at)) }
-  }
-
+  claim @extends(old self)
   claim result.size == run_size - label_size
   claim every k, row in result { row == first + run_size - 1 - k }
 

@@ -1,9 +1,10 @@
 // The sums of the latest ticks, and the changes that were made in them.
 
-import ./archive { Archive, Flips, are_starts }
-import ./batch { Batch, Flip }
+import ./archive { Archive, Flips, lead_to }
+import ./batch { Batch, Flip, batch_size }
 import ./cells { Cells }
 import ./change_log { ChangeLog }
+import ./journal { Entry, Past, are_coherent, one_more_entry }
 import ./timeline { Tick, Timeline }
 import ./zobrist
 
@@ -20,28 +21,50 @@ pub data Limits {
 pub type History {
   pub readonly timeline: Timeline,
   pub readonly max_ticks: Limit,
-  max_changes: Limit,
+  pub readonly max_changes: Limit,
   // The batch's changes come after the log's.
   log: ChangeLog,
   latest: Batch,
   // The number of each retained tick's first change, and then that of the tick in progress.
   starts: Deque<Int>,
+  // Every change that has been recorded, including those that it has since let go.
+  pub readonly entries: ProofOnly<List<Entry>> = proof_only([]),
 }
   claim @timeline.sums.size <= @max_ticks and @starts.size == @timeline.sums.size + 1
-  claim @log.capacity == @max_changes and are_starts(@starts.items(), @flips().size)
-  claim every pub method except [record, record_tag] {
-    @total() == (old self).total() and @flips() == (old self).flips()
+  claim @log.capacity == @max_changes and @log.oldest <= @entries.size and @past().is_valid()
+  claim are_kept(@entries, @log.flips + @latest.flips)
+  // The log has a retained tick's changes, unless the limit has been passed since it began.
+  claim every start in @starts.items() {
+    start <= @log.count_at_seal + batch_size
+      and (start >= @log.oldest or @entries.size - start > @max_changes)
   }
+  claim every method except [record, record_tag] {
+    @total() == (old self).total() and @entries == old @entries
+  }
+  claim every method except [restart, end_tick] {
+    identical(@timeline, old @timeline) and identical(@starts, old @starts)
+  }
+
+pub spec fn History.past(self) -> Past {
+  Past { entries: @entries, first_tick: @timeline.first_tick, starts: @starts.items() }
+}
+
+spec fn are_kept(entries: [Entry], flips: [Flip]) -> Bool {
+  entries.size == flips.size and every number, entry in entries { entry.flip == flips[number] }
+}
+
+// Whether the tick in progress has a change.
+pub spec fn History.is_mid_tick(self) -> Bool {
+  every start in @starts.items() { start < @entries.size }
+}
 
 // The checksum that all the recorded changes add up to.
 pub spec fn History.total(self) -> u64 { @latest.total() }
 
-// Every change that has been recorded, including those that it has since let go.
-pub spec fn History.flips(self) -> [Flip] { @log.flips + @latest.flips }
-
 // Starts at tick 0, with an empty world.
 pub fn History.new(limits: Limits) -> History {
-  claim result.total() == 0 and result.flips().is_empty() and result.max_ticks == limits.ticks
+  claim result.total() == 0 and result.entries.is_empty()
+  claim result.max_ticks == limits.ticks and result.max_changes == limits.changes
 
   History {
     timeline: Timeline { first_tick: 0, start_sum: 0 },
@@ -54,10 +77,12 @@ pub fn History.new(limits: Limits) -> History {
 }
 
 pub fn History.restart(edit self, tick: Tick) {
+  claim @timeline.next_tick() == tick and @past().before(tick) == @entries
+
   (sum, start) = (@sum(), @change_count())
+  @log.seal(@oldest_change(start))
   @timeline = Timeline { first_tick: tick, start_sum: sum }
   @starts = Deque.of([start])
-  @log.seal(@oldest_change())
 }
 
 // Whether a change can be recorded without a call of make_room.
@@ -72,22 +97,36 @@ pub fn History.make_room(edit self) {
 }
 
 // Records that a field was set. That takes no room if its value stayed the same.
-pub inline fn History.record(edit self, at: Size, key: u64, before: u64, after: u64) {
+pub inline fn History.record(
+  edit self,
+  at: Size,
+  key: u64,
+  before: u64,
+  after: u64,
+  entry: ProofOnly<Entry>,
+) {
   require @has_room()
+  proved require entry.flip == Flip { at, bits: before ^ after } and entry.follows(@entries)
+  proved require if entry.is_clearing { @is_mid_tick() }
   claim @total() == (old self).total() -% zobrist.hash(key, before) +% zobrist.hash(key, after)
-  claim @flips()
-    == (old self).flips() + if before == after { [] } else { [Flip { at, bits: before ^ after }] }
+  claim @entries == if before == after { old @entries } else { old @entries + [entry] }
 
+  proof one_more_entry(@entries, entry)
   @latest.push(at, key, before, after)
+  @entries = proof_only(if before == after { @entries } else { @entries + [entry] })
 }
 
 // Records a spawn or a despawn.
-pub fn History.record_tag(edit self, flip: Flip, effect: u64) {
-  proved require flip.bits != 0
-  claim @total() == (old self).total() +% effect and @flips() == (old self).flips() + [flip]
+pub fn History.record_tag(edit self, flip: Flip, effect: u64, entry: ProofOnly<Entry>) {
+  proved require entry.flip == flip and entry.follows(@entries) and entry.column.offset == 0
+  claim @total() == (old self).total() +% effect and @entries == old @entries + [entry]
+  claim @is_mid_tick()
 
   @make_room()
+  proof one_more_entry(@entries, entry)
+  proof differing_words_flip_bits(entry.tag(), u64(flip.at))
   @latest.push_with_effect(flip, effect)
+  @entries = proof_only(@entries + [entry])
 }
 
 // The checksum of the world, after all the changes that have been recorded.
@@ -99,27 +138,39 @@ pub fn History.sum(self) -> u64 {
 
 // Returns the tick's sum.
 pub fn History.end_tick(edit self) -> u64 {
-  claim result == @total()
+  spec ended = (old @timeline).next_tick()
+  claim result == @total() and @past().before(ended + 1) == @entries
+  claim @timeline.next_tick() == ended + 1 and @timeline.sum_after(ended) == result
+  claim every tick in @timeline.first_tick..=ended {
+    @past().before(tick) == (old self).past().before(tick)
+  }
 
   (sum, start) = (@latest.settle(), @change_count())
-  if @timeline.sums.size == @max_ticks { @starts.pop_front() }
+  is_full = @timeline.sums.size == @max_ticks
+  @log.seal(@oldest_change(@starts[Int(is_full)]))
+  if is_full { @starts.pop_front() }
   @starts.push_back(start)
   @timeline.push(sum, @max_ticks)
-  @log.seal(@oldest_change())
   sum
 }
 
 // Keeps what's needed to find any retained tick's changes later, given the world as it is now.
 pub fn History.archive(self, world: Cells) -> Archive {
-  proved require every flip in @flips() { flip.at < world.words.size }
-  claim result.first_tick == @timeline.first_tick and result.starts.size == @timeline.sums.size + 1
+  proved require lead_to(@entries, world)
+  claim result.past == @past()
+  claim every start in @past().starts {
+    start >= result.flips.oldest or @entries.size - start > @max_changes
+  }
 
-  Archive(@timeline.first_tick, @starts, Flips(@log, @latest, @oldest_change()), world)
+  flips = Flips(@log, @latest, @oldest_change(@starts[0]))
+  Archive(@timeline.first_tick, @starts, flips, world, proof_only(@past()))
 }
 
 fn History.change_count(self) -> Int { @log.count + @latest.count }
 
-// The number of the oldest change that's within both limits.
-fn History.oldest_change(self) -> Size {
-  max(max(@starts[0], @change_count() - @max_changes), @log.oldest)
+// The number of the oldest change that's within both limits, given where the first tick starts.
+fn History.oldest_change(self, first_start: Int) -> Size {
+  max(max(first_start, @change_count() - @max_changes), @log.oldest)
 }
+
+proof fn differing_words_flip_bits(a: u64, b: u64) { claim (a ^ b == 0) == (a == b) }

@@ -16,11 +16,14 @@ test "it keeps what a list of all ticks ends with" (ticks: Small, changes: Small
   for now, count in counts {
     all.push([])
     for _ in 0..count {
-      all[now].push(Change { id: 3, field: 7, before: value, after: value + 1 })
+      change = Change { id: 3, field: 7, before: value, after: value + 1 }
+      all[now].push(change)
       value += 1
       history.make_room()
       at = row + column.offset
-      history.record(at, column.key(tag), world.write(at, value), value)
+      flip = Flip { at, bits: change.before ^ change.after }
+      entry: ProofOnly<Entry> = proof_only(Entry { change, flip, column, is_clearing: false })
+      history.record(at, column.key(tag), world.write(at, value), value, entry)
     }
 
     sums.push(history.end_tick())

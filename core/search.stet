@@ -32,7 +32,7 @@ pub type Search { schema: Schema, ours: Timeline, theirs: Timeline, stage: Stage
   claim if @stage is :awaiting_sums(retained) { has_ticks_of(retained, @ours) }
 
 spec fn has_ticks_of(retained: Archive, ours: Timeline) -> Bool {
-  retained.first_tick == ours.first_tick and retained.starts.size == ours.sums.size + 1
+  retained.past.first_tick == ours.first_tick and retained.past.starts.size == ours.sums.size + 1
 }
 
 // What to do after a message.

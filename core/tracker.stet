@@ -1,14 +1,18 @@
 // One player's copy of the shared world.
 
+part proofs/tracker
+
+import ./archive { are_in }
 import ./batch { Flip }
 import ./cells { Cells, Column, label_size, run_size, tag_of, vacancy_mark }
-import ./deltas { Place }
+import ./deltas { Change, Place }
 import ./history { History, Limits }
+import ./journal { Entry, blank_of, untouched_cell_is_blank, value_in, word_in }
 import ./schema { Field, Kind, Schema }
 import ./search { Search }
 import ./timeline { Agreement, Tick }
 import ./values { Value }
-import ./world { World, cell_has_place, place_has_cell, row_has_cells }
+import ./world { World, cell_has_place, place_has_cell, row_has_cells, tags_have_no_salt }
 import ./zobrist
 
 // Names an object by its kind and id. The row only saves a lookup, and is checked before it's used,
@@ -27,11 +31,8 @@ spec fn Object.owns(self, place: Place, declared: Schema) -> Bool {
 pub type Tracker { world: World, history: History }
   // The running checksum always equals one computed from scratch.
   claim @history.total() == @world.cells.total()
-  claim is_about(@history, @world)
-
-spec fn is_about(past: History, now: World) -> Bool {
-  every flip in past.flips() { flip.at < now.cells.words.size }
-}
+  // The history's changes are the ones that led to the world, cell by cell and field by field.
+  claim explain(@history.entries, @world, vacated: none)
 
 spec fn Tracker.has(self, kind: u64, id: Int) -> Bool { @world.row_of(kind, id) is not none }
 
@@ -89,11 +90,16 @@ pub fn Tracker.spawn(edit self, kind: Kind, id: Int) -> Object fails TrackerErro
   if not @world.schema.kinds.has(kind.code) { fail :not_in_schema }
   if @world.row_of(kind.code, id) is not none { fail :already_spawned(id) }
 
+  spec was = @world
   @world.make_room(kind.code, id)
+  proof new_rows_are_explained(@history.entries, was, @world)
+  spec roomy = @world
   (row, tag) = (@world.add(kind.code, id), tag_of(kind.code, id))
   prove tag != vacancy_mark(row)
   flip = Flip { at: row, bits: tag ^ vacancy_mark(row) }
-  @history.record_tag(flip, effect: zobrist.hash(tag, 1))
+  spec entry = tag_entry(@world, row, before: 0, after: 1)
+  proof spawn_is_explained(@history.entries, roomy, @world, kind.code, id, row)
+  @history.record_tag(flip, effect: zobrist.hash(tag, 1), entry: proof_only(entry))
   Object { id, tag, row }
 }
 
@@ -109,9 +115,13 @@ pub fn Tracker.despawn(edit self, object: Object) fails TrackerError {
 
   (row, kind) = (@row_of(object), object.kind())
   flip = Flip { at: row, bits: object.tag ^ vacancy_mark(row) }
-  @history.record_tag(flip, effect: 0 -% zobrist.hash(object.tag, 1))
+  spec entry = tag_entry(@world, row, before: 1, after: 0)
+  proof despawn_is_explained(@history.entries, @world, row)
+  @history.record_tag(flip, effect: 0 -% zobrist.hash(object.tag, 1), entry: proof_only(entry))
   clear_fields(edit @world, edit @history, Object { ..object, row })
+  spec cleared = @world
   @world.remove(kind, object.id, row)
+  proof removal_is_explained(@history.entries, cleared, @world, row)
 }
 
 // Looks up an object that has been spawned. Keeping the Object is faster.
@@ -159,6 +169,7 @@ pub fn Tracker.check(self, tick: Int, their_word: u64) -> Agreement {
 // Starts to trace a disagreement with one peer. This shares the history, and copies as much of
 // the world as is needed to read it.
 pub fn Tracker.search(self) -> Search {
+  proof unfold explain(@history.entries, @world, none)
   search.start(@world.schema, @history.timeline, @history.archive(@world.cells))
 }
 
@@ -171,23 +182,37 @@ pub fn Tracker.restart(edit self, tick: Tick) {
 }
 
 // Every change to a value comes through here, so that the history misses none.
-inline fn write(edit now: World, edit past: History, object: Object, column: Column, value: u64) {
+inline fn write(
+  edit now: World,
+  edit past: History,
+  object: Object,
+  column: Column,
+  value: u64,
+  is_clearing: ProofOnly<Bool>,
+) {
+  proved require is_in_step(now, past, object, is_clearing)
   proved require object.has_field(now.cells, column)
   claim unhashed(now, past) == unhashed(old now, old past)
   claim now.cells.words == (old now.cells.words).with_item_at(object.row + column.offset, value)
-  claim now.keeps_objects(old now) and if is_about(old past, old now) { is_about(past, now) }
+  claim now.keeps_objects(old now) and is_in_step(now, past, object, is_clearing)
+  claim has_same_ticks(past, old past)
   claim (old now).becomes(now, (old now).place_at(object.row + column.offset), value)
 
   at = object.row + column.offset
-  past.record(at, column.key(object.tag), before: now.write(at, value), after: value)
+  spec was = now
+  before = now.write(at, value)
+  spec entry = field_entry(was, at, value, is_clearing)
+  proof write_is_explained(past.entries, was, now, at, value, is_clearing)
+  past.record(at, column.key(object.tag), before, after: value, entry: proof_only(entry))
 }
 
 fn clear_fields(edit now: World, edit past: History, object: Object) {
   proved require now.cells.is_row(object.row) and now.cells.words[object.row] == object.tag
   proved require now.cells.column_at(object.row).kind == object.kind()
+  proved require is_in_step(now, past, object, is_clearing: true)
   claim unhashed(now, past) == unhashed(old now, old past)
   claim now.keeps_objects(old now) and now.cells.is_blank(object.row)
-  claim if is_about(old past, old now) { is_about(past, now) }
+  claim is_in_step(now, past, object, is_clearing: true) and has_same_ticks(past, old past)
   claim every place: Place {
     object.owns(place, now.schema) or now.value(place) == (old now).value(place)
   }
@@ -197,7 +222,7 @@ fn clear_fields(edit now: World, edit past: History, object: Object) {
   for position in 1..now.column_count(object.kind()) {
     invariant now.keeps_objects(was) and now.cells.words[object.row] == object.tag
     invariant every done in 1..position { now.cells.words[object.row + done * run_size] == 0 }
-    invariant if is_about(old past, was) { is_about(past, now) }
+    invariant is_in_step(now, past, object, is_clearing: true) and has_same_ticks(past, old past)
     invariant unhashed(now, past) == unhashed(was, old past)
     invariant every place: Place {
       object.owns(place, was.schema) or now.value(place) == was.value(place)
@@ -208,20 +233,8 @@ fn clear_fields(edit now: World, edit past: History, object: Object) {
     prove column.offset == position * run_size
     proof field_is_found(now, object, column)
     past.make_room()
-    write(edit now, edit past, object, column, 0)
+    write(edit now, edit past, object, column, 0, is_clearing: proof_only(true))
   }
-}
-
-// How far the history's sum is behind the cells'. That's 0, except partway through a despawn.
-spec fn unhashed(now: World, past: History) -> u64 { now.cells.total() -% past.total() }
-
-// Whether the object has its row, and the column is one of the fields there.
-spec fn Object.has_field(self, stored: Cells, column: Column) -> Bool {
-  at = @row + column.offset
-  stored.is_field(at)
-    and stored.column_at(at).salt == column.salt
-    and stored.column_at(at).offset == column.offset
-    and stored.words[@row] == @tag
 }
 
 inline fn Tracker.set_word(edit self, object: Object, column: Column, value: u64)
@@ -236,7 +249,7 @@ inline fn Tracker.set_word(edit self, object: Object, column: Column, value: u64
 
   proof field_is_found(@world, object, column)
   if @world.cells.has(object.row, object.tag, column) and @history.has_room() {
-    write(edit @world, edit @history, object, column, value)
+    write(edit @world, edit @history, object, column, value, is_clearing: proof_only(false))
   } else {
     @set_slowly(object, column, value)
   }
@@ -261,7 +274,14 @@ fn Tracker.set_slowly(edit self, object: Object, column: Column, value: u64) fai
 
   proof field_is_found(@world, Object { ..object, row }, column)
   @history.make_room()
-  write(edit @world, edit @history, Object { ..object, row }, column, value)
+  write(
+    edit @world,
+    edit @history,
+    Object { ..object, row },
+    column,
+    value,
+    is_clearing: proof_only(false),
+  )
 }
 
 fn Tracker.look_up(self, object: Object, column: Column) -> Size fails TrackerError {
@@ -292,21 +312,4 @@ fn Tracker.row_of(self, object: Object) -> Size fails TrackerError {
   if not @world.schema.kinds.has(object.kind()) { fail :not_in_schema }
   prove tag_of(object.kind(), object.id) == object.tag
   @world.row_of(object.kind(), object.id) else fail :not_spawned(object.id)
-}
-
-// A label and a tag that match are those of the right field and object.
-proof fn field_is_found(now: World, object: Object, column: Column) {
-  claim if object.has_field(now.cells, column)
-      and column.kind == object.kind()
-      and now.schema.columns.get(column.code()) == column {
-    now.place_at(object.row + column.offset) == object.place(column)
-      and now.row_of(object.kind(), object.id) == object.row
-  } by {
-    at = object.row + column.offset
-    cell_has_place(now, at)
-    prove now.schema.salts.get(column.salt) == column.kind
-    prove now.schema.salts.get(column.salt) == now.cells.column_at(at).kind
-    prove now.cells.column_at(at) == column
-    prove tag_of(object.kind(), object.id) == object.tag
-  }
 }

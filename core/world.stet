@@ -104,7 +104,7 @@ pub fn World.make_room(edit self, kind: u64, id: Int) {
   proved require @schema.kinds.has(kind)
   claim identical(@schema, old @schema) and @cells.total() == (old @cells).total()
   claim every place: Place { @value(place) == (old self).value(place) }
-  claim (old @cells.columns).is_prefix_of(@cells.columns)
+  claim @cells.extends(old @cells)
   claim @has_room(kind, id) and @row_of(kind, id) == (old self).row_of(kind, id)
 
   if @has_room(kind, id) { return }

@@ -32,12 +32,7 @@ proof fn one_hash_changes(a: Cells, b: Cells, at: Int) {
 }
 
 proof fn vacant_rows_add_nothing(a: Cells, b: Cells) {
-  require a.columns.is_prefix_of(b.columns),
-    every at in 0..a.words.size { b.words[at] == a.words[at] }
-  require every at in a.words.size..b.words.size {
-    if b.is_cell(at) { b.is_vacant(b.row_of(at)) }
-  }
-
+  require b.extends(a)
   claim b.total() == a.total()
 
   prove every at in 0..b.words.size { a.hash_at(at) == b.hash_at(at) }
