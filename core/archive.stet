@@ -65,17 +65,25 @@ pub type Archive {
   first_tick: Size,
   // The number of each retained tick's first change, and then that of the tick in progress.
   starts: Deque<Int>,
-  pub readonly flips: Flips,
+  flips: Flips,
   // The world after all of those changes.
   world: Snapshot,
   pub readonly past: ProofOnly<Past>,
 }
   claim @past.is_valid() and @past.first_tick == @first_tick and @past.starts == @starts.items()
   claim @flips.are_those_of(@past.entries) and are_in(@past.entries, @world.columns)
+  claim has_recent(@flips, @past)
   claim covers(@world, @flips) and shows(@world, @past.entries)
 
 pub spec fn Flips.are_those_of(self, entries: [Entry]) -> Bool {
   entries.size == @end and every number, entry in entries { entry.flip == @all()[number] }
+}
+
+// Whether each tick's changes can be read, unless the limit has been passed since it began.
+pub spec fn has_recent(flips: Flips, past: Past) -> Bool {
+  every start in past.starts {
+    start >= flips.oldest or flips.end - start > past.max_changes
+  }
 }
 
 // Whether some entries are the ones that led to these cells.
@@ -109,7 +117,8 @@ pub fn Archive.new(
 ) -> Archive {
   proved require past.is_valid() and past.first_tick == first_tick and past.starts == starts.items()
   proved require flips.are_those_of(past.entries) and lead_to(past.entries, world)
-  claim result.past == past and result.flips.oldest == flips.oldest
+  proved require has_recent(flips, past)
+  claim result.past == past
 
   if world.words.size / cells_per_change <= flips.end - flips.oldest {
     return Archive { first_tick, starts, flips, world: Snapshot.whole(world), past }
@@ -136,7 +145,7 @@ pub fn Archive.into_changes(take self, tick: Int) -> List<Change>? {
   claim if result is some(changes) {
     @past.has_changes(tick, changes)
   } else {
-    @past.start_of(tick) < min(@past.start_of(tick + 1), @flips.oldest)
+    @past.has_lost(tick)
   }
 
   (from, to) = (@starts[tick - @first_tick], @starts[tick - @first_tick + 1])

@@ -15,11 +15,23 @@ pub type Delta = Map<Place, Step>
 
 pub data Mismatch { place: Place, before: u64, ours: u64, theirs: u64 }
 
+// What some changes did to one field: the value before the first of them, and after the last.
+pub spec fn step_of(changes: [Change], place: Place) -> Step? {
+  last = changes.last() else return none
+  earlier = step_of(changes[..changes.size - 1], place)
+  if last.id != place.id or last.field != place.field { return earlier }
+  Step { before: earlier?.before else last.before, after: last.after }
+}
+
 // Keeps only each field's first and last values, since players may take different routes between
 // them and still agree.
 pub fn delta_of(changes: [Change]) -> Delta {
+  claim every place: Place { result.get(place) == step_of(changes, place) }
+
   var delta = Delta()
-  for change in changes {
+  for at, change in changes {
+    invariant every place: Place { delta.get(place) == step_of(changes[..at], place) }
+
     place = Place { id: change.id, field: change.field }
     delta.get_or_insert(place, Step { before: change.before, after: 0 }).after = change.after
   }
@@ -45,12 +57,7 @@ pub fn start_alike(ours: Delta, theirs: Delta) -> Bool {
 // A player who didn't change a field still has the value that the other one changed it from.
 pub fn find_mismatches(ours: Delta, theirs: Delta) -> List<Mismatch> {
   // No innocent field is blamed.
-  claim every found in result {
-    found.ours != found.theirs
-      and found.ours == value_after(ours, found.place, found.before)
-      and found.theirs == value_after(theirs, found.place, found.before)
-      and (ours.get(found.place) else theirs.get(found.place))?.before == found.before
-  }
+  claim every found in result { found.is_between(ours, theirs) }
 
   // No guilty one is missed.
   claim every place, step in ours {
@@ -76,6 +83,13 @@ pub fn find_mismatches(ours: Delta, theirs: Delta) -> List<Mismatch> {
   }
 
   found
+}
+
+pub spec fn Mismatch.is_between(self, ours: Delta, theirs: Delta) -> Bool {
+  @ours != @theirs
+    and @ours == value_after(ours, @place, @before)
+    and @theirs == value_after(theirs, @place, @before)
+    and (ours.get(@place) else theirs.get(@place))?.before == @before
 }
 
 spec fn value_after(delta: Delta, place: Place, before: u64) -> u64 {

@@ -1,7 +1,7 @@
 // The second step of a search: narrowing a tick's changes to a few objects, so that the players
 // needn't send them all. Objects are dealt into groups by id, and each group has its own sum.
 
-import ./deltas { Change }
+import ./deltas { Change, Place, step_of }
 import ./zobrist
 
 // How much one tick added to the checksum, in each group.
@@ -25,11 +25,28 @@ pub fn total(effects: GroupEffects) -> u64 {
   sum
 }
 
+// Whether the players disagree on the group that an object is in.
+pub fn is_disputed(id: Int, ours: GroupEffects, theirs: GroupEffects) -> Bool {
+  group = group_of(id)
+  ours[group] != theirs[group]
+}
+
 // The changes in the groups that the players disagree on.
-pub fn disputed(changes: [Change], theirs: GroupEffects) -> List<Change> {
-  ours = effects_of(changes)
-  changes.filter(change => {
-    group = group_of(change.id)
-    ours[group] != theirs[group]
-  })
+pub fn disputed(changes: [Change], ours: GroupEffects, theirs: GroupEffects) -> List<Change> {
+  claim every place: Place {
+    step_of(result, place)
+      == if is_disputed(place.id, ours, theirs) { step_of(changes, place) } else { none }
+  }
+
+  var kept = List<Change>()
+  for at, change in changes {
+    invariant every place: Place {
+      step_of(kept, place)
+        == if is_disputed(place.id, ours, theirs) { step_of(changes[..at], place) } else { none }
+    }
+
+    if is_disputed(change.id, ours, theirs) { kept.push(change) }
+  }
+
+  kept
 }

@@ -44,9 +44,17 @@ pub type History {
   claim every method except [restart, end_tick] {
     identical(@timeline, old @timeline) and identical(@starts, old @starts)
   }
+  claim every method {
+    @max_ticks == old @max_ticks and @max_changes == old @max_changes
+  }
 
 pub spec fn History.past(self) -> Past {
-  Past { entries: @entries, first_tick: @timeline.first_tick, starts: @starts.items() }
+  Past {
+    entries: @entries,
+    first_tick: @timeline.first_tick,
+    starts: @starts.items(),
+    max_changes: @max_changes,
+  }
 }
 
 spec fn are_kept(entries: [Entry], flips: [Flip]) -> Bool {
@@ -158,9 +166,6 @@ pub fn History.end_tick(edit self) -> u64 {
 pub fn History.archive(self, world: Cells) -> Archive {
   proved require lead_to(@entries, world)
   claim result.past == @past()
-  claim every start in @past().starts {
-    start >= result.flips.oldest or @entries.size - start > @max_changes
-  }
 
   flips = Flips(@log, @latest, @oldest_change(@starts[0]))
   Archive(@timeline.first_tick, @starts, flips, world, proof_only(@past()))

@@ -8,7 +8,7 @@ part proofs/journal
 
 import ./batch { Flip }
 import ./cells { Column, tag_of }
-import ./deltas { Change, Place }
+import ./deltas { Change, Place, Step, step_of }
 
 pub spec data Entry {
   change: Change,
@@ -88,6 +88,7 @@ pub spec data Past {
   first_tick: Int,
   // The number of each retained tick's first entry, and then that of the tick in progress.
   starts: List<Int>,
+  max_changes: Int,
 }
 
 pub spec fn Past.is_valid(self) -> Bool {
@@ -107,6 +108,21 @@ pub spec fn Past.start_of(self, tick: Int) -> Int {
 
 // The world as a retained tick began, or as the one in progress did.
 pub spec fn Past.before(self, tick: Int) -> [Entry] { @entries[..@start_of(tick)] }
+
+// Whether a tick has changes, and the limit has been passed since it began.
+pub spec fn Past.has_lost(self, tick: Int) -> Bool {
+  @start_of(tick) < @start_of(tick + 1) and @entries.size - @start_of(tick) > @max_changes
+}
+
+// Whether a step is what a tick did to a field. No step means that the field stayed the same.
+pub spec fn Past.has_step(self, tick: Int, place: Place, step: Step?) -> Bool {
+  (before, after) = (value_in(@before(tick), place), value_in(@before(tick + 1), place))
+  if step is some(taken) {
+    taken.before == before and taken.after == after
+  } else {
+    before == after
+  }
+}
 
 // Whether these are all the changes that were made in a tick.
 pub spec fn Past.has_changes(self, tick: Int, changes: [Change]) -> Bool {

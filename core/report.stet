@@ -60,10 +60,15 @@ pub Difference is Shown {
 // one player has is listed once, without its fields. Returns none if a field or a value isn't one
 // that the schema allows.
 pub fn describe(schema: Schema, mismatches: [Mismatch]) -> List<Difference>? {
+  proved require every found in mismatches { found.ours != found.theirs }
+  claim if result is some(listed) { are_among(listed, mismatches, schema) }
+
   var differences = List<Difference>(), one_sided = Set<(u64, Int)>()
   for found in mismatches {
+    invariant are_among(differences, mismatches, schema)
+
     kind = schema.kinds.get(found.place.field) else continue
-    if max(found.ours, found.theirs) > 1 { return none }
+    if max(found.before, max(found.ours, found.theirs)) > 1 { return none }
     side: Side = if found.ours == found.before { :there } else { :here }
     detail: Detail = if found.before == 0 { :spawned_only(side) } else { :despawned_only(side) }
     differences.push(Difference { kind: kind.name, id: found.place.id, detail })
@@ -71,6 +76,8 @@ pub fn describe(schema: Schema, mismatches: [Mismatch]) -> List<Difference>? {
   }
 
   for found in mismatches {
+    invariant are_among(differences, mismatches, schema)
+
     if schema.kinds.has(found.place.field) { continue }
     field = try schema.fields.get(found.place.field)
     if one_sided.has((field.kind, found.place.id)) { continue }
@@ -92,4 +99,28 @@ pub fn describe(schema: Schema, mismatches: [Mismatch]) -> List<Difference>? {
 
 fn Difference.field_name(self) -> Str {
   if @detail is :field(field) { field.name } else { "" }
+}
+
+pub spec fn are_among(differences: [Difference], mismatches: [Mismatch], schema: Schema) -> Bool {
+  every difference in differences {
+    any found in mismatches { difference.says(found, schema) }
+  }
+}
+
+// Whether a difference has a mismatch's object, field and values, in the schema's names and types.
+internal spec fn Difference.says(self, found: Mismatch, schema: Schema) -> Bool {
+  if @id != found.place.id { return false }
+  (code, values) = (found.place.field, (found.before, found.ours, found.theirs))
+  match @detail {
+    :field(shown) => schema.fields.get(code) is some(field)
+      and schema.kinds.get(field.kind)?.name == @kind
+      and shown.name == field.name
+      and shown.before.stands_for(found.before, field.format)
+      and shown.here.stands_for(found.ours, field.format)
+      and shown.there.stands_for(found.theirs, field.format)
+    :spawned_only(side) => schema.kinds.get(code)?.name == @kind
+      and values == if side == :here { (0, 1, 0) } else { (0, 0, 1) }
+    :despawned_only(side) => schema.kinds.get(code)?.name == @kind
+      and values == if side == :here { (1, 0, 1) } else { (1, 1, 0) }
+  }
 }

@@ -33,6 +33,18 @@ pub type Tracker { world: World, history: History }
   claim @history.total() == @world.cells.total()
   // The history's changes are the ones that led to the world, cell by cell and field by field.
   claim explain(@history.entries, @world, vacated: none)
+  // What it remembers of a retained tick never changes, until a restart.
+  claim every pub method except [restart] {
+    every tick in @history.timeline.first_tick..=(old self).tick() {
+      @history.past().before(tick) == (old @history).past().before(tick)
+    }
+  }
+
+// Whether the history has the world as it is now as the one that the tick in progress began with.
+spec fn Tracker.is_at_tick_start(self) -> Bool {
+  began = @history.past().before(@history.timeline.first_tick + @history.timeline.sums.size)
+  every place: Place { value_in(began, place) == @world.value(place) }
+}
 
 spec fn Tracker.has(self, kind: u64, id: Int) -> Bool { @world.row_of(kind, id) is not none }
 
@@ -56,7 +68,7 @@ pub TrackerError is Shown {
 
 // Starts at tick 0, with an empty world.
 pub fn Tracker.new(take schema: Schema, limits: Limits = Limits {}) -> Tracker {
-  claim result.history.max_ticks == limits.ticks
+  claim result.history.max_ticks == limits.ticks and result.history.max_changes == limits.changes
   claim identical(result.world.schema, schema)
     and every place: Place { result.world.value(place) == 0 }
 
@@ -157,7 +169,9 @@ pub fn Tracker.tick(self) -> Int { @history.timeline.next_tick() }
 pub fn Tracker.end_tick(edit self) -> u64 {
   claim result == @checksum_from_scratch() and identical(@world, old @world)
   claim @tick() == (old self).tick() + 1 and @check((old self).tick(), result) == :agrees
+  claim @is_at_tick_start()
 
+  proof unfold explain(@history.entries, @world, none)
   @history.end_tick()
 }
 
@@ -169,6 +183,9 @@ pub fn Tracker.check(self, tick: Int, their_word: u64) -> Agreement {
 // Starts to trace a disagreement with one peer. This shares the history, and copies as much of
 // the world as is needed to read it.
 pub fn Tracker.search(self) -> Search {
+  claim result.past == @history.past() and identical(result.ours, @history.timeline)
+  claim identical(result.schema, @world.schema)
+
   proof unfold explain(@history.entries, @world, none)
   search.start(@world.schema, @history.timeline, @history.archive(@world.cells))
 }
@@ -176,8 +193,9 @@ pub fn Tracker.search(self) -> Search {
 // Forgets the history, and takes the world as it is now as the start of the given tick. Call it
 // after loading a saved game or another player's snapshot.
 pub fn Tracker.restart(edit self, tick: Tick) {
-  claim @tick() == tick and identical(@world, old @world)
+  claim @tick() == tick and identical(@world, old @world) and @is_at_tick_start()
 
+  proof unfold explain(@history.entries, @world, none)
   @history.restart(tick)
 }
 

@@ -36,3 +36,12 @@ test "a field from another schema isn't taken for one whose salt and offset add 
   expect tracker.set(post, height, 3) fails :not_in_schema
   expect tracker.checksum() == tracker.checksum_from_scratch()
 }
+
+test "the search that the proofs are about ends in a report" {
+  var (one, truck, plate) = trucks()
+  var other = copy one
+  one.set(one.spawn(truck, 7), plate, 1)
+  other.set(other.spawn(truck, 7), plate, 2)
+  expect one.end_tick() != other.end_tick()
+  expect search.investigate(one.search(), other.search()) is :diverged(0, [_])
+}

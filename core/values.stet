@@ -57,6 +57,8 @@ pub Reading is Shown {
 
 // Returns none for a word that no value of this format has.
 pub fn Format.read(self, word: u64) -> Reading? {
+  claim if result is some(found) { found.stands_for(word, self) }
+
   reading: Reading = match self {
     :int => :int(Int.wrap(word))
     :bool => :bool(word != 0)
@@ -66,6 +68,16 @@ pub fn Format.read(self, word: u64) -> Reading? {
   }
 
   if reading.word() == word { reading } else { none }
+}
+
+internal spec fn Reading.stands_for(self, word: u64, format: Format) -> Bool {
+  @word() == word and match self {
+    :int(_) => format == :int
+    :bool(_) => format == :bool
+    :f32(_) => format == :f32
+    :f64(_) => format == :f64
+    :u64(_) => format == :u64
+  }
 }
 
 fn Reading.word(self) -> u64 {
