@@ -4,7 +4,7 @@ import ./archive { Archive, Flips, lead_to }
 import ./batch { Batch, Flip, batch_size }
 import ./cells { Cells }
 import ./change_log { ChangeLog }
-import ./journal { Entry, Past, are_coherent, one_more_entry }
+import ./journal { Entry, Past, are_coherent, key_of, one_more_entry, sum_of }
 import ./timeline { Tick, Timeline }
 import ./zobrist
 
@@ -32,7 +32,7 @@ pub type History {
 }
   claim @timeline.sums.size <= @max_ticks and @starts.size == @timeline.sums.size + 1
   claim @log.capacity == @max_changes and @log.oldest <= @entries.size and @past().is_valid()
-  claim are_kept(@entries, @log.flips + @latest.flips)
+  claim are_kept(@entries, @log.flips + @latest.flips) and @latest.total() == sum_of(@entries)
   // The log has a retained tick's changes, unless the limit has been passed since it began.
   claim every start in @starts.items() {
     start <= @log.count_at_seal + batch_size
@@ -115,6 +115,9 @@ pub inline fn History.record(
 ) {
   require @has_room()
   proved require entry.flip == Flip { at, bits: before ^ after } and entry.follows(@entries)
+  proved require key == key_of(entry.place())
+    and entry.change.before == before
+    and entry.change.after == after
   proved require if entry.is_clearing { @is_mid_tick() }
   claim @total() == (old self).total() -% zobrist.hash(key, before) +% zobrist.hash(key, after)
   claim @entries == if before == after { old @entries } else { old @entries + [entry] }
@@ -127,6 +130,7 @@ pub inline fn History.record(
 // Records a spawn or a despawn.
 pub fn History.record_tag(edit self, flip: Flip, effect: u64, entry: ProofOnly<Entry>) {
   proved require entry.flip == flip and entry.follows(@entries) and entry.column.offset == 0
+  proved require effect == entry.effect()
   claim @total() == (old self).total() +% effect and @entries == old @entries + [entry]
   claim @is_mid_tick()
 

@@ -9,6 +9,7 @@ part proofs/journal
 import ./batch { Flip }
 import ./cells { Column, tag_of }
 import ./deltas { Change, Place, Step, step_of }
+import ./zobrist
 
 pub spec data Entry {
   change: Change,
@@ -34,6 +35,19 @@ pub spec fn value_in(entries: [Entry], place: Place) -> u64 {
   } else {
     value_in(entries[..entries.size - 1], place)
   }
+}
+
+// What a field's value is hashed with.
+pub spec fn key_of(place: Place) -> u64 { zobrist.key_of(zobrist.hash_id(place.id), place.field) }
+
+pub spec fn Entry.effect(self) -> u64 {
+  zobrist.hash(key_of(@place()), @change.after) -% zobrist.hash(key_of(@place()), @change.before)
+}
+
+// The checksum, found one change at a time.
+pub spec fn sum_of(entries: [Entry]) -> u64 {
+  last = entries.last() else return 0
+  sum_of(entries[..entries.size - 1]) +% last.effect()
 }
 
 // What a cell holds after some changes, if it began by holding `blank`.

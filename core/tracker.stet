@@ -7,7 +7,9 @@ import ./batch { Flip }
 import ./cells { Cells, Column, label_size, run_size, tag_of, vacancy_mark }
 import ./deltas { Change, Place }
 import ./history { History, Limits }
-import ./journal { Entry, blank_of, untouched_cell_is_blank, value_in, word_in }
+import ./journal {
+  Entry, blank_of, key_of, sum_is_of_values, untouched_cell_is_blank, value_in, word_in,
+}
 import ./schema { Field, Kind, Schema }
 import ./search { Search }
 import ./timeline { Agreement, Tick }
@@ -82,6 +84,16 @@ pub fn Tracker.checksum(self) -> u64 {
   @history.sum()
 }
 
+// Players who hold the same world have the same checksum, however they got there.
+pub proof fn same_worlds_agree(one: Tracker, other: Tracker) {
+  require every place: Place { one.world.value(place) == other.world.value(place) }
+  claim one.checksum() == other.checksum()
+
+  unfold explain(one.history.entries, one.world, none)
+  unfold explain(other.history.entries, other.world, none)
+  sum_is_of_values(one.history.entries, other.history.entries)
+}
+
 // The same number, found the slow way by hashing every field again.
 pub fn Tracker.checksum_from_scratch(self) -> u64 { @world.cells.sum_from_scratch() }
 
@@ -130,8 +142,12 @@ pub fn Tracker.despawn(edit self, object: Object) fails TrackerError {
   spec entry = tag_entry(@world, row, before: 1, after: 0)
   proof despawn_is_explained(@history.entries, @world, row)
   @history.record_tag(flip, effect: 0 -% zobrist.hash(object.tag, 1), entry: proof_only(entry))
+
+  // The history has already lost the object's own hash, which the cells lose last.
+  prove unhashed(@world, @history) == zobrist.hash(object.tag, 1)
   clear_fields(edit @world, edit @history, Object { ..object, row })
   spec cleared = @world
+  prove tag_of(kind, object.id) == object.tag
   @world.remove(kind, object.id, row)
   proof removal_is_explained(@history.entries, cleared, @world, row)
 }

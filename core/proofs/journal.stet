@@ -42,3 +42,58 @@ proof fn step_spans_changes(entries: [Entry], from: Int, changes: [Change], plac
     entry_follows(entries, from + changes.size - 1)
   }
 }
+
+// The sum depends only on the values that some entries lead to, and not on the route.
+pub proof fn sum_is_of_values(a: [Entry], b: [Entry]) {
+  require are_coherent(a), are_coherent(b)
+  require every place: Place { value_in(a, place) == value_in(b, place) }
+  claim sum_of(a) == sum_of(b)
+
+  places = places_in(a + b)
+  prove every number, entry in a { (a + b)[number] == entry }
+  prove every number, entry in b { (a + b)[a.size + number] == entry }
+  sum_is_over_places(a, a.size, places)
+  sum_is_over_places(b, b.size, places)
+  sum_same(places, place => hash_in(a, place), place => hash_in(b, place))
+}
+
+spec fn hash_in(entries: [Entry], place: Place) -> Int {
+  zobrist.hash(key_of(place), value_in(entries, place))
+}
+
+spec fn places_in(entries: [Entry]) -> [Place] {
+  claim are_distinct(result) and every entry in entries { result.has(entry.place()) }
+
+  last = entries.last() else return []
+  earlier = places_in(entries[..entries.size - 1])
+  if earlier.has(last.place()) { earlier } else { earlier + [last.place()] }
+}
+
+spec fn are_distinct(places: [Place]) -> Bool {
+  every j in 0..places.size {
+    every i in 0..j { places[i] != places[j] }
+  }
+}
+
+proof fn sum_is_over_places(entries: [Entry], count: Int, places: [Place]) {
+  require are_coherent(entries), 0 <= count <= entries.size, are_distinct(places)
+  require every entry in entries { places.has(entry.place()) }
+  decreases count
+  claim sum_of(entries[..count])
+    == places.sum(place => hash_in(entries[..count], place)).floor_mod(1 << 64)
+
+  if count == 0 {
+    sum_same(places, place => hash_in(entries[..count], place), _ => 0)
+    return
+  }
+
+  sum_is_over_places(entries, count - 1, places)
+  entry_follows(entries, count - 1)
+  at = places.find(entries[count - 1].place()) else 0
+  sum_differs_at(
+    places,
+    at,
+    place => hash_in(entries[..count], place),
+    place => hash_in(entries[..count - 1], place),
+  )
+}

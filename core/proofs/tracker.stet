@@ -90,6 +90,10 @@ proof fn field_is_found(now: World, object: Object, column: Column) {
   }
 }
 
+proof fn tag_gives_key(column: Column, id: Int) {
+  claim column.key(tag_of(column.kind, id)) == key_of(Place { id, field: column.code() })
+}
+
 proof fn new_rows_are_explained(entries: [Entry], a: World, b: World) {
   require explain(entries, a, none), every place: Place { b.value(place) == a.value(place) }
   require b.cells.extends(a.cells)
@@ -125,6 +129,7 @@ proof fn write_is_explained(
   require a.becomes(b, a.place_at(at), value)
 
   claim entry.follows(entries) and entry.tag() == a.cells.words[row]
+  claim key_of(entry.place()) == a.cells.column_at(at).key(a.cells.words[row])
   claim explain(if a.cells.words[at] == value { entries } else { entries + [entry] }, b, vacated)
 
   unfold explain(entries, a, vacated)
@@ -133,6 +138,7 @@ proof fn write_is_explained(
   cell_has_place(a, row)
   place_has_cell(a, a.place_at(at))
   prove a.value(a.place_at(at)) == a.cells.words[at]
+  tag_gives_key(entry.column, entry.change.id)
   prove a.place_at(at) != a.place_at(row) and b.place_at(row) == a.place_at(row)
   prove are_in(entries + [entry], b.cells.columns)
 }
@@ -145,6 +151,7 @@ proof fn spawn_is_explained(entries: [Entry], a: World, b: World, kind: u64, id:
 
   spec entry = tag_entry(b, row, before: 0, after: 1)
   claim entry.follows(entries) and explain(entries + [entry], b, none)
+  claim entry.effect() == zobrist.hash(tag_of(kind, id), 1)
 
   unfold explain(entries, a, none)
   tags_have_no_salt(b, row)
@@ -162,6 +169,7 @@ proof fn despawn_is_explained(entries: [Entry], now: World, row: Size) {
   spec entry = tag_entry(now, row, before: 1, after: 0)
   claim entry.follows(entries) and entry.tag() == now.cells.words[row]
   claim explain(entries + [entry], now, row)
+  claim entry.effect() == 0 -% zobrist.hash(now.cells.words[row], 1)
 
   unfold explain(entries, now, none)
   tags_have_no_salt(now, row)
