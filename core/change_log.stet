@@ -73,6 +73,7 @@ pub fn ChangeLog.new(capacity: Size) -> ChangeLog {
 pub fn ChangeLog.push(edit self, full: Batch) {
   proved require full.is_full()
   claim never allocates
+  claim never panics except [too_many_changes]
   claim @flips == old @flips + full.flips and @words() == (old self).words()
   claim @count_at_seal == old @count_at_seal and @capacity == old @capacity
 
@@ -81,7 +82,7 @@ pub fn ChangeLog.push(edit self, full: Batch) {
     or (@oldest == @count and @count - @count_at_seal > @capacity + batch_size)
 
   spec was = self
-  number = replace(edit @count, @count + batch_size)
+  number = replace(edit @count, Size.of(@count + batch_size) else too_many_changes())
   @flips = proof_only(@flips + full.flips)
   while @current < @open.size and not @open[@current].push(number, full) {
     invariant identical(@open, was.open) and was.current <= @current <= was.current + 1
@@ -104,10 +105,14 @@ pub fn ChangeLog.push(edit self, full: Batch) {
   prove every at, page in @open { page.size() == was.open[at].size() }
 }
 
+// At a change every nanosecond, this would take two years.
+pub fn too_many_changes() -> never { panic("the history can't number more than 2^56 changes") }
+
 // Seals the full pages, puts empty ones in their place, and lets go of the changes before the given
 // number.
 pub fn ChangeLog.seal(edit self, oldest: Size) {
   proved require oldest >= @oldest and @count - oldest <= @capacity
+  claim never panics
   claim @flips == old @flips and @oldest == oldest
   claim @count_at_seal == @count and @capacity == old @capacity
 

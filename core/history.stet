@@ -33,6 +33,10 @@ pub type History {
   claim @timeline.sums.size <= @max_ticks and @starts.size == @timeline.sums.size + 1
   claim @log.capacity == @max_changes and @log.oldest <= @entries.size and @past().is_valid()
   claim are_kept(@entries, @log.flips + @latest.flips) and @latest.total() == sum_of(@entries)
+  // Each sum in the timeline is that of the world at the time.
+  claim every at, start in @starts.items() {
+    @timeline.sum_before(@timeline.first_tick + at) == sum_of(@entries[..start])
+  }
   // The log has a retained tick's changes, unless the limit has been passed since it began.
   claim every start in @starts.items() {
     start <= @log.count_at_seal + batch_size

@@ -65,7 +65,7 @@ pub fn Schema.new() -> Schema {
 
 // Declares a kind of object, such as "truck".
 pub fn Schema.kind(edit self, name: Str) -> Kind fails SchemaError {
-  claim if succeeds { @kinds.has(result.code) }
+  claim if succeeds { @kinds.get(result.code)?.name == name }
 
   code = xxh.xxh64(name)
   if @columns.has(code) { fail :duplicate_name(name) }
@@ -81,6 +81,13 @@ pub fn Schema.field<T: Value>(edit self, kind: Kind, name: Str) -> Field<T> fail
   claim if succeeds {
     not (old @columns).has(result.column.code())
       and @columns.get(result.column.code()) == result.column
+  }
+
+  claim if succeeds {
+    @fields.get(result.column.code()) is some(field)
+      and field.kind == kind.code
+      and field.name == name
+      and field.format == T.format
   }
 
   info = @kinds.get(kind.code) else fail :foreign_kind
@@ -115,6 +122,7 @@ fn Schema.add_column(edit self, column: Column) {
   proved require not @columns.has(column.code()) and not @salts.has(column.salt)
   proved require @kinds.get(column.kind) is some(info)
     and column.offset == info.columns.size * cells.run_size
+  claim @columns.get(column.code()) == column
 
   @kinds[column.kind].columns.push(column)
   @columns[column.code()] = column

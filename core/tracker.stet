@@ -5,6 +5,7 @@ part proofs/tracker
 import ./archive { are_in }
 import ./batch { Flip }
 import ./cells { Cells, Column, label_size, run_size, tag_of, vacancy_mark }
+import ./change_log
 import ./deltas { Change, Place }
 import ./history { History, Limits }
 import ./journal {
@@ -100,6 +101,7 @@ pub fn Tracker.checksum_from_scratch(self) -> u64 { @world.cells.sum_from_scratc
 // Adds an object whose fields are all 0 or false. All players have to give it the same id. Each
 // kind has its own ids.
 pub fn Tracker.spawn(edit self, kind: Kind, id: Int) -> Object fails TrackerError {
+  claim never panics except [change_log.too_many_changes]
   claim succeeds == (@world.schema.kinds.has(kind.code) and not (old self).has(kind.code, id))
   claim if succeeds {
     result.id == id and result.kind() == kind.code and @has(kind.code, id)
@@ -129,6 +131,7 @@ pub fn Tracker.spawn(edit self, kind: Kind, id: Int) -> Object fails TrackerErro
 
 // Removes an object, with all its fields.
 pub fn Tracker.despawn(edit self, object: Object) fails TrackerError {
+  claim never panics except [change_log.too_many_changes]
   claim succeeds == (old self).has(object.kind(), object.id)
   claim not @has(object.kind(), object.id) and identical(@world.schema, old @world.schema)
   claim every place: Place {
@@ -274,6 +277,7 @@ fn clear_fields(edit now: World, edit past: History, object: Object) {
 inline fn Tracker.set_word(edit self, object: Object, column: Column, value: u64)
     fails TrackerError {
   proved require column.offset > 0
+  claim never panics except [change_log.too_many_changes]
   claim if (old self).accepts(object, column) {
     succeeds == (old self).has(object.kind(), object.id)
       and (fails or (old @world).becomes(@world, object.place(column), value))
