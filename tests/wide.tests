@@ -1,0 +1,262 @@
+// Worlds with many objects, ids of any size, and any value of every type. The plain version keeps
+// each world whole, and calls none of the package's code.
+
+import convoy { Difference, Field, Kind, Limits, Reading, Schema, Tracker }
+import random
+import splitmix
+import ./game { investigate }
+
+// Both lists are in the order that a report has them.
+const kind_names: List<Text> = ["trailer", "truck"]
+const field_names: List<Text> = ["brake", "fuel", "plate", "speed", "x"]
+
+data Fields {
+  kind: Kind,
+  brake: Field<Bool>,
+  fuel: Field<Int>,
+  plate: Field<u64>,
+  speed: Field<F32>,
+  x: Field<F64>,
+}
+
+// A kind's position, and an id.
+type Key = (Size, Int)
+type World = Map<Key, [u64; 5]>
+
+data Player { kinds: List<Fields>, tracker: Tracker, world: World = Map() }
+
+fn Player.new() -> Player {
+  var schema = Schema.new()
+  kinds = kind_names.map(name => {
+    kind = schema.kind(name)
+    Fields {
+      kind,
+      x: schema.field<F64>(kind, "x"),
+      fuel: schema.field<Int>(kind, "fuel"),
+      brake: schema.field<Bool>(kind, "brake"),
+      speed: schema.field<F32>(kind, "speed"),
+      plate: schema.field<u64>(kind, "plate"),
+    }
+  })
+
+  Player { kinds, tracker: Tracker(schema, Limits { changes: 50_000 }) }
+}
+
+// Makes a field's value from any 64 bits.
+fn reading_of(field: Size, bits: u64) -> Reading {
+  match field {
+    0 => :bool(bits % 2 == 1)
+    1 => :int(Int.wrap(bits))
+    2 => :u64(bits)
+    3 => :f32(F32.from_bits(u32.wrap(bits)))
+    else => :f64(F64.from_bits(bits))
+  }
+}
+
+// A value's field and bits. Unlike a float, these are only equal to themselves.
+fn bits_of(reading: Reading) -> (Size, u64) {
+  match reading {
+    :bool(flag) => (0, u64(Int(flag)))
+    :int(n) => (1, u64.wrap(n))
+    :u64(bits) => (2, bits)
+    :f32(x) => (3, u64(x.bits()))
+    :f64(x) => (4, x.bits())
+  }
+}
+
+fn Player.toggle(edit self, key: Key) {
+  kind = copy @kinds[key.0].kind
+  if @world.swap_remove(key) is not none {
+    @tracker.despawn(@tracker.find(kind, key.1) else panic("it was spawned"))
+  } else {
+    _ = @tracker.spawn(kind, key.1)
+    @world[key] = [0; 5]
+  }
+}
+
+fn Player.set(edit self, key: Key, field: Size, bits: u64) {
+  if not @world.has(key) { @toggle(key) }
+  fields = copy @kinds[key.0]
+  object = @tracker.find(fields.kind, key.1) else panic("it was spawned")
+  reading = reading_of(field, bits)
+  match reading {
+    :bool(flag) => @tracker.set(object, fields.brake, flag)
+    :int(n) => @tracker.set(object, fields.fuel, n)
+    :u64(word) => @tracker.set(object, fields.plate, word)
+    :f32(x) => @tracker.set(object, fields.speed, x)
+    :f64(x) => @tracker.set(object, fields.x, x)
+  }
+
+  @world[key][field] = bits_of(reading).1
+}
+
+// These include -0, an infinity and a NaN of each width, and the ends of an Int.
+const odd_bits: [u64; 10] = [
+  0,
+  1,
+  1 << 31,
+  0x7f80_0000,
+  0xffc0_0001,
+  1 << 32,
+  0x7ff0_0000_0000_0000,
+  0x7fff_ffff_ffff_ffff,
+  0x8000_0000_0000_0000,
+  0xffff_ffff_ffff_ffff,
+]
+
+fn any_bits(edit rng: random.Rng) -> u64 {
+  if rng.below(3) == 0 { return odd_bits[rng.below(odd_bits.size)] }
+  splitmix.mix(u64(rng.below(1 << 50))) >> rng.below(8).pow(2)
+}
+
+// Players who are given the same generator make the same moves.
+fn Player.move_at_random(edit self, ids: [Int], take rng: random.Rng, count: Size) {
+  for _ in 0..count {
+    key: Key = (rng.below(2), ids[rng.below(ids.size)])
+    if rng.below(5) == 0 { @toggle(key) } else { @set(key, rng.below(5), any_bits(edit rng)) }
+  }
+}
+
+fn line_of(difference: Difference) -> Text {
+  :field(field) = difference.detail else return "{difference}"
+  values = [field.before, field.here, field.there].map(bits_of)
+  "{difference.kind} {difference.id}, {field.name}: {values}"
+}
+
+fn expected_lines(before: World, ours: World, theirs: World) -> List<Text> {
+  var lines = List<Text>()
+  for key in Set.of(ours.keys() + theirs.keys()).keys().sorted() {
+    object = "{kind_names[key.0]} {key.1}"
+    if ours.has(key) != theirs.has(key) {
+      side = if ours.has(key) != before.has(key) { "here" } else { "there" }
+      lines.push("{object}: {if before.has(key) { "despawned" } else { "spawned" }} only {side}")
+      continue
+    }
+
+    for field, name in field_names {
+      values = [before.get(key) else [0; 5], ours[key], theirs[key]].map(row => (field, row[field]))
+      if values[1] != values[2] { lines.push("{object}, {name}: {values}") }
+    }
+  }
+
+  lines
+}
+
+// Two players share five ticks, and each makes some moves of their own during the third.
+fn check_split(seed: u64, id_count: Size, move_count: Size) {
+  var rng = random.new(seed)
+  ids = List.filled_by(id_count, _ => Int.wrap(any_bits(edit rng)))
+  var players = [Player.new(), Player.new()], before = World(), after = List<World>()
+  for tick in 0..5 {
+    if tick == 2 { before = players[0].world }
+    for edit player in players {
+      player.move_at_random(ids, random.new(seed +% u64(tick)), move_count)
+      if tick == 2 {
+        strays = rng.below(1 + move_count / 8)
+        player.move_at_random(ids, random.new(u64(rng.below(1 << 50))), strays)
+        player.move_at_random(ids, random.new(~seed), move_count / 8)
+        after.push(player.world)
+      }
+
+      _ = player.tracker.end_tick()
+    }
+  }
+
+  reports = investigate(players[0].tracker, players[1].tracker)
+  for at, report in [reports.0, reports.1] {
+    if after[0] == after[1] {
+      expect report == :no_difference(0, 4)
+      continue
+    }
+
+    :diverged(2, differences) = report else panic("the report is: {report}")
+    expect differences.map(line_of) == expected_lines(before, after[at], after[1 - at])
+  }
+}
+
+test "a report has exactly the fields that differ, of every type" (seed: u64) {
+  check_split(seed, id_count: 1 + Int(seed % 40), move_count: 60)
+}
+
+test "so does one about a world that fills several blocks" {
+  set_time_limit(120s)
+  check_split(each(1, 2, 3), id_count: 3000, move_count: 3000)
+}
+
+// Each plate is given by its object's key.
+fn checksum_of(take player: Player, plates: [(Key, u64)]) -> u64 {
+  for (key, plate) in plates { player.set(key, 2, plate) }
+  player.tracker.checksum()
+}
+
+// A weak hash would let one of these bits cancel another, or drop it.
+test "flipping any one or two bits of large values gives a new sum" {
+  set_time_limit(120s)
+  var rng = random.new(each(1, 2)), player = Player.new(), bits = List<(Key, Size, u64)>()
+  id = each(0, Int.max_value())
+  keys: [Key; 3] = [(0, id), (1, id), (1, id ^ Int.min_value())]
+  for key in keys {
+    for field in 1..=2 {
+      player.set(key, field, splitmix.mix(u64(rng.below(1 << 50))))
+      for bit in 0..64 { bits.push((key, field, u64(1) << bit)) }
+    }
+  }
+
+  var sums = Set.of([player.tracker.checksum()])
+  for at, first in bits {
+    player.flip(first)
+    sums.add(player.tracker.checksum())
+    for second in bits[..at] {
+      player.flip(second)
+      sums.add(player.tracker.checksum())
+      player.flip(second)
+    }
+
+    player.flip(first)
+  }
+
+  expect sums.size == 1 + bits.size * (bits.size + 1) / 2
+}
+
+fn Player.flip(edit self, bit: (Key, Size, u64)) {
+  (key, field, mask) = bit
+  @set(key, field, @world[key][field] ^ mask)
+}
+
+test "two objects that swap any two values change the sum" (ids: (Int, Int), a: u64, b: u64) {
+  keys: [Key; 2] = [(0, ids.0), (each(0, 1), ids.1)]
+  if keys[0] == keys[1] or a == b { return }
+  expect checksum_of(Player.new(), [(keys[0], a), (keys[1], b)])
+    != checksum_of(Player.new(), [(keys[0], b), (keys[1], a)])
+}
+
+test "every bit of an id counts" (id: Int, plate: u64) {
+  var player = Player.new(), sums = Set<u64>()
+  for other in [id] + List.filled_by(64, bit => id ^ Int.wrap(u64(1) << bit)) {
+    player.set((0, other), 2, plate)
+    sums.add(player.tracker.checksum())
+    player.toggle((0, other))
+  }
+
+  expect sums.size == 65
+}
+
+test "two players' sums are equal just when their worlds are, for any values" (seed: u64) {
+  var rng = random.new(seed), players = [Player.new(), Player.new()]
+  ids = List.filled_by(3, _ => Int.wrap(any_bits(edit rng)))
+  for _ in 0..40 {
+    // The second player catches up after each move.
+    moves = random.new(u64(rng.below(1 << 50)))
+    for at in 0..2 {
+      players[at].move_at_random(ids, moves, 1)
+      expect (players[0].tracker.checksum() == players[1].tracker.checksum())
+        == (players[0].world == players[1].world)
+    }
+  }
+}
+
+// NOTES.md has this as an open question. Mending it would change every word that players exchange.
+test "values that are SplitMix64 hashes of the objects' own ids can hide a difference" {
+  expect checksum_of(Player.new(), [((0, 1), splitmix.mix(1)), ((0, 2), splitmix.mix(1))])
+    == checksum_of(Player.new(), [((0, 1), splitmix.mix(2)), ((0, 2), splitmix.mix(2))])
+}
