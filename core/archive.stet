@@ -5,7 +5,7 @@
 
 part proofs/archive
 
-import ./batch { Batch, Flip }
+import ./batch { Batch, Flip, batch_size }
 import ./cells { Cells, Column, id_of, run_size, vacancy_mark }
 import ./change_log { ChangeLog, first_in, lead_up_to }
 import ./deltas { Change }
@@ -39,26 +39,38 @@ pub fn Flips.new(log: ChangeLog, latest: Batch, oldest: Size) -> Flips {
   }
 }
 
-// Changes are read in order. `page` starts at 0, and keeps the place from one to the next.
-inline fn Flips.get(self, number: Int, edit page: Size) -> Flip {
-  proved require @oldest <= number < @end and @is_reached(page, number)
+// Changes are read in order. This keeps the place, and the last batch that was unpacked.
+type Reader {
+  page: Size = 0,
+  first: Int = -batch_size,
+  flips: [Flip; batch_size] = [Flip { at: 0, bits: 0 }; batch_size],
+}
+
+inline fn Flips.get(self, number: Int, edit reader: Reader) -> Flip {
+  proved require @oldest <= number < @end and @is_reached(reader, number)
   claim never panics
-  claim result == @all()[number] and @is_reached(page, number + 1)
+  claim result == @all()[number] and @is_reached(reader, number + 1)
 
   first_latest = @end - @latest.size
   if number >= first_latest { return @latest[number - first_latest] }
-  while @pages[page].end <= number {
-    invariant page < @pages.size and @pages[page].first <= number
-    decreases @pages.size - page
+  if number - batch_size >= reader.first {
+    while @pages[reader.page].end <= number {
+      invariant reader.page < @pages.size and @pages[reader.page].first <= number
 
-    page += 1
+      reader.page += 1
+    }
+
+    reader.first = @pages[reader.page].value.read(number, edit reader.flips)
   }
 
-  @pages[page].value.get(number)
+  reader.flips[number - reader.first]
 }
 
-spec fn Flips.is_reached(self, page: Int, number: Int) -> Bool {
-  page == 0 or first_in(@pages, page, @paged.size) <= number
+spec fn Flips.is_reached(self, reader: Reader, number: Int) -> Bool {
+  if reader.first < 0 { return reader.first == -batch_size and reader.page == 0 }
+  reader.first <= number
+    and first_in(@pages, reader.page, @paged.size) <= number
+    and every slot, flip in reader.flips { @paged.get(reader.first + slot) == flip }
 }
 
 pub type Archive {
@@ -124,14 +136,14 @@ pub fn Archive.new(
     return Archive { first_tick, starts, flips, world: Snapshot.whole(world), past }
   }
 
-  var changed = List<Size>(), page: Size = 0
+  var changed = List<Size>(), reader = Reader {}
   for number in flips.oldest..flips.end {
-    invariant flips.is_reached(page, number) and changed.size == number - flips.oldest
+    invariant flips.is_reached(reader, number) and changed.size == number - flips.oldest
     invariant every done in flips.oldest..number {
       changed[done - flips.oldest] == flips.all()[done].at
     }
 
-    changed.push(flips.get(number, edit page).at)
+    changed.push(flips.get(number, edit reader).at)
   }
 
   Archive { first_tick, starts, flips, world: Snapshot.part(world, changed), past }
@@ -157,10 +169,10 @@ pub fn Archive.into_changes(take self, tick: Int) -> List<Change>? {
   var world = present
   rewind(edit world, flips, from, proof_only(entries))
 
-  var changes = List<Change>(), despawned: u64 = 0, page: Size = 0
+  var changes = List<Change>(), despawned: u64 = 0, reader = Reader {}
   changes.reserve_exact(to - from)
   for number in from..to {
-    invariant flips.is_reached(page, number) and covers(world, flips)
+    invariant flips.is_reached(reader, number) and covers(world, flips)
     invariant are_in(entries, world.columns) and shows(world, entries[..number])
     invariant number == from or remembers(despawned, entries[number - 1])
     invariant changes.size == number - from
@@ -168,7 +180,7 @@ pub fn Archive.into_changes(take self, tick: Int) -> List<Change>? {
 
     proof entry_follows(entries, number)
     prove entries[..number + 1] == entries[..number] + [entries[number]]
-    flip = flips.get(number, edit page)
+    flip = flips.get(number, edit reader)
     changes.push(
       play(
         edit world,
@@ -193,9 +205,9 @@ fn rewind(edit world: Snapshot, flips: Flips, from: Int, entries: ProofOnly<List
     and shows(world, entries[..from])
 
   spec present = world
-  var page: Size = 0
+  var reader = Reader {}
   for number in from..flips.end {
-    invariant flips.is_reached(page, number) and world.columns == present.columns
+    invariant flips.is_reached(reader, number) and world.columns == present.columns
     invariant every at: Int {
       world.get(at)
         == if present.get(at) is some(word) {
@@ -206,7 +218,7 @@ fn rewind(edit world: Snapshot, flips: Flips, from: Int, entries: ProofOnly<List
     }
 
     prove entries[from..number + 1] == entries[from..number] + [entries[number]]
-    flip = flips.get(number, edit page)
+    flip = flips.get(number, edit reader)
     proof flips_join(
       present.get(flip.at) else 0,
       word_in(entries[from..number], flip.at, 0),

@@ -25,5 +25,7 @@ test "a tick that overflows every page is dropped, and the next one is kept" {
 
   log.push(batch_of(2))
   [page] = log.share(log.oldest) else panic("one batch takes one page")
-  expect page.value.get(20 * batch_size + 7) == Flip { at: 7, bits: 2 }
+  var unpacked = [Flip { at: 0, bits: 0 }; batch_size]
+  expect page.value.read(20 * batch_size + 7, edit unpacked) == 20 * batch_size
+  expect unpacked[7] == Flip { at: 7, bits: 2 }
 }

@@ -180,21 +180,25 @@ inline fn piece(word: u64, first_bit: Int) -> u64 {
   (word >> first_bit) & 0xffff
 }
 
-// Reads a change back.
-pub inline fn Page.get(self, number: Int) -> Flip {
+// Unpacks the batch that has the given change, and returns the number of its first.
+pub fn Page.read(self, number: Int, edit unpacked: [Flip; batch_size]) -> Int {
   proved require @first <= number < @end
   claim never panics
-  claim result == @flips[number - @first]
+  claim @first <= result <= number < result + batch_size <= @end
+  claim every slot, flip in unpacked { flip == @flips[result - @first + slot] }
 
-  at: Size = number - @first
-  shape = copy @shapes[at / batch_size]
+  at = (number - @first) / batch_size
+  shape = copy @shapes[at]
   proof unfold holds(@words, @used, @shapes, @flips)
-  unpack(
-    @words[shape.start..shape.start + shape.words()],
-    shape,
-    at % batch_size,
-    proof_only(@flips[at]),
-  )
+  prove shape.start + shape.words() <= @words.size by { prove @flips[at * batch_size].at >= 0 }
+  words = @words[shape.start..shape.start + shape.words()]
+  for slot in 0..batch_size {
+    invariant every done in 0..slot { unpacked[done] == @flips[at * batch_size + done] }
+
+    unpacked[slot] = unpack(words, shape, slot, proof_only(@flips[at * batch_size + slot]))
+  }
+
+  @first + at * batch_size
 }
 
 inline fn unpack(words: [u64], shape: Shape, slot: Size, flip: ProofOnly<Flip>) -> Flip {

@@ -17,7 +17,15 @@ fn batch_of(flips: [Flip]) -> Batch {
 
 fn flips_in(page: Page, from: Int, to: Int) -> List<Flip> {
   var found = List<Flip>()
-  for number in max(from, page.first)..min(to, page.end) { found.push(page.get(number)) }
+  var unpacked = [Flip { at: 0, bits: 0 }; batch_size]
+  for number in max(from, page.first)..min(to, page.end) {
+    if found.is_empty() or (number - page.first) % batch_size == 0 {
+      expect page.read(number, edit unpacked) == number - (number - page.first) % batch_size
+    }
+
+    found.push(unpacked[(number - page.first) % batch_size])
+  }
+
   found
 }
 
