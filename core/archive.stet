@@ -138,7 +138,6 @@ pub fn Archive.new(
 
   var changed = List<Size>(), reader = Reader {}
   for number in flips.oldest..flips.end {
-    invariant flips.is_reached(reader, number) and changed.size == number - flips.oldest
     invariant every done in flips.oldest..number {
       changed[done - flips.oldest] == flips.all()[done].at
     }
@@ -173,13 +172,14 @@ pub fn Archive.into_changes(take self, tick: Int) -> List<Change>? {
   changes.reserve_exact(to - from)
   for number in from..to {
     invariant flips.is_reached(reader, number) and covers(world, flips)
-    invariant are_in(entries, world.columns) and shows(world, entries[..number])
-    invariant number == from or remembers(despawned, entries[number - 1])
     invariant changes.size == number - from
-    invariant every at, change in changes { change == entries[from + at].change }
 
-    proof entry_follows(entries, number)
-    prove entries[..number + 1] == entries[..number] + [entries[number]]
+    // The copy is the world as it was before this change.
+    invariant are_in(entries, world.columns) and shows(world, entries[..number])
+
+    // A tick never starts partway through a despawn, so its first change needs no earlier tag.
+    invariant number == from or remembers(despawned, entries[number - 1])
+
     flip = flips.get(number, edit reader)
     changes.push(
       play(
@@ -217,7 +217,6 @@ fn rewind(edit world: Snapshot, flips: Flips, from: Int, entries: ProofOnly<List
         }
     }
 
-    prove entries[from..number + 1] == entries[from..number] + [entries[number]]
     flip = flips.get(number, edit reader)
     proof flips_join(
       present.get(flip.at) else 0,

@@ -141,11 +141,6 @@ pub fn Cells.add_block(edit self, columns: [Column]) -> List<Size> {
   start = @words.size
   for position, column in columns {
     invariant @columns == was.columns + columns[..position]
-    invariant every at in 0..start { @words[at] == was.words[at] }
-    invariant every run in was.columns.size..@columns.size {
-      @words[run * run_size] == @columns[run].salt
-        and @words[run * run_size + 1] == @columns[run].offset
-    }
 
     invariant every at in start..@words.size { at % run_size < label_size or @words[at] == 0 }
 
@@ -163,7 +158,6 @@ pub fn Cells.add_block(edit self, columns: [Column]) -> List<Size> {
     }
 
     invariant rows.size == start + run_size - row
-    invariant every k, each in rows { each == start + run_size - 1 - k }
 
     @words[row] = vacancy_mark(row)
     rows.push(row)

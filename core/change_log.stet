@@ -102,7 +102,6 @@ pub fn ChangeLog.push(edit self, full: Batch) {
     @oldest,
   )
   prove first_open(@open, 0, @count) == first_open(was.open, 0, number)
-  prove every at, page in @open { page.size() == was.open[at].size() }
 }
 
 // At a change every nanosecond, this would take two years.
@@ -117,10 +116,8 @@ pub fn ChangeLog.seal(edit self, oldest: Size) {
   claim @count_at_seal == @count and @capacity == old @capacity
 
   spec was = self
-  proof still_lead_up_to(@sealed.items(), first_open(@open, 0, @count), @flips, @oldest, [], oldest)
   for at in 0..min(@current, page_count) {
     invariant lead_up_to(@sealed.items(), first_open(was.open, at, @count), @flips, oldest)
-    invariant are_full(@sealed.items(), @capacity)
     invariant @open.size == page_count + 1 and every each, page in @open {
       page.size() == was.open[each].size()
         and if each < at { is_empty(page) } else { identical(page, was.open[each]) }
@@ -134,19 +131,11 @@ pub fn ChangeLog.seal(edit self, oldest: Size) {
       @flips,
       @capacity,
     )
-    proof one_more_page(
-      @sealed.items(),
-      Frozen.of(@open[at]),
-      first_open(was.open, at + 1, @count),
-      @flips,
-      oldest,
-    )
     @sealed.push_back(Frozen.of(replace(edit @open[at], empty)))
   }
 
   if @current >= page_count {
     overflow = Frozen.of(@open[page_count].trimmed())
-    proof one_more_page(@sealed.items(), overflow, @count, @flips, oldest)
     @sealed.push_back(overflow)
     @open[page_count].clear()
   } else if @current > 0 {
@@ -156,13 +145,7 @@ pub fn ChangeLog.seal(edit self, oldest: Size) {
   (@current, @oldest, @count_at_seal) = (0, oldest, proof_only(@count))
 
   // One page that has expired is kept, for a tick that needs more than usual.
-  while @sealed.get(1) is some(second) and second.end <= oldest {
-    invariant lead_up_to(@sealed.items(), first_open(@open, 0, @count), @flips, oldest)
-    invariant are_full(@sealed.items(), @capacity)
-
-    proof one_page_expires(@sealed.items(), first_open(@open, 0, @count), @flips, oldest)
-    @sealed.pop_front()
-  }
+  while @sealed.get(1) is some(second) and second.end <= oldest { @sealed.pop_front() }
 
   proof are_in_order(@sealed.items(), first_open(@open, 0, @count), @flips, oldest)
 }
@@ -182,7 +165,6 @@ fn empty_page(
   claim is_empty(result) and result.size() == size
 
   has_expired = sealed.first() is some(first) and first.end <= oldest
-  proof if has_expired { one_page_expires(sealed.items(), end, flips, oldest) }
   if has_expired and sealed.pop_front() is some(expired) and expired.value.size() == size {
     var recycled = expired.into_owned()
     recycled.clear()
@@ -202,22 +184,11 @@ pub fn ChangeLog.share(self, oldest: Int) -> List<Frozen<Page>> {
   for at, full in @sealed {
     invariant lead_up_to(pages, first_in(@sealed.items(), at, first), @flips, oldest)
 
-    proof one_more_page(pages, full, first_in(@sealed.items(), at + 1, first), @flips, oldest)
     if full.end > oldest { pages.push(full) }
   }
 
   for at, open in @open {
     invariant lead_up_to(pages, first_open(@open, at, @count), @flips, oldest)
-
-    proof if not is_empty(open) {
-      one_more_page(
-        pages,
-        Frozen.of(open.trimmed()),
-        first_open(@open, at + 1, @count),
-        @flips,
-        oldest,
-      )
-    }
 
     if open.end > oldest { pages.push(Frozen.of(open.trimmed())) }
   }

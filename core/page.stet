@@ -65,7 +65,6 @@ pub fn Page.trimmed(self) -> Page {
   claim result.size() <= @size() and result.size() <= 2 * @flips.size
 
   shapes = @shapes[..@used / batch_size]
-  proof still_holds(@words, @used, @shapes, @flips, @words[..@used], shapes)
   Page { first: @first, end: @end, shapes, words: @words[..@used], used: @used, flips: @flips }
 }
 
@@ -85,11 +84,8 @@ pub simd fn Page.push(edit self, number: Size, full: Batch) -> Bool {
   if shape.words() > @words.size - @used { return false }
   if @used == 0 { (@first, @end) = (number, number) }
 
-  spec (words, shapes) = (@words, @shapes)
   pack(edit @words[@used..@used + shape.words()], shape, full)
   @shapes[(@end - @first) / batch_size] = shape
-  proof still_holds(words, @used, shapes, @flips, @words, @shapes)
-  proof holds_one_more(@words, @used, @shapes, @flips, full.flips)
   @end += batch_size
   @used += shape.words()
   @flips = proof_only(@flips + full.flips)
@@ -102,7 +98,6 @@ inline fn shape_of(full: Batch, start: Size) -> Shape {
 
   var all_cells: u64 = 1, all_bits: u64 = 0
   for slot in 0..batch_size {
-    invariant 1 <= all_cells < 1 << 57
     invariant every done in 0..slot {
       full.cells[done] <= all_cells and full.bits[done] <= all_bits
     }
@@ -111,8 +106,6 @@ inline fn shape_of(full: Batch, start: Size) -> Shape {
     all_bits |= full.bits[slot]
   }
 
-  proof is_below_its_width(all_cells)
-  proof is_below_its_width(all_bits)
   left_out = max(all_cells.bit_width() + all_bits.bit_width() - 64, 0)
   Shape { start, cell_width: u8(all_cells.bit_width()), planes: u8(left_out.ceil_div(16)) }
 }
@@ -163,13 +156,6 @@ inline fn fill_plane(edit plane: [u64], bits: [u64; batch_size], first_bit: Int)
       word |= piece(bits[plane_size * quarter + at], first_bit) <<% (16 * quarter)
     }
 
-    proof pieces_are_joined(
-      piece(bits[at], first_bit),
-      piece(bits[plane_size + at], first_bit),
-      piece(bits[2 * plane_size + at], first_bit),
-      piece(bits[3 * plane_size + at], first_bit),
-      word,
-    )
     plane[at] = word
   }
 }
@@ -189,12 +175,8 @@ pub fn Page.read(self, number: Int, edit unpacked: [Flip; batch_size]) -> Int {
 
   at = (number - @first) / batch_size
   shape = copy @shapes[at]
-  proof unfold holds(@words, @used, @shapes, @flips)
-  prove shape.start + shape.words() <= @words.size by { prove @flips[at * batch_size].at >= 0 }
   words = @words[shape.start..shape.start + shape.words()]
   for slot in 0..batch_size {
-    invariant every done in 0..slot { unpacked[done] == @flips[at * batch_size + done] }
-
     unpacked[slot] = unpack(words, shape, slot, proof_only(@flips[at * batch_size + slot]))
   }
 

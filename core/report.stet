@@ -65,8 +65,6 @@ pub fn describe(schema: Schema, mismatches: [Mismatch]) -> List<Difference>? {
 
   var differences = List<Difference>(), one_sided = Set<(u64, Int)>()
   for found in mismatches {
-    invariant are_among(differences, mismatches, schema)
-
     kind = schema.kinds.get(found.place.field) else continue
     if max(found.before, max(found.ours, found.theirs)) > 1 { return none }
     side: Side = if found.ours == found.before { :there } else { :here }

@@ -90,8 +90,6 @@ pub proof fn same_worlds_agree(one: Tracker, other: Tracker) {
   require every place: Place { one.world.value(place) == other.world.value(place) }
   claim one.checksum() == other.checksum()
 
-  unfold explain(one.history.entries, one.world, none)
-  unfold explain(other.history.entries, other.world, none)
   sum_is_of_values(one.history.entries, other.history.entries)
 }
 
@@ -205,7 +203,6 @@ pub fn Tracker.search(self) -> Search {
   claim result.past == @history.past() and identical(result.ours, @history.timeline)
   claim identical(result.schema, @world.schema)
 
-  proof unfold explain(@history.entries, @world, none)
   search.start(@world.schema, @history.timeline, @history.archive(@world.cells))
 }
 
@@ -214,7 +211,6 @@ pub fn Tracker.search(self) -> Search {
 pub fn Tracker.restart(edit self, tick: Tick) {
   claim @tick() == tick and identical(@world, old @world) and @is_at_tick_start()
 
-  proof unfold explain(@history.entries, @world, none)
   @history.restart(tick)
 }
 
@@ -303,7 +299,6 @@ fn Tracker.set_slowly(edit self, object: Object, column: Column, value: u64) fai
 
   claim if fails { identical(self, old self) }
 
-  proof field_is_found(@world, object, column)
   row = if @world.cells.has(object.row, object.tag, column) {
     object.row
   } else {

@@ -26,8 +26,6 @@ proof fn one_hash_changes(a: Cells, b: Cells, at: Int) {
   require if a.is_row(at) { a.is_blank(at) }
   claim b.total() == a.total() -% a.hash_at(at) +% b.hash_at(at)
 
-  prove every other in 0..a.words.size { other == at or a.hash_at(other) == b.hash_at(other) }
-
   sums_differ_at(a, b, at, a.words.size)
 }
 
@@ -37,6 +35,5 @@ proof fn vacant_rows_add_nothing(a: Cells, b: Cells) {
 
   prove every at in 0..b.words.size { a.hash_at(at) == b.hash_at(at) }
 
-  sums_differ_at(a, b, b.words.size, b.words.size)
   sum_stops_growing(a, b.words.size)
 }

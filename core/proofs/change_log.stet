@@ -53,25 +53,6 @@ proof fn still_lead_up_to(
   claim lead_up_to(pages, end, flips + added, later)
 }
 
-// The next page can be added, or left out if it has expired.
-proof fn one_more_page(
-  pages: [Frozen<Page>],
-  page: Frozen<Page>,
-  end: Int,
-  flips: [Flip],
-  oldest: Int,
-) {
-  require lead_up_to(pages, page.first, flips, oldest), is_part(page.value, flips)
-  require page.end <= end <= max(page.end, oldest)
-  claim lead_up_to(pages + [page], end, flips, oldest)
-  claim if page.end <= oldest { lead_up_to(pages, end, flips, oldest) }
-}
-
-proof fn one_page_expires(pages: [Frozen<Page>], end: Int, flips: [Flip], oldest: Int) {
-  require lead_up_to(pages, end, flips, oldest), pages.size > 0, pages[0].end <= oldest
-  claim lead_up_to(pages[1..], end, flips, oldest)
-}
-
 proof fn are_in_order(pages: [Frozen<Page>], end: Int, flips: [Flip], oldest: Int) {
   require lead_up_to(pages, end, flips, oldest)
   claim every at in 2..pages.size { pages[1].end <= pages[at].first }
@@ -112,6 +93,4 @@ pub proof fn memory_is_bounded(log: ChangeLog) {
       2,
     )
   }
-
-  prove pages.sum(page => page.value.size()) <= 2 * largest_page(log.capacity) + 2 * log.capacity
 }

@@ -3,9 +3,6 @@ part of journal
 pub proof fn one_more_entry(entries: [Entry], entry: Entry) {
   require are_coherent(entries), entry.follows(entries)
   claim are_coherent(entries + [entry])
-
-  unfold are_coherent(entries)
-  prove every number in 0..=entries.size { (entries + [entry])[..number] == entries[..number] }
 }
 
 pub proof fn entry_follows(entries: [Entry], number: Int) {
@@ -39,7 +36,6 @@ proof fn step_spans_changes(entries: [Entry], from: Int, changes: [Change], plac
 
   if changes.size > 0 {
     step_spans_changes(entries, from, changes[..changes.size - 1], place)
-    entry_follows(entries, from + changes.size - 1)
   }
 }
 
@@ -50,8 +46,6 @@ pub proof fn sum_is_of_values(a: [Entry], b: [Entry]) {
   claim sum_of(a) == sum_of(b)
 
   places = places_in(a + b)
-  prove every number, entry in a { (a + b)[number] == entry }
-  prove every number, entry in b { (a + b)[a.size + number] == entry }
   sum_is_over_places(a, a.size, places)
   sum_is_over_places(b, b.size, places)
   sum_same(places, place => hash_in(a, place), place => hash_in(b, place))
@@ -82,13 +76,9 @@ proof fn sum_is_over_places(entries: [Entry], count: Int, places: [Place]) {
   claim sum_of(entries[..count])
     == places.sum(place => hash_in(entries[..count], place)).floor_mod(1 << 64)
 
-  if count == 0 {
-    sum_same(places, place => hash_in(entries[..count], place), _ => 0)
-    return
-  }
+  if count == 0 { return }
 
   sum_is_over_places(entries, count - 1, places)
-  entry_follows(entries, count - 1)
   at = places.find(entries[count - 1].place()) else 0
   sum_differs_at(
     places,

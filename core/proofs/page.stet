@@ -39,61 +39,12 @@ spec fn low_bits(word: u64, count: Int) -> u64 {
   if count >= 64 { word } else { word & ((u64(1) <<% count) -% 1) }
 }
 
-proof fn still_holds(
-  words: [u64],
-  used: Int,
-  shapes: [Shape],
-  flips: [Flip],
-  new_words: [u64],
-  new_shapes: [Shape],
-) {
-  require holds(words, used, shapes, flips), flips.size % batch_size == 0
-  require 0 <= used <= min(words.size, new_words.size), new_words[..used] == words[..used]
-  require every at in 0..flips.size / batch_size { new_shapes.get(at) == shapes.get(at) }
-  claim holds(new_words, used, new_shapes, flips)
-
-  unfold holds(words, used, shapes, flips)
-  prove every at, _ in flips {
-    shapes.get(at / batch_size) is some(shape)
-      and new_words[shape.start..shape.start + shape.words()]
-        == words[shape.start..shape.start + shape.words()]
-  }
-}
-
-proof fn holds_one_more(words: [u64], used: Int, shapes: [Shape], flips: [Flip], added: [Flip]) {
-  require holds(words, used, shapes, flips), flips.size % batch_size == 0, added.size == batch_size
-  require flips.size / batch_size < shapes.size
-
-  spec shape = shapes[flips.size / batch_size]
-
-  require shape.start == used, used + shape.words() <= words.size
-  require every slot, flip in added {
-    shape.fits(flip) and is_packed(words[used..used + shape.words()], shape, slot, flip)
-  }
-
-  claim holds(words, used + shape.words(), shapes, flips + added)
-
-  unfold holds(words, used, shapes, flips)
-}
-
-proof fn is_below_its_width(word: u64) {
-  claim word < 1 << word.bit_width()
-  claim if word < 1 << 57 { word.bit_width() <= 57 }
-}
-
-proof fn pieces_are_joined(a: u64, b: u64, c: u64, d: u64, word: u64) {
-  require a <= 0xffff, b <= 0xffff, c <= 0xffff, d <= 0xffff
-  require word == a | (b <<% 16) | (c <<% 32) | (d <<% 48)
-  claim piece(word, 0) == a and piece(word, 16) == b by bits
-  claim piece(word, 32) == c and piece(word, 48) == d by bits
-}
-
 proof fn first_word_is_split(bits: u64, at: u64, width: CellWidth) {
   require at < 1 << width
 
   spec word = (bits <<% width) | at
-  claim word >> width == low_bits(bits, 64 - Int(width)) by { cases width }
-  claim word ^ ((word >> width) <<% width) == at by { cases width }
+  claim word >> width == low_bits(bits, 64 - Int(width))
+  claim word ^ ((word >> width) <<% width) == at
 }
 
 proof fn piece_is_added(bits: u64, first_bit: Int) {

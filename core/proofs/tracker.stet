@@ -99,7 +99,6 @@ proof fn new_rows_are_explained(entries: [Entry], a: World, b: World) {
   require b.cells.extends(a.cells)
   claim explain(entries, b, none)
 
-  unfold explain(entries, a, none)
   prove every at in a.cells.words.size..b.cells.words.size {
     if b.cells.is_cell(at) {
       word_in(entries, at, blank_of(at, b.cells.column_at(at))) == b.cells.words[at]
@@ -184,6 +183,4 @@ proof fn removal_is_explained(entries: [Entry], a: World, b: World, row: Size) {
   require b.cells.words == a.cells.words.with_item_at(row, u64(row))
   require a.becomes(b, a.place_at(row), 0)
   claim explain(entries, b, none)
-
-  unfold explain(entries, a, row)
 }

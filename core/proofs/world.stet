@@ -20,8 +20,6 @@ pub proof fn cell_has_place(world: World, at: Int) {
   spec (column, place) = (world.cells.column_at(at), world.place_at(at))
   claim world.schema.columns.get(place.field) == column
   claim world.row_of(column.kind, place.id) == world.cells.row_of(at)
-
-  prove world.cells.is_row(world.cells.row_of(at))
 }
 
 pub proof fn tags_have_no_salt(world: World, row: Int) {

@@ -7,8 +7,6 @@ proof fn mix_is_undone(word: u64) {
   second = first *% 0xbf58_476d_1ce4_e5b9
   third = second ^ (second >> 27)
   fourth = third *% 0x94d0_49bb_1331_11eb
-  prove splitmix.mix(word) == fourth ^ (fourth >> 31)
-  shifts_are_undone(word)
   shifts_are_undone(second)
   shifts_are_undone(fourth)
   product_is_undone(first, 0xbf58_476d_1ce4_e5b9, 0x96de_1b17_3f11_9089)
@@ -28,6 +26,4 @@ proof fn product_is_undone(word: u64, factor: u64, inverse: u64) {
 
   (laps, carried) = (Int(factor) * inverse / (1 << 64), Int(word) * factor / (1 << 64))
   prove Int(factor) * inverse == 1 + laps * (1 << 64)
-  prove Int(word *% factor) == Int(word) * factor - carried * (1 << 64)
-  prove Int(word *% factor) * inverse == word + (laps * word - carried * inverse) * (1 << 64)
 }
