@@ -157,6 +157,7 @@ pub fn History.end_tick(edit self) -> u64 {
   spec ended = (old @timeline).next_tick()
   claim result == @total() and @past().before(ended + 1) == @entries
   claim @timeline.next_tick() == ended + 1 and @timeline.sum_after(ended) == result
+  claim @timeline.sums.size == min(old @timeline.sums.size + 1, @max_ticks)
   claim every tick in @timeline.first_tick..=ended {
     @past().before(tick) == (old self).past().before(tick)
   }

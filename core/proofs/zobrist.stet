@@ -24,6 +24,6 @@ proof fn product_is_undone(word: u64, factor: u64, inverse: u64) {
   require factor *% inverse == 1
   claim (word *% factor) *% inverse == word
 
-  (laps, carried) = (Int(factor) * inverse / (1 << 64), Int(word) * factor / (1 << 64))
+  laps = Int(factor) * inverse / (1 << 64)
   prove Int(factor) * inverse == 1 + laps * (1 << 64)
 }
