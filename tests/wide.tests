@@ -255,8 +255,21 @@ test "two players' sums are equal just when their worlds are, for any values" (s
   }
 }
 
-// NOTES.md has this as an open question. Mending it would change every word that players exchange.
-test "values that are SplitMix64 hashes of the objects' own ids can hide a difference" {
-  expect checksum_of(Player.new(), [((0, 1), splitmix.mix(1)), ((0, 2), splitmix.mix(1))])
-    == checksum_of(Player.new(), [((0, 1), splitmix.mix(2)), ((0, 2), splitmix.mix(2))])
+test "a split between values that are SplitMix64 hashes of ids is noticed and traced" {
+  var players = [Player.new(), Player.new()]
+  for at, edit player in players {
+    for id in 1..=2 { player.set((1, id), 2, splitmix.mix(u64(1 + at))) }
+    _ = player.tracker.end_tick()
+  }
+
+  // From here on, the players agree on truck 1.
+  players[0].set((1, 1), 2, splitmix.mix(2))
+  for edit player in players { _ = player.tracker.end_tick() }
+
+  values = "became 0x5692161d100b05e5 here but 0xdbd238973a2b148a there"
+  expect "{investigate(players[0].tracker, players[1].tracker).0}".lines() == [
+    "The worlds split in tick 0.",
+    "  truck 1, plate: was 0x0000000000000000, and {values}",
+    "  truck 2, plate: was 0x0000000000000000, and {values}",
+  ]
 }
