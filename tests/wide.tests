@@ -4,6 +4,7 @@
 import convoy { Difference, Field, Kind, Limits, Reading, Schema, Tracker }
 import random
 import splitmix
+import xxh
 import ./game { investigate }
 
 // Both lists are in the order that a report has them.
@@ -272,4 +273,39 @@ test "a split between values that are SplitMix64 hashes of ids is noticed and tr
     "  truck 1, plate: was 0x0000000000000000, and {values}",
     "  truck 2, plate: was 0x0000000000000000, and {values}",
   ]
+}
+
+// The words that a game might make from an id, to refer to an object or to seed its dice.
+fn usual_hashes(id: Int) -> [u64; 10] {
+  word = u64.wrap(id)
+  var rng = random.new(id)
+  [
+    word,
+    word *% splitmix.increment,
+    splitmix.mix(word),
+    splitmix.mix(word ^ 1),
+    splitmix.mix(word ^ splitmix.increment),
+    splitmix.mix(word +% splitmix.increment),
+    splitmix.mix(splitmix.mix(word)),
+    rng.next(),
+    xxh.xxh64(word.le_bytes()),
+    xxh.xxh64("truck {id}"),
+  ]
+}
+
+test "all the ways for four trucks to refer to each other have different sums, by any usual hash" {
+  (first, method) = (each(0, 1, -2, 1 << 40), each(0..usual_hashes(0).size))
+  ids = List.filled_by(4, n => first + n)
+  plates = Set.of([u64(0)] + ids.map(id => usual_hashes(id)[method])).keys()
+  world_count = plates.size.pow(ids.size)
+  var player = Player.new(), sums = Set<u64>()
+  for world in 0..world_count {
+    for n, id in ids {
+      player.set((1, id), 2, plates[world / plates.size.pow(n) % plates.size])
+    }
+
+    sums.add(player.tracker.checksum())
+  }
+
+  expect sums.size == world_count
 }
