@@ -1,6 +1,5 @@
 # Notes
 ## Open questions about the spec
-- **May the hash change, so that old and new versions disagree?** A value is XORed into a key that has the SplitMix64 hash of its object's id. So values that are themselves such hashes of ids can hide a difference: two trucks that both hold `mix(1)` have the same sum as when both hold `mix(2)`, if their ids are 1 and 2. Mending that costs no time, but changes every word, so it's left, and README.md warns of it.
 - **What does "predates the history" mean for the oldest tick?** The history also keeps the sum that its oldest tick started from. If the peers agree on that sum, a split in the oldest tick is traced like any other. If they don't, and that tick's sums differ, the split predates the history.
 - **What is bounded?** Both the number of ticks and the number of changes. So a tick's sum can outlast its changes. The report then names the tick, says that its changes are gone, and blames no field.
 - **Which field went astray, if several did in one tick?** Sums can't tell which caused the others, so the report lists them all.

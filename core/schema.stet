@@ -6,6 +6,7 @@
 import xxh
 import ./cells { Column }
 import ./values { Format, Value }
+import ./zobrist
 
 pub type Kind { internal code: u64 }
 
@@ -130,9 +131,10 @@ fn Schema.add_column(edit self, column: Column) {
 }
 
 // A hash of the kinds and of the fields that aren't cosmetic. Players can only compare their
-// worlds if it's the same for both, so a game can check it as they connect.
+// worlds if it's the same for both, so a game can check it as they connect. It covers the seed too,
+// since a version of this package with another one has other sums for the same world.
 pub fn Schema.fingerprint(self) -> u64 {
-  var sum: u64 = 0
+  var sum = zobrist.id_seed
   for _, info in @kinds {
     for column in info.columns { sum = sum +% column.code() }
   }

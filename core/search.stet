@@ -89,7 +89,7 @@ pub SearchError is Shown {
   fn text(self) -> Text {
     match self {
       :malformed => "the peer's message can't be read"
-      :different_schema => "the peer's game has other kinds or fields"
+      :different_schema => "the peer's game has other kinds or fields, or hashes them differently"
       :out_of_turn => "the peer's message isn't the one that comes next"
       :inconsistent => "the peer's changes don't fit its sums, or the world that they started from"
     }

@@ -14,9 +14,9 @@ const ticks_until_search = 12
 const latency_in_ticks = 3
 const cargo_swaps = 4
 
-// The hash of every word and message, as the package's first version gave them. Players with
-// different versions have to agree.
-const expected_digest: u64 = 0xa137_188f_85ed_f256
+// The hash of every word and message. Versions of the package that give the same fingerprint have
+// to agree on these.
+const expected_digest: u64 = 0x69fd_6033_d072_a111
 
 data WrongAnswer { what: Text }
 

@@ -49,7 +49,7 @@ pub fn World.checksum(self) -> u64 {
 }
 
 fn hash(id: Int, field: u64, value: u64) -> u64 {
-  key = splitmix.mix(u64.wrap(id)) ^ field
+  key = splitmix.mix(u64.wrap(id) ^ 0x1e63_4831_9721_520d) ^ field
   splitmix.mix(key ^ value) -% splitmix.mix(key)
 }
 

@@ -16,8 +16,10 @@ Message is Bytes
 
 data Change { place: Place, step: Step }
 
+fn Place.id_hash(self) -> u64 { splitmix.mix(u64.wrap(@id) ^ 0x1e63_4831_9721_520d) }
+
 fn Change.effect(self) -> u64 {
-  key = splitmix.mix(u64.wrap(@place.id)) ^ @place.field
+  key = @place.id_hash() ^ @place.field
   splitmix.mix(key ^ @step.after) -% splitmix.mix(key ^ @step.before)
 }
 
@@ -67,7 +69,7 @@ fn cross_examine(take search: Search, fingerprint: u64, plain: Plain, tick: Int)
 
   var effects = [u64(0); 256], delta = Map<Place, Step>()
   for change in changes {
-    edit effect = effects[u8(splitmix.mix(u64.wrap(change.place.id)) >> 56)]
+    edit effect = effects[u8(change.place.id_hash() >> 56)]
     effect = effect +% change.effect()
     delta.get_or_insert(change.place, change.step).after = change.step.after
   }

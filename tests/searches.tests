@@ -1,3 +1,4 @@
+import codec
 import convoy { Tracker }
 import random
 import ./game { Game, Move, investigate, new_game }
@@ -143,6 +144,12 @@ test "a peer with another schema is refused" {
   _ = newer.schema.field<Int>(newer.truck, "gear")
   var ours = new_game().tracker().search()
   expect ours.receive(newer.tracker().search().opening()) fails :different_schema
+}
+
+test "a peer whose version hashes ids without a seed is refused, though its schema is the same" {
+  opening = codec.from_hex("c2e79b1f994b87cb40fdff82832d03e79bd5a100410000") else panic("it's hex")
+  var ours = new_game().tracker().search()
+  expect ours.receive(opening) fails :different_schema
 }
 
 fn random_moves(edit rng: random.Rng, count: Size) -> List<Move> {

@@ -1,7 +1,7 @@
 part of zobrist
 
 proof fn mix_is_undone(word: u64) {
-  claim unhash_id(splitmix.mix(word)) == Int.wrap(word)
+  claim unhash_id(splitmix.mix(word)) == Int.wrap(word ^ id_seed)
 
   first = word ^ (word >> 30)
   second = first *% 0xbf58_476d_1ce4_e5b9
