@@ -63,6 +63,18 @@ test "a player who joins late is compared from the tick that they joined in" {
   expect "{ours}" == "The worlds split in tick 2.\n  truck 0: despawned only here"
 }
 
+test "a game that restarts at the largest Tick can play on, and trace a split" {
+  game = new_game()
+  var players = List.filled(2, game.tracker(ticks: 2))
+  for at, edit player in players {
+    player.restart(1 << 56)
+    for _ in 0..4 { game.play_tick(edit player, []) }
+    game.play_tick(edit player, [:fuel(0, at)])
+  }
+
+  expect investigate(players[0], players[1]).0 is :diverged(tick, [_]) and tick == (1 << 56) + 4
+}
+
 // The three messages that the second player sends to the first.
 fn messages_to(one: Tracker, other: Tracker) -> List<List<u8>> {
   var ours = one.search(), theirs = other.search()
