@@ -1,6 +1,11 @@
 // The checksums of a run of ticks.
 
+// A tick that a game can start from.
 pub type Tick = Size
+
+// A game can play on for 2^56 ticks, even from the largest of those.
+pub const max_tick = 1 << 57
+claim every start: Tick { start + (1 << 56) <= max_tick }
 
 pub data Timeline {
   first_tick: Tick,

@@ -13,7 +13,7 @@ import ./journal {
 }
 import ./schema { Field, Kind, Schema }
 import ./search { Search }
-import ./timeline { Agreement, Tick }
+import ./timeline { Agreement, Tick, max_tick }
 import ./values { Value }
 import ./world { World, cell_has_place, place_has_cell, row_has_cells, tags_have_no_salt }
 import ./zobrist
@@ -184,6 +184,8 @@ pub fn Tracker.tick(self) -> Int { @history.timeline.next_tick() }
 
 // Ends the tick in progress, and returns the word to send to the other players.
 pub fn Tracker.end_tick(edit self) -> u64 {
+  require @tick() < max_tick
+  claim never panics except [change_log.too_many_changes]
   claim result == @checksum_from_scratch() and identical(@world, old @world)
   claim @tick() == (old self).tick() + 1 and @check((old self).tick(), result) == :agrees
   claim @is_at_tick_start()
@@ -200,6 +202,7 @@ pub fn Tracker.check(self, tick: Int, their_word: u64) -> Agreement {
 // Starts to trace a disagreement with one peer. This shares the history, and copies as much of
 // the world as is needed to read it.
 pub fn Tracker.search(self) -> Search {
+  claim never panics except [change_log.too_many_changes]
   claim result.past == @history.past() and identical(result.ours, @history.timeline)
   claim identical(result.schema, @world.schema)
 
@@ -209,6 +212,7 @@ pub fn Tracker.search(self) -> Search {
 // Forgets the history, and takes the world as it is now as the start of the given tick. Call it
 // after loading a saved game or another player's snapshot.
 pub fn Tracker.restart(edit self, tick: Tick) {
+  claim never panics except [change_log.too_many_changes]
   claim @tick() == tick and identical(@world, old @world) and @is_at_tick_start()
 
   @history.restart(tick)
