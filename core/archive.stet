@@ -12,6 +12,7 @@ import ./deltas { Change }
 import ./journal { Entry, Past, blank_of, entry_follows, word_in }
 import ./page { Page }
 import ./snapshot { Snapshot }
+import ./timeline { ReachedTick }
 
 // The changes whose numbers are in oldest..end. All but the latest few are in the pages.
 pub type Flips {
@@ -74,7 +75,7 @@ spec fn Flips.is_reached(self, reader: Reader, number: Int) -> Bool {
 }
 
 pub type Archive {
-  first_tick: Size,
+  first_tick: ReachedTick,
   // The number of each retained tick's first change, and then that of the tick in progress.
   starts: Deque<Int>,
   flips: Flips,
@@ -121,7 +122,7 @@ const cells_per_change = 16
 // A large world with a short history is only copied in part, so that the cost of starting a search
 // is bounded by the history.
 pub fn Archive.new(
-  first_tick: Size,
+  first_tick: ReachedTick,
   take starts: Deque<Int>,
   take flips: Flips,
   world: Cells,

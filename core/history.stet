@@ -184,7 +184,8 @@ fn History.change_count(self) -> Int { @log.count + @latest.count }
 
 // The number of the oldest change that's within both limits, given where the first tick starts.
 fn History.oldest_change(self, first_start: Int) -> Size {
-  max(max(first_start, @change_count() - @max_changes), @log.oldest)
+  oldest = max(max(first_start, @change_count() - @max_changes), @log.oldest)
+  Size.of(oldest) else change_log.too_many_changes()
 }
 
 proof fn differing_words_flip_bits(a: u64, b: u64) { claim (a ^ b == 0) == (a == b) }

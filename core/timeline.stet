@@ -7,8 +7,10 @@ pub type Tick = Size
 pub const max_tick = 1 << 57
 claim every start: Tick { start + (1 << 56) <= max_tick }
 
+pub type ReachedTick = Int where 0 <= it <= max_tick
+
 pub data Timeline {
-  first_tick: Tick,
+  first_tick: ReachedTick,
   // The sum that the first tick started from, which says whether a split is older than that tick.
   start_sum: u64,
   // The sum at the end of each tick.
