@@ -15,3 +15,9 @@ test "both players trace the rounding bug to the first truck that's out of Bruno
     "{field} 24.44168735830121 here but 24.441687358301213 there",
   ]
 }
+
+test "a message that can't be read doesn't end the game" {
+  var stdout = FakeStdout.new(), ada = Player("Ada", draw_distance: 500.0)
+  with Console = edit stdout { expect ada.receive(:search([1, 2, 3])) succeeds }
+  expect stdout.out.utf8_lossy() == "Ada, in tick 0: the peer's message can't be read.\n"
+}
