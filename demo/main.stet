@@ -109,6 +109,9 @@ fn Player.start_search(edit self) -> Search {
 }
 
 fn Player.receive(edit self, packet: Packet) {
+  // Nothing that a peer sends ends the game.
+  claim succeeds
+
   match packet {
     :word(word) => @words.push_back(word)
     :search(message) => {
