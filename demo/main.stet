@@ -117,7 +117,14 @@ fn Player.receive(edit self, packet: Packet) {
     :search(message) => {
       // The peer may have noticed first.
       var search = @search.take() else @start_search()
-      match search.receive(message) {
+      progress = search.receive(message) catch problem {
+        // A message that's refused leaves the search as it was.
+        Console.print("{@name}, in tick {@tracker.tick()}: {problem}.")
+        @search = search
+        return
+      }
+
+      match progress {
         :send(reply) => @outbox.push(:search(reply))
         :done(report) => Console.print("{@name}, in tick {@tracker.tick()}: {report}")
       }
