@@ -68,3 +68,23 @@ test "a second desync is traced too" {
 
   for name in ["Ada", "Bruno"] { expect splits_found_by(name, stdout.out) == [10, 30] }
 }
+
+// It takes two ticks for both players to start a search, and a few more for it to end.
+type Calm = Int where 4 <= it <= 8
+type Astray = Int where 2 <= it <= 12
+
+test "each player reports every desync, and just once" (spells: List<(Calm, Bool, Astray)>) {
+  var stdout = FakeStdout.new(), players = equal_players(), splits = List<Int>()
+  with Console = edit stdout {
+    for (calm, is_bruno, ticks) in spells {
+      play(edit players, calm)
+      splits.push(players[0].tracker.tick())
+      split_and_mend(edit players, culprit: Int(is_bruno), ticks)
+    }
+
+    play(edit players, 4)
+  }
+
+  for name in ["Ada", "Bruno"] { expect splits_found_by(name, stdout.out) == splits }
+  expect not stdout.out.contains("No field is blamed") and not stdout.out.contains("the peer's")
+}
