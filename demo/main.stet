@@ -49,6 +49,8 @@ type Player {
   words: Deque<u64> = Deque(),
   next_to_check: Int = 0,
   search: Search? = none,
+  // Words go on differing after a split, so there's only one search until they agree again.
+  has_searched: Bool = false,
   outbox: List<Packet> = [],
 }
 
@@ -89,9 +91,9 @@ fn Player.check_words(edit self) {
   while @words.first() is some(word) {
     match @tracker.check(@next_to_check, word) {
       :not_ended_yet => return
-      :agrees => {}
+      :agrees => @has_searched = false
       :not_retained => Console.print("{@name}: the word for tick {@next_to_check} came too late.")
-      :differs => if @search is none {
+      :differs => if @search is none and not @has_searched {
         Console.print("{@name}, in tick {@tracker.tick()}: a word doesn't match.")
         @search = @start_search()
       }
@@ -103,6 +105,7 @@ fn Player.check_words(edit self) {
 }
 
 fn Player.start_search(edit self) -> Search {
+  @has_searched = true
   search = @tracker.search()
   @outbox.push(:search(search.opening()))
   search
@@ -125,11 +128,13 @@ fn Player.receive(edit self, packet: Packet) {
       }
 
       match progress {
-        :send(reply) => @outbox.push(:search(reply))
+        :send(reply) => {
+          @outbox.push(:search(reply))
+          @search = search
+        }
+        // The search is dropped, since another desync needs a new one.
         :done(report) => Console.print("{@name}, in tick {@tracker.tick()}: {report}")
       }
-
-      @search = search
     }
   }
 }
