@@ -2,6 +2,7 @@
 ## Open questions about the spec
 - **What does "predates the history" mean for the oldest tick?** The history also keeps the sum that its oldest tick started from. If the peers agree on that sum, a split in the oldest tick is traced like any other. If they don't, and that tick's sums differ, the split predates the history.
 - **What is bounded?** Both the number of ticks and the number of changes. So a tick's sum can outlast its changes. The report then names the tick, says that its changes are gone, and blames no field.
+- **Should a game be able to bound its history by ticks alone?** A tracker sets aside room for all of `Limits.changes` as it starts, so that `set` never allocates. A huge limit, such as `1 << 31`, therefore ends the program for lack of memory, even in an empty world. Growing on demand would allow it, but a `set` in a very long tick would then allocate.
 - **Which field went astray, if several did in one tick?** Sums can't tell which caused the others, so the report lists them all.
 
 ## Rules that must always hold
@@ -15,6 +16,7 @@
 
 ## Other rules
 - Floats are compared by their bits, so 0 and -0 differ. All NaNs count as one value.
+- A game's own type can be a Value. If its `to_word` gives a word that its format can't have, such as 2 for a Bool, a search that would report that word fails with `:inconsistent`.
 - Only the world at the end of a tick counts. Players may make their changes in any order, and by different routes.
 - A split that later heals is still the one that's reported, if it's the earliest retained.
 - A spawn takes one change in the history, and a despawn takes one more than the object's fields that aren't 0. Setting a field to the value that it has takes none.

@@ -14,7 +14,7 @@ pub type Limit = Size where it >= 1
 pub data Limits {
   // This is ten seconds, at 60 ticks a second.
   ticks: Limit = 600,
-  // Each usually takes 8 to 10 bytes.
+  // Each usually takes 8 to 12 bytes.
   changes: Limit = 1 << 20,
 }
 
