@@ -190,7 +190,6 @@ pub fn Tracker.end_tick(edit self) -> u64 {
   claim @tick() == (old self).tick() + 1 and @check((old self).tick(), result) == :agrees
   claim @is_at_tick_start()
 
-  proof unfold explain(@history.entries, @world, none)
   @history.end_tick()
 }
 
