@@ -1,9 +1,6 @@
 # Notes
 ## Open questions about the spec
-- **What does "predates the history" mean for the oldest tick?** The history also keeps the sum that its oldest tick started from. If the peers agree on that sum, a split in the oldest tick is traced like any other. If they don't, and that tick's sums differ, the split predates the history.
-- **What is bounded?** Both the number of ticks and the number of changes. So a tick's sum can outlast its changes. The report then names the tick, says that its changes are gone, and blames no field.
-- **Should a game be able to bound its history by ticks alone?** A tracker sets aside room for all of `Limits.changes` as it starts, so that `set` never allocates. A huge limit, such as `1 << 31`, therefore ends the program for lack of memory, even in an empty world. Growing on demand would allow it, but a `set` in a very long tick would then allocate.
-- **Which field went astray, if several did in one tick?** Sums can't tell which caused the others, so the report lists them all.
+None.
 
 ## Rules that must always hold
 1. The running checksum always equals one computed from scratch. So players who hold the same world have the same checksum, however they got there.
@@ -12,11 +9,18 @@
 4. If the split predates the history, the report says so and blames no field.
 5. No innocent field is blamed: a field in a report was the same for both players before that tick, and had the two values shown after it.
 6. Reporting a change takes constant time, and the history never outgrows its limits.
-7. Nothing that a peer sends can crash the game.
+7. Nothing that a peer sends can crash the game, then or later. That goes for searches and repairs.
+8. A repair's corrections turn the guest's world into exactly the one that the host offered, and none of them is needless.
+9. No message changes a tracker, and an open search or repair doesn't slow the reporting of a change.
+10. A repair finishes only once, and only when the guest's checksum is that of the offered world.
 
 ## Other rules
+- The history also keeps the sum that its oldest tick started from. If the peers agree on that sum, a split in the oldest tick is traced like any other. If they don't, and that tick's sums differ, the split predates the history.
+- The history is bounded in both ticks and changes, so a tick's sum can outlast its changes. The report then names the tick, says that its changes are gone, and blames no field.
+- A history can't be bounded by ticks alone. A tracker sets aside room for all of `Limits.changes` as it starts, so that `set` never allocates.
+- If several fields went astray in one tick, the report lists them all, since sums can't tell which caused the others.
 - Floats are compared by their bits, so 0 and -0 differ. All NaNs count as one value.
-- A game's own type can be a Value. If its `to_word` gives a word that its format can't have, such as 2 for a Bool, a search that would report that word fails with `:inconsistent`.
+- A game's own type can be a Value. If its `to_word` gives a word that its format can't have, such as 2 for a Bool, a search that would report that word fails with `:inconsistent`. So does a repair that would list it, as either player's value.
 - Only the world at the end of a tick counts. Players may make their changes in any order, and by different routes.
 - A split that later heals is still the one that's reported, if it's the earliest retained.
 - A spawn takes one change in the history, and a despawn takes one more than the object's fields that aren't 0. Setting a field to the value that it has takes none.
@@ -26,3 +30,9 @@
 - Setting a cosmetic field is never refused, even on an object that's gone.
 - A report's differences are sorted by kind, id and field. An object that only one player has is listed without its fields.
 - A Search gives one report, and then refuses every message. Another desync needs a new Search.
+- A host can't offer its world once the tick in progress has a change in the history, even if a later change has undone it.
+- A repair's tick is one that `restart` accepts, from 0 to 2^56. A host that's past that can't offer its world, and a guest refuses such an offer, since it couldn't play on for long.
+- Each side of a repair keeps to the world that it started from. If the guest's world has changed since, the corrections are still for the old one.
+- Corrections are sorted by kind, id and field, with a spawn before its object's fields.
+- A repair can't be finished before its corrections have come, even if the worlds are alike.
+- A message from the repair of another tick or another world is refused as out of turn. So is every message once a side's part is over.
