@@ -94,6 +94,14 @@ pub fn World.column_count(self, kind: u64) -> Size { @schema.kinds[kind].columns
 
 pub fn World.row_of(self, kind: u64, id: Int) -> Size? { try (try @rosters.get(kind)).rows.get(id) }
 
+// The row of each object of a kind, by its id.
+pub fn World.rows_of(self, kind: u64) -> read Map<Int, Size> { @rosters[kind].rows }
+
+// An object's value in one of its kind's columns.
+pub fn World.word_at(self, row: Size, column: Column) -> u64 {
+  if column.offset == 0 { 1 } else { @cells.words[row + column.offset] }
+}
+
 pub fn World.has_room(self, kind: u64, id: Int) -> Bool {
   tag = tag_of(kind, id)
   @rosters.get(kind) is some(roster) and roster.vacant_rows.any(row => vacancy_mark(row) != tag)

@@ -1,0 +1,69 @@
+// The first steps of a repair: narrowing two whole worlds to a few objects, so that the host
+// needn't send them all. Objects are dealt by id into 256 groups, and each group into 256
+// subgroups.
+
+import ./world { World }
+import ./zobrist
+
+// How much each group, or each subgroup, adds to the checksum. Those that have no objects are left
+// out, so a small world has few sums.
+pub type Sums = Map<u16, u64>
+
+pub fn subgroup_of(id: Int) -> u16 { u16(zobrist.hash_id(id) >> 48) }
+
+pub fn group_of(subgroup: u16) -> u16 { subgroup >> 8 }
+
+// The sum of each subgroup.
+pub fn sums_of(world: World) -> Sums {
+  var sums = Sums()
+  for kind, info in world.schema.kinds {
+    for id, row in world.rows_of(kind) {
+      edit sum = sums.get_or_insert(subgroup_of(id), 0)
+      for column in info.columns {
+        sum = sum +% zobrist.effect(id, column.code(), before: 0, after: world.word_at(row, column))
+      }
+    }
+  }
+
+  sums
+}
+
+// Adds up the subgroups of each group.
+pub fn by_group(subgroups: Sums) -> Sums {
+  var groups = Sums()
+  for subgroup, part in subgroups {
+    edit sum = groups.get_or_insert(group_of(subgroup), 0)
+    sum = sum +% part
+  }
+
+  groups
+}
+
+// Keeps the subgroups of the given groups.
+pub fn within(subgroups: Sums, groups: Set<u16>) -> Sums {
+  subgroups.filter((subgroup, _) => groups.has(group_of(subgroup)))
+}
+
+pub fn total(sums: Sums) -> u64 {
+  var sum: u64 = 0
+  for _, part in sums { sum = sum +% part }
+  sum
+}
+
+// The groups or subgroups that the players disagree on.
+pub fn disputed(ours: Sums, theirs: Sums) -> Set<u16> {
+  claim every number: u16 {
+    result.has(number) == (ours.get(number) != theirs.get(number))
+  }
+
+  var found = Set<u16>()
+  for number, sum in ours {
+    if theirs.get(number) != sum { found.add(number) }
+  }
+
+  for number, _ in theirs {
+    if not ours.has(number) { found.add(number) }
+  }
+
+  found
+}
