@@ -102,6 +102,15 @@ pub fn World.word_at(self, row: Size, column: Column) -> u64 {
   if column.offset == 0 { 1 } else { @cells.words[row + column.offset] }
 }
 
+pub fn World.look_up(self, place: Place) -> u64 {
+  claim result == @value(place)
+
+  column = @schema.columns.get(place.field) else return 0
+  row = @row_of(column.kind, place.id) else return 0
+  proof place_has_cell(self, place)
+  @word_at(row, column)
+}
+
 pub fn World.has_room(self, kind: u64, id: Int) -> Bool {
   tag = tag_of(kind, id)
   @rosters.get(kind) is some(roster) and roster.vacant_rows.any(row => vacancy_mark(row) != tag)
