@@ -9,6 +9,7 @@ import ./values { Format, Value }
 import ./zobrist
 
 pub type Kind { internal code: u64 }
+pub Kind is Equal
 
 // A cosmetic field has no column of its own, so there's nowhere that its value could be kept. It's
 // marked by an offset of 0, which takes less time to test than an optional does.

@@ -38,7 +38,34 @@ pub u64 is Value {
   fn to_word(self) -> u64 { self }
 }
 
-// A field's value, as a report gives it.
+// A Value that can be read back from its word, as a correction's can.
+pub trait Readable: Value {
+  // The word is one that the format can have, but it may come from a peer. So a game's own type
+  // should return none if no value has it.
+  from_word(word: u64) -> Self? uses nothing
+}
+
+pub Int is Readable {
+  fn from_word(word: u64) -> Int? { Int.wrap(word) }
+}
+
+pub Bool is Readable {
+  fn from_word(word: u64) -> Bool? { word != 0 }
+}
+
+pub F32 is Readable {
+  fn from_word(word: u64) -> F32? { F32.from_bits(u32.wrap(word)) }
+}
+
+pub F64 is Readable {
+  fn from_word(word: u64) -> F64? { F64.from_bits(word) }
+}
+
+pub u64 is Readable {
+  fn from_word(word: u64) -> u64? { word }
+}
+
+// A field's value, as a report or a correction gives it.
 pub type Reading = int(Int) | bool(Bool) | f32(F32) | f64(F64) | u64(u64)
 
 // A float is printed with enough digits to tell it from its neighbors. Plain formatting would
@@ -80,7 +107,7 @@ internal spec fn Reading.stands_for(self, word: u64, format: Format) -> Bool {
   }
 }
 
-fn Reading.word(self) -> u64 {
+internal fn Reading.word(self) -> u64 {
   match self {
     :int(n) => n.to_word()
     :bool(flag) => flag.to_word()
