@@ -1,9 +1,11 @@
 // Keeps incremental checksums of a shared game world, and traces a disagreement between players to
-// a tick, object and field.
+// a tick, object and field. It can then repair one player's world from another's.
 
 pub module
 
+import ./core/corrections
 import ./core/history
+import ./core/repair
 import ./core/report
 import ./core/schema
 import ./core/search
@@ -17,6 +19,7 @@ pub type Kind = schema.Kind
 pub type Field<T> = schema.Field<T>
 pub type SchemaError = schema.SchemaError
 pub trait Value = values.Value
+pub trait Readable = values.Readable
 
 // Following its changes.
 pub type Tracker = tracker.Tracker
@@ -37,3 +40,14 @@ pub type Detail = report.Detail
 pub type FieldDifference = report.FieldDifference
 pub type Side = report.Side
 pub type Reading = values.Reading
+
+// Repairing a world.
+pub type Offer = repair.Offer
+pub type OfferProgress = repair.OfferProgress
+pub type Repair = repair.Repair
+pub type RepairProgress = repair.RepairProgress
+pub type RepairError = repair.RepairError
+pub type Corrections = corrections.Corrections
+pub type Correction = corrections.Correction
+pub type Action = corrections.Action
+pub type FieldCorrection = corrections.FieldCorrection

@@ -97,6 +97,13 @@ pub fn History.restart(edit self, tick: Tick) {
   @starts = Deque.of([start])
 }
 
+// Whether the tick in progress has a change.
+pub fn History.has_begun_tick(self) -> Bool {
+  claim result == @is_mid_tick()
+
+  @change_count() > @starts[@starts.size - 1]
+}
+
 // Whether a change can be recorded without a call of make_room.
 pub fn History.has_room(self) -> Bool { not @latest.is_full() }
 

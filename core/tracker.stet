@@ -11,6 +11,7 @@ import ./history { History, Limits }
 import ./journal {
   Entry, blank_of, key_of, sum_is_of_values, untouched_cell_is_blank, value_in, word_in,
 }
+import ./repair { Offer, Repair, RepairError }
 import ./schema { Field, Kind, Schema }
 import ./search { Search }
 import ./timeline { Agreement, Tick, max_tick }
@@ -207,6 +208,16 @@ pub fn Tracker.search(self) -> Search {
 
   search.start(@world.schema, @history.timeline, @history.archive(@world.cells))
 }
+
+// Starts the host's side of a repair, which offers the world as it is now and the tick that comes
+// next. It has to be called between ticks, or the guest would make that tick's changes twice.
+pub fn Tracker.offer(self) -> Offer fails RepairError {
+  if @history.has_begun_tick() { fail :mid_tick }
+  repair.start_offer(@world, Tick.of(@tick()) else fail :tick_too_large, @checksum())
+}
+
+// Starts the guest's side of a repair. Its corrections will be for the world as it is now.
+pub fn Tracker.repair(self) -> Repair { repair.start_repair(@world, @checksum()) }
 
 // Forgets the history, and takes the world as it is now as the start of the given tick. Call it
 // after loading a saved game or another player's snapshot.

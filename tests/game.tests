@@ -1,6 +1,6 @@
 // A small game for the other tests to play.
 
-import convoy { Field, Kind, Limits, Report, Schema, Tracker }
+import convoy { Corrections, Field, Kind, Limits, Offer, Repair, Report, Schema, Tracker }
 
 pub data Game {
   schema: Schema,
@@ -68,6 +68,32 @@ pub fn investigate(one: Tracker, other: Tracker) -> (Report, Report) {
       (:done(our_report), :done(their_report)) => return (our_report, their_report)
       else => panic("one player has finished, and left the other waiting")
     }
+  }
+}
+
+// A repair's messages in the order that they were sent, and the corrections that came of them.
+pub data Exchange { messages: List<List<u8>>, corrections: Corrections }
+
+pub fn exchange(take offer: Offer, edit repair: Repair) -> Exchange {
+  var messages = List.filled(1, offer.opening()), is_host_done = false
+  loop {
+    progress = repair.receive(messages[messages.size - 1])
+    expect is_host_done == (progress is :done(_))
+    request = match take progress {
+      :done(corrections) => return Exchange { messages, corrections }
+      :send(request) => request
+    }
+
+    reply = match take offer.receive(request) {
+      :send(reply) => reply
+      :send_last(reply) => {
+        is_host_done = true
+        reply
+      }
+    }
+
+    messages.append([request, reply])
+    expect messages.size < 6
   }
 }
 

@@ -1,0 +1,160 @@
+// Brings a guest to a host's world. The host sends three messages, and the guest answers two:
+// 1. The sum of each group of objects. The guest asks for the groups that it disagrees on.
+// 2. The sums of their subgroups. The guest asks for the subgroups that it disagrees on.
+// 3. The objects in those, from which the guest finds its corrections.
+
+import bytes { Bytes }
+import ./corrections { Corrections }
+import ./deltas
+import ./excerpt { Excerpt }
+import ./subgroups { Sums }
+import ./timeline { Tick }
+import ./world { World }
+
+// The world that's offered. Every message has this, so that one from another repair is refused.
+data Subject { fingerprint: u64, tick: Tick, checksum: u64 }
+
+type Body =
+  | group_sums(Sums)
+  | wanted_groups(Set<u16>)
+  | subgroup_sums(Sums)
+  | wanted_subgroups(Set<u16>)
+  | objects(Excerpt)
+
+data Message { subject: Subject, body: Body }
+Message is Bytes
+
+pub type RepairError =
+  // The host can't start.
+  | mid_tick
+  | tick_too_large
+  // A message is refused.
+  | malformed
+  | different_schema
+  | out_of_turn
+  | inconsistent
+
+pub RepairError is Shown {
+  fn text(self) -> Text {
+    match self {
+      :mid_tick => "the world can't be offered until the tick in progress has ended"
+      :tick_too_large => "the tick is past the largest that a guest can start from"
+      :malformed => "the peer's message can't be read as a repair's"
+      :different_schema => "the peer's game has other kinds or fields, or hashes them differently"
+      :out_of_turn => "the peer's message isn't the one that comes next in this repair"
+      :inconsistent => "the host's message doesn't fit the schema, or the checksum that it offered"
+    }
+  }
+}
+
+fn read_message(message: [u8], fingerprint: u64) -> Message fails RepairError {
+  sent = bytes.try_decode<Message>(message) else fail :malformed
+  if sent.subject.fingerprint != fingerprint { fail :different_schema }
+  sent
+}
+
+type OfferStage = awaiting_groups | awaiting_subgroups | over
+
+// The host's side. It has a copy of the world, so the game can go on while the messages travel.
+pub type Offer { subject: Subject, world: World, sums: Sums, stage: OfferStage }
+
+// What the host does after a message. Its part is over once it has sent the last one.
+pub type OfferProgress = send(List<u8>) | send_last(List<u8>)
+
+pub fn start_offer(take offered: World, tick: Tick, checksum: u64) -> Offer {
+  subject = Subject { fingerprint: offered.schema.fingerprint(), tick, checksum }
+  sums = subgroups.sums_of(offered)
+  Offer { subject, world: offered, sums, stage: :awaiting_groups }
+}
+
+// The first message to send to the guest.
+pub fn Offer.opening(self) -> List<u8> {
+  bytes.encode(Message { subject: @subject, body: :group_sums(subgroups.by_group(@sums)) })
+}
+
+// Takes the guest's next message. One that's refused leaves the offer as it was.
+pub fn Offer.receive(edit self, message: [u8]) -> OfferProgress fails RepairError {
+  sent = read_message(message, @subject.fingerprint)
+  if sent.subject != @subject { fail :out_of_turn }
+
+  match (@stage, sent.body) {
+    (:awaiting_groups, :wanted_groups(wanted)) => {
+      @stage = :awaiting_subgroups
+      body: Body = :subgroup_sums(subgroups.within(@sums, wanted))
+      :send(bytes.encode(Message { subject: @subject, body }))
+    }
+    (:awaiting_subgroups, :wanted_subgroups(wanted)) => {
+      @stage = :over
+      body: Body = :objects(excerpt.excerpt_of(@world, wanted))
+      :send_last(bytes.encode(Message { subject: @subject, body }))
+    }
+    else => fail :out_of_turn
+  }
+}
+
+// The sets are the groups or the subgroups that the guest has asked for.
+type Stage =
+  | awaiting_offer
+  | awaiting_sums(Subject, Set<u16>)
+  | awaiting_objects(Subject, Set<u16>)
+  | correcting(Subject)
+
+// The guest's side. It has a copy of the world that it started from.
+pub type Repair { world: World, checksum: u64, sums: Sums, stage: Stage }
+
+// What the guest does after a message.
+pub type RepairProgress = send(List<u8>) | done(Corrections)
+
+pub fn start_repair(take own: World, checksum: u64) -> Repair {
+  sums = subgroups.sums_of(own)
+  Repair { world: own, checksum, sums, stage: :awaiting_offer }
+}
+
+// Takes the host's next message. One that's refused leaves the repair as it was.
+pub fn Repair.receive(edit self, message: [u8]) -> RepairProgress fails RepairError {
+  Message { subject, body } = read_message(message, @world.schema.fingerprint())
+  match body {
+    :group_sums(theirs) => :send(@receive_groups(subject, theirs))
+    :subgroup_sums(theirs) => :send(@receive_subgroups(subject, theirs))
+    :objects(theirs) => :done(@receive_objects(subject, theirs))
+    :wanted_groups(_) | :wanted_subgroups(_) => fail :out_of_turn
+  }
+}
+
+fn Repair.receive_groups(edit self, subject: Subject, theirs: Sums) -> List<u8> fails RepairError {
+  if @stage is not :awaiting_offer { fail :out_of_turn }
+  if subgroups.total(theirs) != subject.checksum { fail :inconsistent }
+
+  wanted = subgroups.disputed(subgroups.by_group(@sums), theirs)
+  @stage = :awaiting_sums(subject, wanted)
+  bytes.encode(Message { subject, body: :wanted_groups(wanted) })
+}
+
+fn Repair.receive_subgroups(edit self, subject: Subject, theirs: Sums) -> List<u8>
+    fails RepairError {
+  :awaiting_sums(offered, groups) = @stage else fail :out_of_turn
+  if subject != offered { fail :out_of_turn }
+
+  // Taking their subgroups in place of ours has to turn our checksum into theirs.
+  ours = subgroups.within(@sums, groups)
+  reached = @checksum -% subgroups.total(ours) +% subgroups.total(theirs)
+  if reached != subject.checksum { fail :inconsistent }
+
+  wanted = subgroups.disputed(ours, theirs)
+  @stage = :awaiting_objects(subject, wanted)
+  bytes.encode(Message { subject, body: :wanted_subgroups(wanted) })
+}
+
+fn Repair.receive_objects(edit self, subject: Subject, theirs: Excerpt) -> Corrections
+    fails RepairError {
+  :awaiting_objects(offered, wanted) = @stage else fail :out_of_turn
+  if subject != offered { fail :out_of_turn }
+  if not excerpt.is_whole(theirs, @world.schema, wanted) { fail :inconsistent }
+
+  delta = excerpt.delta_to(theirs, @world, wanted)
+  if @checksum +% deltas.effect_on_sum(delta) != subject.checksum { fail :inconsistent }
+
+  list = corrections.describe(@world.schema, delta) else fail :inconsistent
+  @stage = :correcting(subject)
+  Corrections { tick: subject.tick, list }
+}
