@@ -33,6 +33,10 @@ pub type RepairError =
   | different_schema
   | out_of_turn
   | inconsistent
+  // The guest can't finish.
+  | no_corrections_yet
+  | not_corrected
+  | already_finished
 
 pub RepairError is Shown {
   fn text(self) -> Text {
@@ -43,6 +47,9 @@ pub RepairError is Shown {
       :different_schema => "the peer's game has other kinds or fields, or hashes them differently"
       :out_of_turn => "the peer's message isn't the one that comes next in this repair"
       :inconsistent => "the host's message doesn't fit the schema, or the checksum that it offered"
+      :no_corrections_yet => "the repair's corrections haven't come yet"
+      :not_corrected => "the world's checksum isn't that of the one that the host offered"
+      :already_finished => "the repair has already finished"
     }
   }
 }
@@ -98,9 +105,11 @@ type Stage =
   | awaiting_sums(Subject, Set<u16>)
   | awaiting_objects(Subject, Set<u16>)
   | correcting(Subject)
+  | finished
 
-// The guest's side. It has a copy of the world that it started from.
-pub type Repair { world: World, checksum: u64, sums: Sums, stage: Stage }
+// The guest's side. It has a copy of the world that it started from. It's unique, or a copy
+// of it could be finished a second time.
+pub unique type Repair { world: World, checksum: u64, sums: Sums, stage: Stage }
 
 // What the guest does after a message.
 pub type RepairProgress = send(List<u8>) | done(Corrections)
@@ -157,4 +166,14 @@ fn Repair.receive_objects(edit self, subject: Subject, theirs: Excerpt) -> Corre
   list = corrections.describe(@world.schema, delta) else fail :inconsistent
   @stage = :correcting(subject)
   Corrections { tick: subject.tick, list }
+}
+
+// Given the guest's checksum as it is now, returns the tick to restart from.
+internal fn Repair.finish(edit self, checksum: u64) -> Tick fails RepairError {
+  if @stage is :finished { fail :already_finished }
+  :correcting(offered) = @stage else fail :no_corrections_yet
+  if checksum != offered.checksum { fail :not_corrected }
+
+  @stage = :finished
+  offered.tick
 }

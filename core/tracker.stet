@@ -38,7 +38,7 @@ pub type Tracker { world: World, history: History }
   // The history's changes are the ones that led to the world, cell by cell and field by field.
   claim explain(@history.entries, @world, vacated: none)
   // What it remembers of a retained tick never changes, until a restart.
-  claim every pub method except [restart] {
+  claim every pub method except [restart, finish_repair] {
     every tick in @history.timeline.first_tick..=(old self).tick() {
       @history.past().before(tick) == (old @history).past().before(tick)
     }
@@ -218,6 +218,12 @@ pub fn Tracker.offer(self) -> Offer fails RepairError {
 
 // Starts the guest's side of a repair. Its corrections will be for the world as it is now.
 pub fn Tracker.repair(self) -> Repair { repair.start_repair(@world, @checksum()) }
+
+// Call this once the game has made a repair's corrections, and reported them. It restarts the
+// tracker at the host's tick. If it's refused, nothing changes, and it can be tried again.
+pub fn Tracker.finish_repair(edit self, edit ongoing: Repair) fails RepairError {
+  @restart(ongoing.finish(@checksum()))
+}
 
 // Forgets the history, and takes the world as it is now as the start of the given tick. Call it
 // after loading a saved game or another player's snapshot.

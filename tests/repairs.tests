@@ -1,5 +1,5 @@
-import convoy { Field, Kind, Limits, Object, Schema, Tracker }
-import ./game { exchange }
+import convoy { Correction, Field, Kind, Limits, Object, Schema, Tracker }
+import ./game { exchange, investigate }
 
 data Player {
   truck: Kind,
@@ -33,6 +33,33 @@ fn Player.rig(self, id: Int) -> Object { @tracker.find(@truck, id) else panic("i
 
 fn Player.end_ticks(edit self, count: Size) {
   for _ in 0..count { _ = @tracker.end_tick() }
+}
+
+fn Player.correct(edit self, corrections: [Correction]) {
+  for correction in corrections {
+    if correction.action is :spawn {
+      _ = @tracker.spawn(correction.kind, correction.id)
+      continue
+    }
+
+    object = @tracker.find(correction.kind, correction.id) else panic("it isn't there")
+    if correction.action is :set(change) {
+      if change.host_value(@fuel) is some(amount) { @tracker.set(object, @fuel, amount) }
+      if change.host_value(@speed) is some(speed) { @tracker.set(object, @speed, speed) }
+      if change.host_value(@hitched) is some(flag) { @tracker.set(object, @hitched, flag) }
+    } else {
+      @tracker.despawn(object)
+    }
+  }
+}
+
+// Runs a whole repair, and returns its corrections.
+fn Player.repair_from(edit self, host: Player) -> List<Correction> {
+  var repair = @tracker.repair()
+  list = exchange(host.tracker.offer(), edit repair).corrections.list
+  @correct(list)
+  @tracker.finish_repair(edit repair)
+  list
 }
 
 fn host_and_guest() -> (Player, Player) {
@@ -86,4 +113,121 @@ test "smoke, or a value that a field already has, doesn't stop the host from sta
   host.tracker.set(host.rig(1), host.smoke, 2)
   host.tracker.set(host.rig(1), host.fuel, 900)
   expect host.tracker.offer() succeeds
+}
+
+test "the host plays on, and the guest can finish once, when it has made every correction" {
+  var (host, guest) = host_and_guest()
+  offer = host.tracker.offer()
+  host.tracker.set(host.rig(1), host.fuel, 800)
+  host.tracker.despawn(host.rig(3))
+  host.end_ticks(700)
+
+  var repair = guest.tracker.repair()
+  word = guest.tracker.checksum()
+  expect guest.tracker.finish_repair(edit repair) fails :no_corrections_yet
+  found = exchange(offer, edit repair).corrections
+  expect "{found}" == five_corrections
+
+  guest.correct(found.list[..4])
+  expect guest.tracker.finish_repair(edit repair) fails :not_corrected
+  expect guest.tracker.tick() == 12 and guest.tracker.check(9, word) == :agrees
+
+  guest.correct(found.list[4..])
+  guest.tracker.finish_repair(edit repair)
+  expect guest.tracker.tick() == 10 and guest.tracker.check(9, word) == :not_retained
+  guest.end_ticks(1)
+  expect guest.tracker.finish_repair(edit repair) fails :already_finished
+  expect guest.tracker.tick() == 11
+}
+
+test "a split after a repair is traced, through an object that the guest had before it" {
+  var (host, guest) = host_and_guest()
+  kept = guest.rig(1)
+  _ = guest.repair_from(host)
+  host.tracker.set(host.rig(1), host.fuel, 880)
+  guest.tracker.set(kept, guest.fuel, 881)
+  expect host.tracker.end_tick() != guest.tracker.end_tick()
+
+  (hosts, guests) = investigate(host.tracker, guest.tracker)
+  heading = "The worlds split in tick 10.\n  truck 1, fuel: was 900, and became"
+  expect "{hosts}" == "{heading} 880 here but 881 there"
+  expect "{guests}" == "{heading} 881 here but 880 there"
+}
+
+fn Player.declared_backward() -> Player {
+  var schema = Schema.new()
+  trailer = schema.kind("trailer")
+  hitched = schema.field<Bool>(trailer, "hitched")
+  truck = schema.kind("truck")
+  smoke = schema.cosmetic_field<Int>(truck, "smoke")
+  speed = schema.field<F64>(truck, "speed")
+  fuel = schema.field<Int>(truck, "fuel")
+  Player { truck, fuel, speed, smoke, trailer, hitched, tracker: Tracker(schema) }
+}
+
+test "values are compared as checksums compare them, whatever order they were declared in" {
+  var host = Player.new(), guest = Player.declared_backward()
+  host.add_truck(1, speed: F64.from_bits(0x7ff8_0000_0000_0001), smoke: 1)
+  guest.add_truck(1, speed: F64.from_bits(0xfff8_0000_0000_0002), smoke: 2)
+  host.add_truck(2, speed: -0.0, smoke: 3)
+  guest.add_truck(2, speed: 0.0, smoke: 4)
+  host.end_ticks(1)
+  expect guest.repair_from(host).map(one => "{one}") == ["truck 2, speed: set from 0 to -0"]
+  expect guest.repair_from(host).is_empty()
+}
+
+test "a player who joins late gets the whole world, with a history of only ten changes" {
+  set_time_limit(120s)
+  var host = Player.new(), guest = Player.new(Limits { changes: 10 })
+  for id in 0..10_000 { host.add_truck(id, fuel: id) }
+  host.end_ticks(5000)
+
+  list = guest.repair_from(host)
+  expect list.count(one => one.action is :spawn) == 10_000 and list.size == 19_999
+  expect list.count(one => one.action is :set(_)) == 9999 and guest.tracker.tick() == 5000
+  expect host.tracker.end_tick() == guest.tracker.end_tick()
+
+  // The corrections have overflowed the history, which still traces a later split.
+  guest.tracker.set(guest.rig(7), guest.fuel, 8)
+  expect host.tracker.end_tick() != guest.tracker.end_tick()
+  expect investigate(host.tracker, guest.tracker).1 is :diverged(5001, [_])
+}
+
+test "a host can have several repairs and a search open, each on its own moment" {
+  var (host, guest) = host_and_guest()
+  early = host.tracker.offer()
+  var search = host.tracker.search(), late_joiner = Player.new()
+  host.tracker.despawn(host.rig(1))
+  host.end_ticks(1)
+  late = host.tracker.offer()
+  host.add_truck(9)
+
+  var first = guest.tracker.repair(), second = late_joiner.tracker.repair()
+  expect exchange(late, edit second).corrections.list.map(one => "{one}")
+    == ["trailer 1: spawn", "truck 3: spawn", "truck 3, fuel: set from 0 to 40"]
+  expect search.receive(guest.tracker.search().opening()) is :send(_)
+  expect "{exchange(early, edit first).corrections}" == five_corrections
+}
+
+test "the corrections are for the world that the guest started from, even in the middle of a tick" {
+  var (host, guest) = host_and_guest()
+  guest.tracker.set(guest.rig(2), guest.fuel, 6)
+  var repair = guest.tracker.repair()
+  guest.tracker.set(guest.rig(1), guest.speed, 3.0)
+  found = exchange(host.tracker.offer(), edit repair).corrections
+  expect "{found}" == five_corrections
+
+  guest.correct(found.list)
+  expect guest.tracker.finish_repair(edit repair) fails :not_corrected
+  guest.tracker.set(guest.rig(1), guest.speed, 2.5)
+  expect guest.tracker.finish_repair(edit repair) succeeds
+}
+
+test "a guest can play on from the largest Tick, but can't offer a later one" {
+  var (host, guest) = host_and_guest()
+  host.tracker.restart(1 << 56)
+  _ = guest.repair_from(host)
+  guest.end_ticks(700)
+  expect guest.tracker.tick() == (1 << 56) + 700
+  expect guest.tracker.offer() fails :tick_too_large
 }
