@@ -1,4 +1,4 @@
-import convoy { Correction, Field, Kind, Limits, Object, Schema, Tracker }
+import convoy { Correction, Field, Kind, Limits, Object, Offer, Repair, Schema, Tracker }
 import ./game { exchange, investigate }
 
 data Player {
@@ -230,4 +230,121 @@ test "a guest can play on from the largest Tick, but can't offer a later one" {
   guest.end_ticks(700)
   expect guest.tracker.tick() == (1 << 56) + 700
   expect guest.tracker.offer() fails :tick_too_large
+}
+
+// The five messages of a repair. The first, third and fifth are the host's.
+fn messages_between(host: Player, guest: Player) -> List<List<u8>> {
+  var repair = guest.tracker.repair()
+  exchange(host.tracker.offer(), edit repair).messages
+}
+
+data Sides { offer: Offer, repair: Repair }
+
+fn Sides.new(host: Player, guest: Player) -> Sides {
+  Sides { offer: host.tracker.offer(), repair: guest.tracker.repair() }
+}
+
+// Gives a message to the side whose turn it is, and returns its reply or its printed corrections.
+fn Sides.deliver(edit self, turn: Int, message: [u8]) -> List<u8> {
+  if turn % 2 == 1 {
+    return match @offer.receive(message) {
+      :send(reply) | :send_last(reply) => reply
+    }
+  }
+
+  match @repair.receive(message) {
+    :send(reply) => reply
+    :done(found) => "{found}".into_bytes()
+  }
+}
+
+test "a message that's unreadable, a search's or out of turn is refused, and the repair goes on" {
+  (host, guest) = host_and_guest()
+  messages = messages_between(host, guest)
+  var sides = Sides(host, guest)
+  for turn, message in messages {
+    expect sides.deliver(turn, [1, 2, 3]) fails :malformed
+    expect sides.deliver(turn, host.tracker.search().opening()) fails :malformed
+    for size in 0..message.size { expect sides.deliver(turn, message[..size]) fails :malformed }
+    for at, wrong in messages {
+      if at != turn { expect sides.deliver(turn, wrong) fails :out_of_turn }
+    }
+
+    expect sides.deliver(turn, message) == (messages.get(turn + 1) else five_corrections.bytes)
+  }
+
+  for message in messages {
+    for turn in 0..2 { expect sides.deliver(turn, message) fails :out_of_turn }
+  }
+}
+
+test "a search refuses a repair's messages" {
+  (host, guest) = host_and_guest()
+  var search = guest.tracker.search()
+  for message in messages_between(host, guest) { expect search.receive(message) fails :malformed }
+  expect search.receive(host.tracker.search().opening()) is :send(_)
+}
+
+test "every message from a schema with another field is refused" {
+  var schema = Schema.new()
+  (truck, trailer) = (schema.kind("truck"), schema.kind("trailer"))
+  _ = (schema.field<Int>(truck, "fuel"), schema.field<F64>(truck, "speed"))
+  _ = schema.field<Bool>(trailer, "hitched")
+  (host, guest) = host_and_guest()
+
+  // So far, it only lacks the smoke.
+  var without_smoke = Tracker(schema).repair()
+  expect exchange(host.tracker.offer(), edit without_smoke).corrections.list.size == 6
+
+  _ = schema.field<Int>(truck, "gear")
+  newer = Player { ..host, tracker: Tracker(schema) }
+  strays = messages_between(newer, newer)
+  var sides = Sides(host, guest)
+  for turn, message in messages_between(host, guest) {
+    expect sides.deliver(turn, strays[turn]) fails :different_schema
+    expect sides.deliver(turn, message) succeeds
+  }
+}
+
+test "the messages of an earlier repair are refused" {
+  var (host, guest) = host_and_guest()
+  strays = messages_between(host, guest)
+  host.end_ticks(1)
+  var sides = Sides(host, guest)
+  for turn, message in messages_between(host, guest) {
+    if turn > 0 { expect sides.deliver(turn, strays[turn]) fails :out_of_turn }
+    expect sides.deliver(turn, message) succeeds
+  }
+}
+
+test "sums and objects that were meant for another guest are refused" {
+  (host, guest) = host_and_guest()
+  var third = copy host
+  third.tracker.despawn(third.rig(3))
+  strays = messages_between(host, third)
+  var sides = Sides(host, guest)
+  for turn, message in messages_between(host, guest) {
+    if turn is 2 | 4 { expect sides.deliver(turn, strays[turn]) fails :inconsistent }
+    expect sides.deliver(turn, message) succeeds
+  }
+}
+
+test "a flipped bit in any message never leads to wrong corrections" {
+  set_time_limit(120s)
+  (host, guest) = host_and_guest()
+  messages = messages_between(host, guest)
+  damaged_turn = each(0..5)
+  for bit in 0..8 * messages[damaged_turn].size {
+    var sides = Sides(host, guest), message = copy messages[0]
+    {
+      for turn in 0..5 {
+        if turn == damaged_turn { message[bit / 8] ^= u8(1) << (bit % 8) }
+        message = sides.deliver(turn, message)
+      }
+    } catch _ {
+      continue
+    }
+
+    expect message == five_corrections.bytes
+  }
 }
