@@ -1,7 +1,7 @@
-// Plays worlds of up to a million trucks, with one wrong bit, and checks that it's traced. It also
-// prints how long each part took, so it's the benchmark.
+// Plays worlds of up to a million trucks, with one wrong bit, and checks that it's traced and
+// repaired. It also prints how long each part took, so it's the benchmark.
 
-import convoy { Field, Limits, Object, Progress, Report, Schema, Tracker }
+import convoy { Correction, Field, Limits, Object, Progress, Report, Schema, Tracker }
 
 const field_count = 8
 
@@ -48,6 +48,50 @@ fn investigate(one: Tracker, other: Tracker) -> Report {
   report
 }
 
+// Makes a correction to a world that has no truck to spare.
+fn Player.correct(edit self, correction: Correction) {
+  :set(change) = correction.action else {
+    @trucks.push(@tracker.spawn(correction.kind, correction.id))
+    return
+  }
+
+  for field in @fields {
+    if change.host_value(field) is some(value) {
+      @tracker.set(@trucks[correction.id], field, value)
+    }
+  }
+}
+
+// Returns the corrections, and the bytes that were sent in all.
+fn Player.repair_from(edit self, host: Tracker) -> (List<Correction>, Int) {
+  start = Clock.monotonic()
+  var offer = host.offer()
+  offered = Clock.monotonic()
+  var repair = @tracker.repair(), message = offer.opening(), sent = 0
+  loop {
+    sent += message.size
+    match take repair.receive(message) {
+      :send(request) => {
+        sent += request.size
+        message = match take offer.receive(request) {
+          :send(reply) | :send_last(reply) => reply
+        }
+      }
+      :done(corrections) => {
+        times = [offered, Clock.monotonic()].map(end => 1e3 * (end - start).float_seconds())
+        Console.print(
+          "  a repair: {times[0].to_fixed(1)} ms to offer, and {times[1].to_fixed(1)} ms and"
+            + " {sent.with_commas()} bytes in all"
+        )
+
+        for correction in corrections.list { @correct(correction) }
+        @tracker.finish_repair(edit repair)
+        return (take corrections.list, sent)
+      }
+    }
+  }
+}
+
 fn run(truck_count: Size, ticks: Size, limits: Limits) {
   Console.print(
     "{truck_count.with_commas()} trucks, whose {field_count} fields change in each tick"
@@ -78,6 +122,7 @@ fn run(truck_count: Size, ticks: Size, limits: Limits) {
   expected = "The worlds split in tick {ticks}.\n  truck {last}, field_3: was {value - 2}, and"
     + " became {value} here but {value + 1} there"
   if report != expected { fail WrongAnswer { what: report } }
+  if other.repair_from(one.tracker).0.size != 1 { fail WrongAnswer { what: "the corrections" } }
 }
 
 // This is the worst case for a search, since no group can be left out.
@@ -109,10 +154,47 @@ fn run_at_rest(truck_count: Size) {
   }
 }
 
+// A search can't find this field, but a repair does.
+fn run_with_an_old_split() {
+  Console.print("100,000 trucks, of which one went astray 1,000 ticks ago")
+  var host = Player(100_000, Limits {}), guest = Player(100_000, Limits {})
+  host.change_every_field()
+  guest.change_every_field()
+  guest.tracker.set(guest.trucks[54_321], guest.fields[6], 3)
+  for _ in 0..1000 { _ = (host.tracker.end_tick(), guest.tracker.end_tick()) }
+
+  var search = guest.tracker.search()
+  if search.receive(host.tracker.search().opening()) is not :done(:predates_history(400)) {
+    fail WrongAnswer { what: "the search" }
+  }
+
+  (list, sent) = guest.repair_from(host.tracker)
+  if list.map(correction => "{correction}") != ["truck 54321, field_6: set from 3 to 2"] {
+    fail WrongAnswer { what: "the corrections" }
+  }
+
+  if sent >= 50_000 { fail WrongAnswer { what: "the size of the messages" } }
+}
+
+// This is the worst case for a repair, since every object is sent.
+fn run_with_a_late_joiner(truck_count: Size) {
+  Console.print("{truck_count.with_commas()} trucks, and a player who has none")
+  var host = Player(truck_count, Limits {}), guest = Player(0, Limits {})
+  host.change_every_field()
+  _ = host.tracker.end_tick()
+  if guest.repair_from(host.tracker).0.size != truck_count * (1 + field_count) {
+    fail WrongAnswer { what: "the number of corrections" }
+  }
+
+  if host.tracker.end_tick() != guest.tracker.end_tick() { fail WrongAnswer { what: "a word" } }
+}
+
 fn main() {
   run(1000, ticks: 2000, limits: Limits {})
   run(100_000, ticks: 20, limits: Limits {})
   run(1_000_000, ticks: 2, limits: Limits { changes: 8_000_001 })
   run_with_every_field_wrong(100_000)
   run_at_rest(1_000_000)
+  run_with_an_old_split()
+  run_with_a_late_joiner(100_000)
 }
