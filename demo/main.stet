@@ -1,7 +1,11 @@
 // Two players drive the same convoy over a slow link. The game has a bug: a truck's drag depends on
-// how far away it's drawn, which differs between players. They notice, and trace it.
+// how far away it's drawn, which differs between players. They notice, trace it, and repair
+// one player's world from the other's.
 
-import convoy { Field, Kind, Object, Schema, Search, Tracker }
+import convoy {
+  Correction, Field, Kind, Object, Offer, Repair, RepairError, Schema, Search, Tracker,
+  TrackerError,
+}
 
 const latency_in_ticks = 6
 const truck_count = 4
@@ -35,40 +39,57 @@ fn declare(edit schema: Schema) -> Fields {
 
 data Truck { object: Object, position: F64 = 0.0, speed: F64 = 0.0 }
 
-// What goes over the game's own link, which is reliable and keeps its order.
-type Packet = word(u64) | search(List<u8>)
+// What goes over the game's own link, which is reliable and keeps its order. A word comes with its
+// tick, since a repair takes the guest to another one.
+type Packet = word(Int, u64) | search(List<u8>) | to_guest(List<u8>) | to_host(List<u8>)
 
 type Player {
   name: Text,
   draw_distance: F64,
   fields: Fields,
   tracker: Tracker,
-  trucks: List<Truck>,
+  trucks: Map<Int, Truck>,
 
-  // The peer's words that haven't been checked yet, and the tick of the first of them.
-  words: Deque<u64> = Deque(),
-  next_to_check: Int = 0,
+  // The peer's words that haven't been checked yet, each with its tick.
+  words: Deque<(Int, u64)> = Deque(),
   search: Search? = none,
   // Words go on differing after a split, so there's only one search until they agree again.
   has_searched: Bool = false,
+
+  // After a report, it's the host's world that both go on with.
+  is_host: Bool,
+  is_offer_due: Bool = false,
+  offer: Offer? = none,
+  repair: Repair? = none,
   outbox: List<Packet> = [],
 }
 
-fn Player.new(name: Text, draw_distance: F64) -> Player {
+fn Player.new(name: Text, draw_distance: F64, is_host: Bool = false) -> Player {
   var schema = Schema.new()
   fields = declare(edit schema)
-  var tracker = Tracker(schema), trucks = List<Truck>()
+  var tracker = Tracker(schema), trucks = Map<Int, Truck>()
   for id in 1..=truck_count {
-    trucks.push(Truck { object: tracker.spawn(fields.truck, id) })
+    trucks[id] = Truck { object: tracker.spawn(fields.truck, id) }
     tracker.set(tracker.spawn(fields.trailer, id), fields.hitched_to, id)
     tracker.set(tracker.spawn(fields.cargo, id), fields.kilograms, 8000)
   }
 
-  Player { name, draw_distance, fields, tracker, trucks }
+  Player { name, draw_distance, fields, tracker, trucks, is_host }
+}
+
+// Plays up to the game's clock. That's one tick, unless a repair has left us behind.
+fn Player.take_turn(edit self, now: Int) {
+  // The guest holds still, since its corrections will be for the world that it started from.
+  if @repair is not none { return }
+
+  while @tracker.tick() <= now { @drive() }
+  if @is_offer_due { @start_offer() }
+  @check_words()
 }
 
 fn Player.drive(edit self) {
-  for edit truck in @trucks {
+  tick = @tracker.tick()
+  for _, edit truck in @trucks {
     is_drawn = truck.position < @draw_distance
     truck.position += truck.speed / 60.0
     truck.speed += 0.25 + F64(truck.object.id) / 16.0
@@ -80,27 +101,26 @@ fn Player.drive(edit self) {
     @tracker.set(truck.object, @fields.speed, truck.speed)
 
     // The smoke differs from the first tick on, and that's harmless.
-    @tracker.set(truck.object, @fields.smoke, @name.size * @tracker.tick())
+    @tracker.set(truck.object, @fields.smoke, @name.size * tick)
   }
 
-  @outbox.push(:word(@tracker.end_tick()))
+  @outbox.push(:word(tick, @tracker.end_tick()))
 }
 
 // A word can come before our own tick has ended, so it waits until then.
 fn Player.check_words(edit self) {
-  while @words.first() is some(word) {
-    match @tracker.check(@next_to_check, word) {
+  while @words.first() is some((tick, word)) {
+    match @tracker.check(tick, word) {
       :not_ended_yet => return
       :agrees => @has_searched = false
-      :not_retained => Console.print("{@name}: the word for tick {@next_to_check} came too late.")
+      :not_retained => Console.print("{@name}: the word for tick {tick} came too late.")
       :differs => if @search is none and not @has_searched {
-        Console.print("{@name}, in tick {@tracker.tick()}: a word doesn't match.")
+        @say("a word doesn't match.")
         @search = @start_search()
       }
     }
 
     @words.pop_front()
-    @next_to_check += 1
   }
 }
 
@@ -111,36 +131,126 @@ fn Player.start_search(edit self) -> Search {
   search
 }
 
+// This has to be between ticks.
+fn Player.start_offer(edit self) {
+  @is_offer_due = false
+  offer = @tracker.offer() catch problem { return @say("{problem}.") }
+  @outbox.push(:to_guest(offer.opening()))
+  @offer = offer
+  @forget_old_world()
+}
+
 fn Player.receive(edit self, packet: Packet) {
   // Nothing that a peer sends ends the game.
   claim succeeds
 
-  match packet {
-    :word(word) => @words.push_back(word)
-    :search(message) => {
-      // The peer may have noticed first.
-      var search = @search.take() else @start_search()
-      progress = search.receive(message) catch problem {
-        // A message that's refused leaves the search as it was.
-        Console.print("{@name}, in tick {@tracker.tick()}: {problem}.")
-        @search = search
-        return
-      }
+  // From its first answer until it has finished, the guest sends only the repair's messages. So
+  // whatever else comes while the offer is open was already on its way, and would be a false alarm.
+  if @offer is not none and packet is :word(_, _) | :search(_) { return }
 
-      match progress {
-        :send(reply) => {
-          @outbox.push(:search(reply))
-          @search = search
-        }
-        // The search is dropped, since another desync needs a new one.
-        :done(report) => Console.print("{@name}, in tick {@tracker.tick()}: {report}")
-      }
+  // A message that's refused leaves its search or its repair as it was.
+  match packet {
+    :word(tick, word) => @words.push_back((tick, word))
+    :search(message) => @receive_search(message) catch problem { @say("{problem}.") }
+    :to_host(message) => @receive_as_host(message) catch problem { @say("{problem}.") }
+    :to_guest(message) => @receive_as_guest(message) catch problem { @say("{problem}.") }
+  }
+}
+
+fn Player.receive_search(edit self, message: [u8]) {
+  // The peer may have noticed first.
+  if @search is none { @search = @start_search() }
+  edit search = @search else panic("it has just been started")
+  match search.receive(message) {
+    :send(reply) => @outbox.push(:search(reply))
+    :done(report) => {
+      @say("{report}")
+
+      // The search is dropped, since another desync needs a new one.
+      @search = none
+      @is_offer_due = @is_host
     }
   }
 }
 
+fn Player.receive_as_host(edit self, message: [u8]) {
+  edit offer = @offer else fail RepairError.out_of_turn
+  match offer.receive(message) {
+    :send(reply) => @outbox.push(:to_guest(reply))
+    :send_last(reply) => {
+      @outbox.push(:to_guest(reply))
+      @offer = none
+    }
+  }
+}
+
+fn Player.receive_as_guest(edit self, message: [u8]) {
+  if @is_host { fail RepairError.out_of_turn }
+  edit repair = @repair else return @start_repair(message)
+  match repair.receive(message) {
+    :send(reply) => @outbox.push(:to_host(reply))
+    :done(corrections) => {
+      @say("{corrections}")
+      var ending = @repair.take() else panic("it has just been used")
+      for correction in corrections.list { @correct(correction) }
+      @tracker.finish_repair(edit ending)
+    }
+  }
+}
+
+// The guest only stops playing for an offer that it accepts.
+fn Player.start_repair(edit self, opening: [u8]) {
+  var repair = @tracker.repair()
+  :send(reply) = repair.receive(opening) else panic("an opening is always answered")
+  @outbox.push(:to_host(reply))
+  @repair = repair
+  @forget_old_world()
+}
+
+// As a repair begins, the waiting words and any open search are about the world that it replaces.
+// The host's later words are kept, and are checked as the guest replays their ticks.
+fn Player.forget_old_world(edit self) {
+  @words.clear()
+  @search = none
+  @has_searched = false
+}
+
+// Changes our own world, and reports the change as usual. Trailers and cargo have no state in this
+// game but what the tracker holds.
+fn Player.correct(edit self, correction: Correction) {
+  (id, is_truck) = (correction.id, correction.kind == @fields.truck)
+  if correction.action is :spawn {
+    spawned = @tracker.spawn(correction.kind, id)
+    if is_truck { @trucks[id] = Truck { object: spawned } }
+    return
+  }
+
+  object = @tracker.find(correction.kind, id) else fail TrackerError.not_spawned(id)
+  :set(change) = correction.action else {
+    if is_truck { @trucks.swap_remove(id) }
+    return @tracker.despawn(object)
+  }
+
+  if change.host_value(@fields.position) is some(position) {
+    @trucks[id].position = position
+    @tracker.set(object, @fields.position, position)
+  } else if change.host_value(@fields.speed) is some(speed) {
+    @trucks[id].speed = speed
+    @tracker.set(object, @fields.speed, speed)
+  } else if change.host_value(@fields.hitched_to) is some(truck) {
+    @tracker.set(object, @fields.hitched_to, truck)
+  } else if change.host_value(@fields.kilograms) is some(kilograms) {
+    @tracker.set(object, @fields.kilograms, kilograms)
+  }
+}
+
+fn Player.say(self, news: Str) { Console.print("{@name}, in tick {@tracker.tick()}: {news}") }
+
 fn main() {
-  var players = [Player("Ada", draw_distance: 500.0), Player("Bruno", draw_distance: 100.0)]
+  var players = [
+    Player("Ada", draw_distance: 500.0, is_host: true),
+    Player("Bruno", draw_distance: 100.0),
+  ]
 
   // The packets on their way to each player, with the tick that they arrive in.
   var links = [Deque<(Int, Packet)>(), Deque<(Int, Packet)>()]
@@ -151,10 +261,16 @@ fn main() {
         links[at].pop_front()
       }
 
-      player.drive()
-      player.check_words()
+      // A repair doesn't mend the bug, so the guest works around it by drawing as far as the host.
+      if player.repair is not none { player.draw_distance = 500.0 }
+
+      player.take_turn(now)
       for packet in player.outbox { links[1 - at].push_back((now + latency_in_ticks, packet)) }
       player.outbox.clear()
     }
+  }
+
+  for player in players {
+    player.say("the checksum is {player.tracker.checksum().hex(16)}.")
   }
 }

@@ -13,6 +13,19 @@ test "both players trace the rounding bug to the first truck that's out of Bruno
     "{field} 24.441687358301213 here but 24.44168735830121 there",
     "Bruno, in tick 322: The worlds split in tick 298.",
     "{field} 24.44168735830121 here but 24.441687358301213 there",
+    // Bruno is then repaired. He had played five ticks past the offer, so every truck is wound
+    // back.
+    "Bruno, in tick 328: To reach the host's world at the start of tick 323:",
+    "  truck 1, position: set from 70.96482176427962 to 69.69057696777504",
+    "  truck 1, speed: set from 15.292213882864509 to 15.290057638669994",
+    "  truck 2, position: set from 85.15778611713547 to 83.62869236133",
+    "  truck 2, speed: set from 18.35065665943741 to 18.34806916640399",
+    "  truck 3, position: set from 99.35075046999141 to 97.566807754885",
+    "  truck 3, speed: set from 21.4090994360103 to 21.40608069413798",
+    "  truck 4, position: set from 113.54371482284733 to 111.50492314844001",
+    "  truck 4, speed: set from 24.46754221258319 to 24.464092221871983",
+    "Ada, in tick 600: the checksum is c522203ba5d011fe.",
+    "Bruno, in tick 600: the checksum is c522203ba5d011fe.",
   ]
 }
 
@@ -87,4 +100,156 @@ test "each player reports every desync, and just once" (spells: List<(Calm, Bool
 
   for name in ["Ada", "Bruno"] { expect splits_found_by(name, stdout.out) == splits }
   expect not stdout.out.contains("No field is blamed") and not stdout.out.contains("the peer's")
+}
+
+type Latency = Int where 1 <= it <= 8
+
+// Ada is the host. The packets on their way to each player come with the tick that they arrive in.
+data Session {
+  players: [Player; 2],
+  latencies: [Latency; 2],
+  links: [Deque<(Int, Packet)>; 2] = [Deque(), Deque()],
+  now: Int = 0,
+}
+
+fn Session.new(latencies: [Latency; 2], brunos_distance: F64 = 500.0) -> Session {
+  players = [Player("Ada", 500.0, is_host: true), Player("Bruno", brunos_distance)]
+  Session { players, latencies }
+}
+
+fn Session.play(edit self, ticks: Size) {
+  for _ in 0..ticks {
+    for at in 0..2 {
+      while @links[at].first() is some((arrival, packet)) and arrival <= @now {
+        @players[at].receive(packet)
+        @links[at].pop_front()
+      }
+
+      @players[at].take_turn(@now)
+      for packet in @players[at].outbox.take() {
+        @links[1 - at].push_back((@now + @latencies[at], packet))
+      }
+    }
+
+    @now += 1
+  }
+}
+
+fn Session.is_in_step(self) -> Bool {
+  [ada, bruno] = @players
+  ada.tracker.tick() == @now
+    and bruno.tracker.tick() == @now
+    and ada.tracker.checksum() == bruno.tracker.checksum()
+}
+
+type Mishap = heavy_cargo | unhitched | extra_truck | lost_truck
+
+fn Player.suffer(edit self, mishap: Mishap) {
+  id = 100 + @tracker.tick()
+  match mishap {
+    :heavy_cargo => @load_cargo(id)
+    :unhitched => {
+      trailer = @tracker.find(@fields.trailer, 1) else panic("it was spawned")
+      @tracker.set(trailer, @fields.hitched_to, id)
+    }
+    :extra_truck => @trucks[id] = Truck { object: @tracker.spawn(@fields.truck, id) }
+    :lost_truck => {
+      lost = @trucks.swap_remove(@trucks.key_at(0)) else panic("it was just found")
+      @tracker.despawn(lost.object)
+    }
+  }
+}
+
+type Mishaps = List<(Bool, Mishap)> where it.size <= 3
+
+test "each desync gets one report and one repair, and no old word raises another alarm" (
+  latencies: [Latency; 2],
+  mishaps: Mishaps,
+) {
+  set_time_limit(120s)
+  var stdout = FakeStdout.new(), session = Session(latencies), splits = List<Int>()
+  with Console = edit stdout {
+    session.play(2)
+    for (is_bruno, mishap) in mishaps {
+      splits.push(session.now)
+      session.players[Int(is_bruno)].suffer(mishap)
+      session.play(100)
+      expect session.is_in_step()
+    }
+  }
+
+  text = stdout.out.utf8_lossy()
+  for name in ["Ada", "Bruno"] {
+    expect splits_found_by(name, stdout.out) == splits
+    alarms = text.lines().count(line => line.starts_with(name) and line.contains("doesn't match"))
+    expect alarms <= splits.size
+  }
+
+  expect text.count("To reach the host's world") == splits.size
+  expect not text.contains("No field is blamed") and not text.contains("the peer's")
+  expect not text.contains("too late")
+}
+
+// A rounding error can heal and come back, so a second search may be starting as the repair does.
+test "a bug that stays is traced again after each repair, in a tick that has been replayed" {
+  set_time_limit(120s)
+  var stdout = FakeStdout.new()
+  var session = Session([each(1, 3, 6, 8), each(1, 4, 6)], brunos_distance: 100.0)
+  with Console = edit stdout { session.play(600) }
+
+  offered = stdout.out.utf8_lossy().lines().filter_map(line => {
+    try (try line.cut_text("at the start of tick ").1).trim_suffix(":").to_int()
+  })
+
+  splits = splits_found_by("Ada", stdout.out)
+  expect splits.size >= 3 and offered.size >= splits.size - 1
+  for at in 1..splits.size { expect splits[at] >= offered[at - 1] }
+  expect not stdout.out.contains("No field is blamed") and not stdout.out.contains("too late")
+}
+
+test "a repair's message that's refused doesn't stop either player" {
+  var stdout = FakeStdout.new(), session = Session([1, 1])
+  with Console = edit stdout {
+    for edit player in session.players {
+      for packet in [Packet.to_guest([1, 2, 3]), Packet.to_host([1, 2, 3])] {
+        player.receive(packet)
+      }
+    }
+
+    session.play(10)
+  }
+
+  expect session.is_in_step() and stdout.out.utf8_lossy().count("the peer's message") == 4
+}
+
+test "the guest plays on, whatever world and tick the host offers" (
+  trucks: Map<Int, (F64, F64)>,
+  word_tick: Int,
+) {
+  var schema = Schema.new(), stdout = FakeStdout.new(), bruno = Player("Bruno", 100.0)
+  fields = declare(edit schema)
+  var host = Tracker(schema, convoy.Limits { changes: 10 })
+  for id, (position, speed) in trucks {
+    object = host.spawn(fields.truck, id)
+    host.set(object, fields.position, position)
+    host.set(object, fields.speed, speed)
+  }
+
+  tick = each(0, 5, 1 << 56)
+  host.restart(tick)
+  var offer = host.offer()
+  with Console = edit stdout {
+    bruno.receive(:to_guest(offer.opening()))
+    while bruno.outbox.pop() is some(:to_host(request)) {
+      match offer.receive(request) {
+        :send(reply) | :send_last(reply) => bruno.receive(:to_guest(reply))
+      }
+    }
+
+    expect bruno.tracker.tick() == tick and bruno.tracker.checksum() == host.checksum()
+    bruno.receive(:word(word_tick, 0))
+    bruno.take_turn(tick + 2)
+  }
+
+  expect bruno.tracker.tick() == tick + 3 and bruno.trucks.size == trucks.size
 }
