@@ -23,7 +23,7 @@ pub fn excerpt_of(world: World, wanted: Set<u16>) -> Excerpt {
     for column in info.columns {
       var words = Map<Int, u64>()
       for id, row in rows {
-        word = world.word_at(row, column)
+        word = world.word_at(proof_only(id), row, column)
         if word != 0 { words[id] = word }
       }
 

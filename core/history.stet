@@ -90,6 +90,7 @@ pub fn History.new(limits: Limits) -> History {
 
 pub fn History.restart(edit self, tick: Tick) {
   claim @timeline.next_tick() == tick and @past().before(tick) == @entries
+  claim @timeline.sums.is_empty()
 
   (sum, start) = (@sum(), @change_count())
   @log.seal(@oldest_change(start))

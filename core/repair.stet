@@ -12,7 +12,7 @@ import ./timeline { Tick }
 import ./world { World }
 
 // The world that's offered. Every message has this, so that one from another repair is refused.
-data Subject { fingerprint: u64, tick: Tick, checksum: u64 }
+pub data Subject { fingerprint: u64, tick: Tick, checksum: u64 }
 
 type Body =
   | group_sums(Sums)
@@ -65,6 +65,10 @@ type OfferStage = awaiting_groups | awaiting_subgroups | over
 // The host's side. It has a copy of the world, so the game can go on while the messages travel.
 pub type Offer { subject: Subject, world: World, sums: Sums, stage: OfferStage }
 
+internal spec fn Offer.is_of(self, offered: World, tick: Int, checksum: u64) -> Bool {
+  identical(@world, offered) and @subject.tick == tick and @subject.checksum == checksum
+}
+
 // What the host does after a message. Its part is over once it has sent the last one.
 pub type OfferProgress = send(List<u8>) | send_last(List<u8>)
 
@@ -76,11 +80,16 @@ pub fn start_offer(take offered: World, tick: Tick, checksum: u64) -> Offer {
 
 // The first message to send to the guest.
 pub fn Offer.opening(self) -> List<u8> {
+  claim never panics
+
   bytes.encode(Message { subject: @subject, body: :group_sums(subgroups.by_group(@sums)) })
 }
 
 // Takes the guest's next message. One that's refused leaves the offer as it was.
 pub fn Offer.receive(edit self, message: [u8]) -> OfferProgress fails RepairError {
+  claim never panics
+  claim if fails { identical(self, old self) }
+
   sent = read_message(message, @subject.fingerprint)
   if sent.subject != @subject { fail :out_of_turn }
 
@@ -109,7 +118,23 @@ type Stage =
 
 // The guest's side. It has a copy of the world that it started from. It's unique, or a copy
 // of it could be finished a second time.
-pub unique type Repair { world: World, checksum: u64, sums: Sums, stage: Stage }
+pub unique type Repair {
+  internal readonly world: World,
+  internal readonly checksum: u64,
+  sums: Sums,
+  stage: Stage,
+}
+  // A repair finishes only once.
+  claim every method {
+    if (old self).is_finished() { @is_finished() }
+  }
+
+internal spec fn Repair.is_finished(self) -> Bool { @stage is :finished }
+
+// The world that the game has been given the corrections for, until the repair has finished.
+internal spec fn Repair.awaited(self) -> Subject? {
+  if @stage is :correcting(offered) { offered } else { none }
+}
 
 // What the guest does after a message.
 pub type RepairProgress = send(List<u8>) | done(Corrections)
@@ -121,6 +146,10 @@ pub fn start_repair(take own: World, checksum: u64) -> Repair {
 
 // Takes the host's next message. One that's refused leaves the repair as it was.
 pub fn Repair.receive(edit self, message: [u8]) -> RepairProgress fails RepairError {
+  claim never panics
+  claim if fails { identical(self, old self) }
+  claim if succeeds and result is :done(found) { @awaited()?.tick == found.tick }
+
   Message { subject, body } = read_message(message, @world.schema.fingerprint())
   match body {
     :group_sums(theirs) => :send(@receive_groups(subject, theirs))

@@ -20,7 +20,8 @@ pub fn sums_of(world: World) -> Sums {
     for id, row in world.rows_of(kind) {
       edit sum = sums.get_or_insert(subgroup_of(id), 0)
       for column in info.columns {
-        sum = sum +% zobrist.effect(id, column.code(), before: 0, after: world.word_at(row, column))
+        word = world.word_at(proof_only(id), row, column)
+        sum = sum +% zobrist.effect(id, column.code(), before: 0, after: word)
       }
     }
   }
@@ -58,10 +59,20 @@ pub fn disputed(ours: Sums, theirs: Sums) -> Set<u16> {
 
   var found = Set<u16>()
   for number, sum in ours {
+    invariant every each: u16 {
+      found.has(each)
+        == (ours.has(each) and not _rest.has(each) and ours.get(each) != theirs.get(each))
+    }
+
     if theirs.get(number) != sum { found.add(number) }
   }
 
   for number, _ in theirs {
+    invariant every each: u16 {
+      found.has(each)
+        == ((ours.has(each) or not _rest.has(each)) and ours.get(each) != theirs.get(each))
+    }
+
     if not ours.has(number) { found.add(number) }
   }
 

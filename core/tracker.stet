@@ -212,16 +212,39 @@ pub fn Tracker.search(self) -> Search {
 // Starts the host's side of a repair, which offers the world as it is now and the tick that comes
 // next. It has to be called between ticks, or the guest would make that tick's changes twice.
 pub fn Tracker.offer(self) -> Offer fails RepairError {
+  claim never panics
+  claim succeeds == (not @history.is_mid_tick() and @tick() <= 1 << 56)
+  claim if succeeds { result.is_of(@world, @tick(), @checksum_from_scratch()) }
+
   if @history.has_begun_tick() { fail :mid_tick }
   repair.start_offer(@world, Tick.of(@tick()) else fail :tick_too_large, @checksum())
 }
 
 // Starts the guest's side of a repair. Its corrections will be for the world as it is now.
-pub fn Tracker.repair(self) -> Repair { repair.start_repair(@world, @checksum()) }
+pub fn Tracker.repair(self) -> Repair {
+  claim never panics
+  claim identical(result.world, @world) and result.checksum == @checksum_from_scratch()
+
+  repair.start_repair(@world, @checksum())
+}
 
 // Call this once the game has made a repair's corrections, and reported them. It restarts the
 // tracker at the host's tick. If it's refused, nothing changes, and it can be tried again.
 pub fn Tracker.finish_repair(edit self, edit ongoing: Repair) fails RepairError {
+  claim never panics except [change_log.too_many_changes]
+  claim succeeds == ((old ongoing).awaited()?.checksum == (old self).checksum_from_scratch())
+  claim if fails {
+    identical(self, old self) and identical(ongoing, old ongoing)
+  }
+
+  claim if succeeds {
+    (old ongoing).awaited()?.tick == @tick()
+      and ongoing.is_finished()
+      and identical(@world, old @world)
+      and @is_at_tick_start()
+      and @history.timeline.sums.is_empty()
+  }
+
   @restart(ongoing.finish(@checksum()))
 }
 
@@ -230,6 +253,7 @@ pub fn Tracker.finish_repair(edit self, edit ongoing: Repair) fails RepairError 
 pub fn Tracker.restart(edit self, tick: Tick) {
   claim never panics except [change_log.too_many_changes]
   claim @tick() == tick and identical(@world, old @world) and @is_at_tick_start()
+  claim @history.timeline.sums.is_empty()
 
   @history.restart(tick)
 }

@@ -95,10 +95,20 @@ pub fn World.column_count(self, kind: u64) -> Size { @schema.kinds[kind].columns
 pub fn World.row_of(self, kind: u64, id: Int) -> Size? { try (try @rosters.get(kind)).rows.get(id) }
 
 // The row of each object of a kind, by its id.
-pub fn World.rows_of(self, kind: u64) -> read Map<Int, Size> { @rosters[kind].rows }
+pub fn World.rows_of(self, kind: u64) -> read Map<Int, Size> {
+  proved require @schema.kinds.has(kind)
+  claim every id: Int { result.get(id) == @row_of(kind, id) }
 
-// An object's value in one of its kind's columns.
-pub fn World.word_at(self, row: Size, column: Column) -> u64 {
+  @rosters[kind].rows
+}
+
+// An object's value in one of its kind's columns, given its row.
+pub fn World.word_at(self, id: ProofOnly<Int>, row: Size, column: Column) -> u64 {
+  proved require @schema.columns.get(column.code()) == column and @row_of(column.kind, id) == row
+  claim never panics
+  claim result == @value(Place { id, field: column.code() })
+
+  proof place_has_cell(self, Place { id, field: column.code() })
   if column.offset == 0 { 1 } else { @cells.words[row + column.offset] }
 }
 
@@ -107,8 +117,7 @@ pub fn World.look_up(self, place: Place) -> u64 {
 
   column = @schema.columns.get(place.field) else return 0
   row = @row_of(column.kind, place.id) else return 0
-  proof place_has_cell(self, place)
-  @word_at(row, column)
+  @word_at(proof_only(place.id), row, column)
 }
 
 pub fn World.has_room(self, kind: u64, id: Int) -> Bool {
