@@ -4,6 +4,7 @@ import ./deltas { Delta, Place, Step }
 import ./schema { Field, Kind, Schema }
 import ./timeline { Tick }
 import ./values { Readable, Reading }
+import ./world { World }
 
 // The list is sorted by kind, id and field, and is meant to be carried out in that order. It leads
 // to the world that the host had at the start of the tick.
@@ -24,6 +25,37 @@ pub type FieldCorrection {
   pub readonly name: Text,
   pub readonly own: Reading,
   pub readonly host: Reading,
+}
+
+// The place that it changes. A spawn or a despawn changes the kind's own code.
+internal spec fn Correction.place(self) -> Place {
+  Place { id: @id, field: if @action is :set(field) { field.code } else { @kind.code } }
+}
+
+internal spec fn Correction.object(self) -> Place { Place { id: @id, field: @kind.code } }
+
+internal spec fn Correction.step(self) -> Step {
+  match @action {
+    :spawn => Step { before: 0, after: 1 }
+    :despawn => Step { before: 1, after: 0 }
+    :set(field) => Step { before: field.own.word(), after: field.host.word() }
+  }
+}
+
+// Whether its kind and its field are the schema's, with their names and types.
+internal spec fn Correction.fits(self, declared: Schema) -> Bool {
+  declared.kinds.get(@kind.code)?.name == @kind_name
+    and declared.columns.get(@place().field) is some(column)
+    and column.kind == @kind.code
+    and if @action is :set(shown) {
+      column.offset > 0
+        and declared.fields.get(shown.code) is some(field)
+        and shown.name == field.name
+        and shown.own.stands_for(@step().before, field.format)
+        and shown.host.stands_for(@step().after, field.format)
+    } else {
+      column.offset == 0
+    }
 }
 
 pub fn FieldCorrection.is_for<T>(self, field: Field<T>) -> Bool { @code == field.column.code() }
@@ -64,8 +96,21 @@ pub Correction is Shown {
 // Names a delta's steps, and sorts them. Returns none if a field or a value isn't one that the
 // schema allows.
 pub fn describe(declared: Schema, delta: Delta) -> List<Correction>? {
+  proved require every place, step in delta { is_possible(declared, place, step) }
+  claim if result is some(list) { are_steps(list, delta, declared) and spawns_come_first(list) }
+
   var list = List<Correction>()
   for place, step in delta {
+    invariant every each in list {
+      is_step(each, delta, declared) and not _rest.has(each.place())
+    }
+
+    invariant every done, _ in delta {
+      _rest.has(done) or goes_with_despawn(declared, delta, done) or is_corrected(done, list)
+    }
+
+    invariant are_distinct(list)
+
     if not goes_with_despawn(declared, delta, place) {
       list.push(try correction_of(declared, place, step))
     }
@@ -76,6 +121,76 @@ pub fn describe(declared: Schema, delta: Delta) -> List<Correction>? {
   list
 }
 
+// Whether a game can make the corrections in order. Each is for its own place, and changes the
+// value that the world has there. So a spawn is of a new object, and a despawn of one that's there.
+pub spec fn are_sound(list: [Correction], own: World) -> Bool {
+  are_distinct(list) and every at, each in list {
+    each.fits(own.schema)
+      and each.step().before == own.value(each.place())
+      and each.step().after != own.value(each.place())
+      and if each.action is :set(_) { is_there(each.object(), own, list, at) }
+  }
+}
+
+// Whether an object is one that's kept, or one that's spawned earlier in the list.
+spec fn is_there(object: Place, own: World, list: [Correction], at: Int) -> Bool {
+  if own.value(object) == 1 { return not is_corrected(object, list) }
+  any earlier in 0..min(at, list.size) {
+    list[earlier].place() == object and list[earlier].action is :spawn
+  }
+}
+
+// Whether a place has this value once the corrections have been made. A despawn clears its fields.
+pub spec fn leaves(list: [Correction], own: World, place: Place, value: u64) -> Bool {
+  if is_corrected(place, list) {
+    return every each in list { each.place() != place or each.step().after == value }
+  }
+
+  is_cleared = own.schema.columns.get(place.field) is some(column) and any each in list {
+    each.action is :despawn and each.place() == Place { id: place.id, field: column.kind }
+  }
+
+  value == if is_cleared { 0 } else { own.value(place) }
+}
+
+// An object is either there or not.
+pub spec fn is_possible(declared: Schema, place: Place, step: Step) -> Bool {
+  declared.columns.get(place.field)?.offset != 0 or (step.before, step.after) is (0, 1) | (1, 0)
+}
+
+// Whether a list has each of a delta's steps once, apart from the fields of despawned objects.
+pub spec fn are_steps(list: [Correction], delta: Delta, declared: Schema) -> Bool {
+  (every each in list { is_step(each, delta, declared) })
+    and are_distinct(list)
+    and every place, _ in delta {
+      goes_with_despawn(declared, delta, place) or is_corrected(place, list)
+    }
+}
+
+spec fn is_step(correction: Correction, delta: Delta, declared: Schema) -> Bool {
+  correction.fits(declared)
+    and delta.get(correction.place()) == correction.step()
+    and not goes_with_despawn(declared, delta, correction.place())
+}
+
+pub spec fn is_corrected(place: Place, list: [Correction]) -> Bool {
+  any each in list { each.place() == place }
+}
+
+pub spec fn are_distinct(list: [Correction]) -> Bool {
+  every j in 0..list.size {
+    every i in 0..j { list[i].place() != list[j].place() }
+  }
+}
+
+pub spec fn spawns_come_first(list: [Correction]) -> Bool {
+  every j in 0..list.size {
+    every i in 0..j {
+      if list[i].object() == list[j].object() { list[j].action is :set(_) }
+    }
+  }
+}
+
 // Whether a place is a field of an object that the delta despawns.
 fn goes_with_despawn(declared: Schema, delta: Delta, place: Place) -> Bool {
   column = declared.columns.get(place.field) else return false
@@ -83,6 +198,11 @@ fn goes_with_despawn(declared: Schema, delta: Delta, place: Place) -> Bool {
 }
 
 fn correction_of(declared: Schema, place: Place, step: Step) -> Correction? {
+  proved require is_possible(declared, place, step)
+  claim if result is some(made) {
+    made.fits(declared) and made.place() == place and made.step() == step
+  }
+
   column = try declared.columns.get(place.field)
   action: Action = if column.offset == 0 {
     if step.after == 0 { :despawn } else { :spawn }

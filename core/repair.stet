@@ -3,11 +3,16 @@
 // 2. The sums of their subgroups. The guest asks for the subgroups that it disagrees on.
 // 3. The objects in those, from which the guest finds its corrections.
 
+part honest_host, proofs/repair
+
 import bytes { Bytes }
-import ./corrections { Corrections }
-import ./deltas
-import ./excerpt { Excerpt }
-import ./subgroups { Sums }
+import ./corrections {
+  Correction, Corrections, are_sound, are_steps, is_corrected, is_possible, leaves,
+  spawns_come_first,
+}
+import ./deltas { Delta, Place }
+import ./excerpt { Excerpt, has_no_strays, is_delta, is_excerpt, word_of }
+import ./subgroups { Sums, by_group, group_of, is_within, subgroup_of }
 import ./timeline { Tick }
 import ./world { World }
 
@@ -63,7 +68,17 @@ fn read_message(message: [u8], fingerprint: u64) -> Message fails RepairError {
 type OfferStage = awaiting_groups | awaiting_subgroups | over
 
 // The host's side. It has a copy of the world, so the game can go on while the messages travel.
-pub type Offer { subject: Subject, world: World, sums: Sums, stage: OfferStage }
+pub type Offer {
+  subject: Subject,
+  world: World,
+  sums: Sums,
+  stage: OfferStage,
+  // What it last answered with.
+  latest: ProofOnly<Body?> = proof_only(none),
+}
+  claim every method {
+    @subject == old @subject and identical(@world, old @world) and identical(@sums, old @sums)
+  }
 
 internal spec fn Offer.is_of(self, offered: World, tick: Int, checksum: u64) -> Bool {
   identical(@world, offered) and @subject.tick == tick and @subject.checksum == checksum
@@ -81,14 +96,18 @@ pub fn start_offer(take offered: World, tick: Tick, checksum: u64) -> Offer {
 // The first message to send to the guest.
 pub fn Offer.opening(self) -> List<u8> {
   claim never panics
+  claim bytes.spells(result, Message { subject: @subject, body: :group_sums(by_group(@sums)) })
 
-  bytes.encode(Message { subject: @subject, body: :group_sums(subgroups.by_group(@sums)) })
+  bytes.encode(Message { subject: @subject, body: :group_sums(by_group(@sums)) })
 }
 
 // Takes the guest's next message. One that's refused leaves the offer as it was.
 pub fn Offer.receive(edit self, message: [u8]) -> OfferProgress fails RepairError {
   claim never panics
   claim if fails { identical(self, old self) }
+  claim if succeeds and bytes.try_decode<Message>(message) is some(request) {
+    @answers(request.body, result)
+  }
 
   sent = read_message(message, @subject.fingerprint)
   if sent.subject != @subject { fail :out_of_turn }
@@ -97,11 +116,13 @@ pub fn Offer.receive(edit self, message: [u8]) -> OfferProgress fails RepairErro
     (:awaiting_groups, :wanted_groups(wanted)) => {
       @stage = :awaiting_subgroups
       body: Body = :subgroup_sums(subgroups.within(@sums, wanted))
+      @latest = proof_only(some(body))
       :send(bytes.encode(Message { subject: @subject, body }))
     }
     (:awaiting_subgroups, :wanted_subgroups(wanted)) => {
       @stage = :over
       body: Body = :objects(excerpt.excerpt_of(@world, wanted))
+      @latest = proof_only(some(body))
       :send_last(bytes.encode(Message { subject: @subject, body }))
     }
     else => fail :out_of_turn
@@ -124,6 +145,9 @@ pub unique type Repair {
   sums: Sums,
   stage: Stage,
 }
+  claim every method {
+    identical(@world, old @world) and identical(@sums, old @sums)
+  }
   // A repair finishes only once.
   claim every method {
     if (old self).is_finished() { @is_finished() }
@@ -150,6 +174,12 @@ pub fn Repair.receive(edit self, message: [u8]) -> RepairProgress fails RepairEr
   claim if fails { identical(self, old self) }
   claim if succeeds and result is :done(found) { @awaited()?.tick == found.tick }
 
+  // Whatever the host sends, the game can make the corrections.
+  claim if succeeds and result is :done(found) { are_sound(found.list, @world) }
+  claim if succeeds and bytes.try_decode<Message>(message) is some(sent) {
+    answers(sent, result, @world, @sums, old @stage, @stage)
+  }
+
   Message { subject, body } = read_message(message, @world.schema.fingerprint())
   match body {
     :group_sums(theirs) => :send(@receive_groups(subject, theirs))
@@ -163,7 +193,7 @@ fn Repair.receive_groups(edit self, subject: Subject, theirs: Sums) -> List<u8> 
   if @stage is not :awaiting_offer { fail :out_of_turn }
   if subgroups.total(theirs) != subject.checksum { fail :inconsistent }
 
-  wanted = subgroups.disputed(subgroups.by_group(@sums), theirs)
+  wanted = subgroups.disputed(by_group(@sums), theirs)
   @stage = :awaiting_sums(subject, wanted)
   bytes.encode(Message { subject, body: :wanted_groups(wanted) })
 }
@@ -185,6 +215,12 @@ fn Repair.receive_subgroups(edit self, subject: Subject, theirs: Sums) -> List<u
 
 fn Repair.receive_objects(edit self, subject: Subject, theirs: Excerpt) -> Corrections
     fails RepairError {
+  claim if succeeds {
+    are_sound(result.list, @world)
+      and old @stage is :awaiting_objects(_, asked)
+      and lead_to(result.list, @world, theirs, asked)
+  }
+
   :awaiting_objects(offered, wanted) = @stage else fail :out_of_turn
   if subject != offered { fail :out_of_turn }
   if not excerpt.is_whole(theirs, @world.schema, wanted) { fail :inconsistent }
@@ -192,7 +228,10 @@ fn Repair.receive_objects(edit self, subject: Subject, theirs: Excerpt) -> Corre
   delta = excerpt.delta_to(theirs, @world, wanted)
   if @checksum +% deltas.effect_on_sum(delta) != subject.checksum { fail :inconsistent }
 
+  proof delta_is_possible(delta, @world, theirs, wanted)
   list = corrections.describe(@world.schema, delta) else fail :inconsistent
+  proof steps_are_sound(list, delta, @world, theirs, wanted)
+  proof steps_lead_to_excerpt(list, delta, @world, theirs, wanted)
   @stage = :correcting(subject)
   Corrections { tick: subject.tick, list }
 }

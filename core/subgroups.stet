@@ -42,7 +42,16 @@ pub fn by_group(subgroups: Sums) -> Sums {
 
 // Keeps the subgroups of the given groups.
 pub fn within(subgroups: Sums, groups: Set<u16>) -> Sums {
+  claim is_within(result, subgroups, groups)
+
   subgroups.filter((subgroup, _) => groups.has(group_of(subgroup)))
+}
+
+pub spec fn is_within(kept: Sums, subgroups: Sums, groups: Set<u16>) -> Bool {
+  every subgroup: u16 {
+    kept.get(subgroup)
+      == if groups.has(group_of(subgroup)) { subgroups.get(subgroup) } else { none }
+  }
 }
 
 pub fn total(sums: Sums) -> u64 {

@@ -45,3 +45,11 @@ test "the search that the proofs are about ends in a report" {
   expect one.end_tick() != other.end_tick()
   expect search.investigate(one.search(), other.search()) is :diverged(0, [_])
 }
+
+test "the repair that the proofs are about ends in corrections" {
+  var (host, truck, plate) = trucks()
+  guest = copy host
+  host.set(host.spawn(truck, 7), plate, 1)
+  _ = host.end_tick()
+  expect repair.reconcile(host.offer(), guest.repair()).list.size == 2
+}
