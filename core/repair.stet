@@ -137,8 +137,8 @@ type Stage =
   | correcting(Subject)
   | finished
 
-// The guest's side. It has a copy of the world that it started from. It's unique, or a copy
-// of it could be finished a second time.
+// The guest's side. It keeps the world that it started from. It's unique, since a copy of it could
+// be finished a second time.
 pub unique type Repair {
   internal readonly world: World,
   internal readonly checksum: u64,
@@ -164,6 +164,8 @@ internal spec fn Repair.awaited(self) -> Subject? {
 pub type RepairProgress = send(List<u8>) | done(Corrections)
 
 pub fn start_repair(take own: World, checksum: u64) -> Repair {
+  claim result.awaited() is none
+
   sums = subgroups.sums_of(own)
   Repair { world: own, checksum, sums, stage: :awaiting_offer }
 }
@@ -172,7 +174,12 @@ pub fn start_repair(take own: World, checksum: u64) -> Repair {
 pub fn Repair.receive(edit self, message: [u8]) -> RepairProgress fails RepairError {
   claim never panics
   claim if fails { identical(self, old self) }
-  claim if succeeds and result is :done(found) { @awaited()?.tick == found.tick }
+
+  // It can be finished once it has given its corrections, and not before, on the offered checksum.
+  claim if succeeds and result is :send(_) { @awaited() is none }
+  claim if succeeds and result is :done(found) {
+    @awaited()?.tick == found.tick and @awaited() == bytes.try_decode<Message>(message)?.subject
+  }
 
   // Whatever the host sends, the game can make the corrections.
   claim if succeeds and result is :done(found) { are_sound(found.list, @world) }
