@@ -1,0 +1,38 @@
+// What a game with no starting values gave before a field could have one.
+
+import convoy { Limits, Schema, Tracker }
+import xxh
+import ./game { exchange, investigate }
+
+test "a game with no starting values keeps its fingerprint, words, messages and report" {
+  var schema = Schema.new()
+  truck = schema.kind("truck")
+  fuel = schema.field<Int>(truck, "fuel")
+  speed = schema.field<F32>(truck, "speed")
+  _ = (schema.field<Bool>(truck, "brake"), schema.field<F64>(truck, "x"))
+  _ = schema.field<u64>(truck, "plate")
+  expect schema.fingerprint() == 0x4af1_d6a7_a821_c795
+
+  var players = List.filled(2, Tracker(schema, Limits { changes: 10 })), words = List<u64>()
+  for at, edit player in players {
+    rig = player.spawn(truck, 1)
+    player.set(rig, fuel, 900 * at)
+    player.set(rig, speed, -0.0)
+    words.push(player.end_tick())
+  }
+
+  expect words == [0x4f7a_55ef_e5b6_c9a7, 0x1503_2976_ffbc_472d]
+  expect "{investigate(players[0], players[1]).0}"
+    == "The worlds split in tick 0.\n  truck 1, fuel: was 0, and became 0 here but 900 there"
+
+  // A search's messages are compared in plain.tests.
+  var repair = players[0].repair()
+  messages = exchange(players[1].offer(), edit repair).messages
+  expect messages.map(message => xxh.xxh64(message)) == [
+    0x3e2b_d8a2_ed70_8b9c,
+    0xb2da_92d0_07f5_f6f2,
+    0xa06d_3be1_7a4e_ab4e,
+    0x5d54_eb88_c9d9_1a6b,
+    0x2bd6_1256_84db_c1df,
+  ]
+}
