@@ -8,6 +8,9 @@
 //
 // An object's row is the position of its tag, and its value for a field is at that plus the
 // column's offset. The tag says which object has the row, and the label which column has the run.
+//
+// A cell stores its value XOR the field's starting value, and so do the history, the sums and the
+// messages. So a new object is all zeros, whatever it starts with, and a spawn writes only its tag.
 
 part proofs/cells
 
@@ -37,19 +40,27 @@ pub data Column {
   // This turns an object's tag into its key for this field.
   salt: u64,
   offset: Size,
+  // The word of the field's starting value.
+  start: u64 = 0,
   // A record with an array in it is read in place. Without this one, every `set` would begin by
-  // loading all three words, and take about 7% longer.
+  // loading all its words, and take about 7% longer.
   by_reference: [u64; 0] = [0; 0],
 } where offset % run_size == 0
 
 // The tags are at position 0, and have the kind's own code.
-pub fn Column.new(kind: u64, code: u64, position: Size) -> Column {
-  Column { kind, salt: kind ^ code, offset: position * run_size }
+pub fn Column.new(kind: u64, code: u64, position: Size, start: u64 = 0) -> Column {
+  Column { kind, salt: kind ^ code, offset: position * run_size, start }
 }
 
 pub fn Column.code(self) -> u64 { @kind ^ @salt }
 
 pub fn Column.key(self, tag: u64) -> u64 { tag ^ @salt }
+
+// What's stored for a value's word.
+pub fn Column.encode(self, word: u64) -> u64 { word ^ @start }
+
+// The word of the value that's stored.
+pub fn Column.decode(self, stored: u64) -> u64 { stored ^ @start }
 
 // There's a column for each run.
 pub type Cells { pub readonly words: List<u64> = [], pub readonly columns: List<Column> = [] }

@@ -17,7 +17,8 @@ pub type Correction {
   pub readonly action: Action,
 }
 
-// A spawn is followed by the object's fields that aren't 0. A despawn has no fields.
+// A spawn is followed by the object's fields that aren't at their starting values. A despawn has no
+// fields.
 pub type Action = spawn | despawn | set(FieldCorrection)
 
 pub type FieldCorrection {
@@ -208,7 +209,8 @@ fn correction_of(declared: Schema, place: Place, step: Step) -> Correction? {
     if step.after == 0 { :despawn } else { :spawn }
   } else {
     field = try declared.fields.get(place.field)
-    (own, host) = (try field.format.read(step.before), try field.format.read(step.after))
+    own = try field.format.read(column.decode(step.before))
+    host = try field.format.read(column.decode(step.after))
     :set(FieldCorrection { code: place.field, name: field.name, own, host })
   }
 

@@ -7,8 +7,8 @@ import ./schema { Schema }
 import ./subgroups { subgroup_of }
 import ./world { World }
 
-// For each field's code, its values that aren't 0, by id. Under the code of its kind, an object has
-// 1. A code takes more bytes than most values do, so it's only sent once.
+// For each field's code, its stored words that aren't 0, by id. Under the code of its kind, an
+// object has 1. A code takes more bytes than most values do, so it's only sent once.
 pub type Excerpt = Map<u64, Map<Int, u64>>
 
 pub fn word_of(values: Excerpt, place: Place) -> u64 {

@@ -81,11 +81,12 @@ pub fn describe(schema: Schema, mismatches: [Mismatch]) -> List<Difference>? {
     if one_sided.has((field.kind, found.place.id)) { continue }
 
     kind = try schema.kinds.get(field.kind)
+    column = try schema.columns.get(found.place.field)
     detail: Detail = :field(FieldDifference {
       name: field.name,
-      before: try field.format.read(found.before),
-      here: try field.format.read(found.ours),
-      there: try field.format.read(found.theirs),
+      before: try field.format.read(column.decode(found.before)),
+      here: try field.format.read(column.decode(found.ours)),
+      there: try field.format.read(column.decode(found.theirs)),
     })
 
     differences.push(Difference { kind: kind.name, id: found.place.id, detail })

@@ -1,7 +1,8 @@
 // The kinds of object in a game's world, and their fields.
 //
-// Each kind and field is known by a code, which is a hash of its name. So peers needn't declare
-// them in the same order, or have the same cosmetic fields.
+// Each kind and field is known by a code, which is a hash of its name, and of a field's type and
+// starting value. So peers needn't declare them in the same order, or have the same cosmetic
+// fields.
 
 import xxh
 import ./cells { Column }
@@ -77,8 +78,10 @@ pub fn Schema.kind(edit self, name: Str) -> Kind fails SchemaError {
   Kind { code }
 }
 
-// Declares a field that all players have to agree on. It starts as 0 or false in each object.
-pub fn Schema.field<T: Value>(edit self, kind: Kind, name: Str) -> Field<T> fails SchemaError {
+// Declares a field that all players have to agree on. Each object has `start` there as it's
+// spawned, or 0 or false if there's none.
+pub fn Schema.field<T: Value>(edit self, kind: Kind, name: Str, start: T? = none) -> Field<T>
+    fails SchemaError {
   claim if succeeds { not result.is_cosmetic() and result.column.kind == kind.code }
   claim if succeeds {
     not (old @columns).has(result.column.code())
@@ -93,8 +96,10 @@ pub fn Schema.field<T: Value>(edit self, kind: Kind, name: Str) -> Field<T> fail
   }
 
   info = @kinds.get(kind.code) else fail :foreign_kind
-  code = xxh.xxh64("{name}: {T.format.name}", seed: kind.code)
-  column = Column(kind.code, code, info.columns.size)
+  word = start?.to_word() else 0
+  suffix = if word == 0 { "" } else { " = {word}" }
+  code = xxh.xxh64("{name}: {T.format.name}{suffix}", seed: kind.code)
+  column = Column(kind.code, code, info.columns.size, start: word)
   if @columns.has(code) or @salts.has(column.salt) { fail :duplicate_name("{info.name}.{name}") }
 
   @reserve_name(kind, name)

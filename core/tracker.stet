@@ -97,8 +97,8 @@ pub proof fn same_worlds_agree(one: Tracker, other: Tracker) {
 // The same number, found the slow way by hashing every field again.
 pub fn Tracker.checksum_from_scratch(self) -> u64 { @world.cells.sum_from_scratch() }
 
-// Adds an object whose fields are all 0 or false. All players have to give it the same id. Each
-// kind has its own ids.
+// Adds an object whose fields have their starting values. All players have to give it the same id.
+// Each kind has its own ids.
 pub fn Tracker.spawn(edit self, kind: Kind, id: Int) -> Object fails TrackerError {
   claim never panics except [change_log.too_many_changes]
   claim succeeds == (@world.schema.kinds.has(kind.code) and not (old self).has(kind.code, id))
@@ -177,7 +177,7 @@ pub inline fn Tracker.set<T: Value>(edit self, object: Object, field: Field<T>, 
   claim if fails { identical(self, old self) }
 
   if field.is_cosmetic() { return }
-  @set_word(object, field.column, value.to_word())
+  @set_word(object, field.column, field.column.encode(value.to_word()))
 }
 
 // The tick in progress, which the changes that are reported now belong to.

@@ -30,7 +30,7 @@ pub fn unhash_id(id_hash: u64) -> Int {
 // A field's code is a hash too, and covers the kind of object.
 pub fn key_of(id_hash: u64, field: u64) -> u64 { id_hash ^ field }
 
-// A value of 0 hashes to 0 under every key, so a field that hasn't been set counts for nothing.
+// A stored 0 hashes to 0 under every key, so a field at its starting value counts for nothing.
 pub fn hash(key: u64, value: u64) -> u64 {
   claim if value == 0 { result == 0 }
 

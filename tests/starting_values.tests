@@ -1,0 +1,187 @@
+import convoy { Field, Kind, Limits, Schema, Tracker }
+import ./game { exchange, investigate }
+
+data Depot { schema: Schema, truck: Kind, fuel: Field<Int>, trailer: Kind, towed_by: Field<Int> }
+
+fn Depot.new(litres: Int? = 900, speed: F64? = none) -> Depot {
+  var schema = Schema.new()
+  truck = schema.kind("truck")
+  fuel = schema.field<Int>(truck, "fuel", start: litres)
+  _ = schema.field<F64>(truck, "speed", start: speed)
+  _ = schema.cosmetic_field<Int>(truck, "smoke")
+  trailer = schema.kind("trailer")
+  towed_by = schema.field<Int>(trailer, "towed_by", start: -1)
+  Depot { schema, truck, fuel, trailer, towed_by }
+}
+
+fn tracker_of(schema: Schema) -> Tracker { Tracker(schema, Limits { changes: 100 }) }
+
+fn end_ticks(edit one: Tracker, edit other: Tracker, count: Size) {
+  for _ in 0..count { _ = (one.end_tick(), other.end_tick()) }
+}
+
+fn report_lines(one: Tracker, other: Tracker) -> List<Text> {
+  "{investigate(one, other).0}".lines().map(line => copy line)
+}
+
+test "a player who sets a new object's field to its starting value agrees with one who doesn't" {
+  depot = Depot.new()
+  var one = tracker_of(depot.schema), other = tracker_of(depot.schema)
+  one.set(one.spawn(depot.truck, 1), depot.fuel, 900)
+  _ = other.spawn(depot.truck, 1)
+  word = one.end_tick()
+  expect other.end_tick() == word
+  expect one.checksum_from_scratch() == word and other.checksum_from_scratch() == word
+}
+
+test "a field can be set from its starting value to 0" {
+  depot = Depot.new()
+  var one = tracker_of(depot.schema), other = tracker_of(depot.schema)
+  (rig, _) = (one.spawn(depot.truck, 1), other.spawn(depot.truck, 1))
+  end_ticks(edit one, edit other, 3)
+  one.set(rig, depot.fuel, 0)
+  end_ticks(edit one, edit other, 1)
+  expect report_lines(one, other)
+    == ["The worlds split in tick 3.", "  truck 1, fuel: was 900, and became 0 here but 900 there"]
+}
+
+test "a field of an object that's new in the tick of a split was its starting value" {
+  depot = Depot.new()
+  var one = tracker_of(depot.schema), other = tracker_of(depot.schema)
+  end_ticks(edit one, edit other, 5)
+  one.set(one.spawn(depot.trailer, 2), depot.towed_by, 7)
+  is_spawned_there = each(true, false)
+  if is_spawned_there { _ = other.spawn(depot.trailer, 2) }
+  end_ticks(edit one, edit other, 1)
+  expect report_lines(one, other) == [
+    "The worlds split in tick 5.",
+    if is_spawned_there {
+      "  trailer 2, towed_by: was -1, and became 7 here but -1 there"
+    } else {
+      "  trailer 2: spawned only here"
+    },
+  ]
+}
+
+test "an id that's spawned again has its starting values again" {
+  depot = Depot.new()
+  var player = tracker_of(depot.schema)
+  empty = player.checksum()
+  rig = player.spawn(depot.truck, 1)
+  fresh = player.end_tick()
+  player.set(rig, depot.fuel, 40)
+  driven = player.end_tick()
+  player.despawn(rig)
+  expect player.end_tick() == empty
+  _ = player.spawn(depot.truck, 1)
+  expect player.end_tick() == fresh and fresh != driven
+}
+
+test "a peer with another starting value is refused, and so is a Field of theirs" {
+  (ours, theirs) = (Depot.new(), Depot(litres: each(some(901), none)))
+  expect ours.schema.fingerprint() != theirs.schema.fingerprint()
+
+  var one = tracker_of(ours.schema), other = tracker_of(theirs.schema)
+  var search = one.search(), repair = one.repair()
+  expect search.receive(other.search().opening()) fails :different_schema
+  expect repair.receive(other.offer().opening()) fails :different_schema
+  expect one.set(one.spawn(ours.truck, 1), theirs.fuel, 5) fails :not_in_schema
+}
+
+fn fingerprint_with(speed: F64?) -> u64 { Depot(speed: speed).schema.fingerprint() }
+
+test "a starting value of 0 is the same as none, -0 isn't, and all NaNs are alike" {
+  expect fingerprint_with(0.0) == fingerprint_with(none)
+  expect fingerprint_with(-0.0) != fingerprint_with(none)
+  expect fingerprint_with(F64.from_bits(0x7ff8_0000_0000_0001))
+    == fingerprint_with(F64.from_bits(0xfff8_0000_0000_0002))
+}
+
+test "the order that fields with starting values are declared in doesn't affect the fingerprint" {
+  var schema = Schema.new()
+  _ = schema.field<Int>(schema.kind("trailer"), "towed_by", start: -1)
+  truck = schema.kind("truck")
+  _ = schema.cosmetic_field<Int>(truck, "smoke")
+  _ = schema.field<F64>(truck, "speed")
+  _ = schema.field<Int>(truck, "fuel", start: 900)
+  expect schema.fingerprint() == Depot.new().schema.fingerprint()
+}
+
+test "no two ways to give two fields these starting values have the same fingerprint" {
+  starts = [0, 1, 2, 3, -1, 900, 1 << 32, Int.min_value()]
+  var fingerprints = Set<u64>()
+  for fuel in starts {
+    for gear in starts {
+      var schema = Schema.new()
+      truck = schema.kind("truck")
+      _ = schema.field<Int>(truck, "fuel", start: fuel)
+      _ = schema.field<Int>(truck, "gear", start: gear)
+      fingerprints.add(schema.fingerprint())
+    }
+  }
+
+  expect fingerprints.size == starts.size * starts.size
+}
+
+test "a field can't be declared again with another starting value" {
+  var depot = Depot.new()
+  expect depot.schema.field<Int>(depot.truck, "fuel", start: 5) fails :duplicate_name("truck.fuel")
+}
+
+test "a word, a Bool and an F32 are reported in their own types" {
+  var schema = Schema.new()
+  crate = schema.kind("crate")
+  flags = schema.field<u64>(crate, "flags", start: u64.max_value())
+  sealed = schema.field<Bool>(crate, "sealed", start: true)
+  tilt = schema.field<F32>(crate, "tilt", start: -0.0)
+  var one = tracker_of(schema), other = tracker_of(schema)
+  (box, _) = (one.spawn(crate, 1), other.spawn(crate, 1))
+  end_ticks(edit one, edit other, 1)
+  one.set(box, flags, 0)
+  one.set(box, sealed, false)
+  one.set(box, tilt, 0.0)
+  end_ticks(edit one, edit other, 1)
+  expect report_lines(one, other) == [
+    "The worlds split in tick 1.",
+    "  crate 1, flags: was 0xffffffffffffffff, and became 0x0000000000000000 here but"
+      + " 0xffffffffffffffff there",
+    "  crate 1, sealed: was true, and became false here but true there",
+    "  crate 1, tilt: was -0, and became 0 here but -0 there",
+  ]
+}
+
+// It can't be copied, and its word isn't the number that it holds.
+unique type Tank { gallons: Int }
+
+Tank is convoy.Value {
+  format = :int
+  fn to_word(self) -> u64 { u64.wrap(4 * @gallons) }
+}
+
+test "a field of a game's own type takes a starting value of that type" {
+  var schema = Schema.new()
+  truck = schema.kind("truck")
+  tank = schema.field<Tank>(truck, "tank", start: Tank { gallons: 225 })
+  var one = tracker_of(schema), other = tracker_of(schema)
+  one.set(one.spawn(truck, 1), tank, Tank { gallons: 10 })
+  _ = other.spawn(truck, 1)
+  end_ticks(edit one, edit other, 1)
+  expect report_lines(one, other)[1] == "  truck 1, tank: was 900, and became 40 here but 900 there"
+}
+
+test "a repair sets a new object's fields from their starting values, if they've left them" {
+  depot = Depot.new()
+  var host = tracker_of(depot.schema), guest = tracker_of(depot.schema)
+  _ = (host.spawn(depot.truck, 1), host.spawn(depot.truck, 2))
+  host.set(host.spawn(depot.truck, 3), depot.fuel, 0)
+  _ = host.end_tick()
+  guest.set(guest.spawn(depot.truck, 1), depot.fuel, 0)
+
+  var repair = guest.repair()
+  expect exchange(host.offer(), edit repair).corrections.list.map(correction => "{correction}") == [
+    "truck 1, fuel: set from 0 to 900",
+    "truck 2: spawn",
+    "truck 3: spawn",
+    "truck 3, fuel: set from 900 to 0",
+  ]
+}
