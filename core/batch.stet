@@ -58,7 +58,7 @@ pub inline fn Batch.push(edit self, at: Size, key: u64, before: u64, after: u64)
   @cells[slot] = u64(at)
   @bits[slot] = bits
   @inputs[slot] = key ^ before
-  @count = slot + 1 - Int(bits < 1)
+  @count = slot + Int(bits != 0)
   @flips = proof_only(if bits == 0 { @flips } else { @flips + [Flip { at, bits }] })
   prove @inputs[@hashed..slot] == was.inputs[@hashed..slot]
   prove @bits[@hashed..slot] == was.bits[@hashed..slot]
