@@ -11,6 +11,7 @@ pub data Game {
   smoke: Field<Int>,
   mass: Field<Int>,
   is_hitched: Field<Bool>,
+  wheels: Field<Int>,
 }
 
 pub fn new_game() -> Game {
@@ -22,7 +23,8 @@ pub fn new_game() -> Game {
   smoke = schema.cosmetic_field<Int>(truck, "smoke")
   mass = schema.field<Int>(trailer, "mass")
   is_hitched = schema.field<Bool>(trailer, "is_hitched")
-  Game { schema, truck, trailer, fuel, speed, smoke, mass, is_hitched }
+  wheels = schema.field<Int>(trailer, "wheels", start: 2)
+  Game { schema, truck, trailer, fuel, speed, smoke, mass, is_hitched, wheels }
 }
 
 pub fn Game.tracker(self, ticks: Size = 100, changes: Size = 1000) -> Tracker {
@@ -40,6 +42,7 @@ pub type Move =
   | speed(Id, Amount)
   | smoke(Id, Amount)
   | mass(Id, Amount)
+  | wheels(Id, Amount)
 
 // A move spawns the object that it needs.
 pub fn Game.play(self, edit tracker: Tracker, move: Move) {
@@ -50,6 +53,7 @@ pub fn Game.play(self, edit tracker: Tracker, move: Move) {
     :speed(id, n) => tracker.set(spawned(edit tracker, @truck, id), @speed, F64(n))
     :smoke(id, n) => if tracker.find(@truck, id) is some(truck) { tracker.set(truck, @smoke, n) }
     :mass(id, n) => tracker.set(spawned(edit tracker, @trailer, id), @mass, n)
+    :wheels(id, n) => tracker.set(spawned(edit tracker, @trailer, id), @wheels, n)
   }
 }
 

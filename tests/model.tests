@@ -8,6 +8,10 @@ import ./game { Move }
 // For each kind and id, the fields that aren't cosmetic.
 pub data World { objects: Map<(Text, Int), Map<Text, Int>> = Map() }
 
+fn start_of(name: Str) -> Int {
+  if name == "wheels" { 2 } else { 0 }
+}
+
 pub fn World.play(edit self, move: Move) {
   match move {
     :toggle_truck(id) => @toggle("truck", id)
@@ -16,13 +20,14 @@ pub fn World.play(edit self, move: Move) {
     :speed(id, n) => @set("truck", id, "speed", n)
     :smoke(_, _) => {}
     :mass(id, n) => @set("trailer", id, "mass", n)
+    :wheels(id, n) => @set("trailer", id, "wheels", n)
   }
 }
 
 fn World.toggle(edit self, kind: Text, id: Int) {
   if @objects.swap_remove((kind, id)) is not none { return }
-  names: List<Text> = if kind == "truck" { ["fuel", "speed"] } else { ["mass"] }
-  @objects[(kind, id)] = Map.of(names, name => (name, 0))
+  names: List<Text> = if kind == "truck" { ["fuel", "speed"] } else { ["mass", "wheels"] }
+  @objects[(kind, id)] = Map.of(names, name => (name, start_of(name)))
 }
 
 fn World.set(edit self, kind: Text, id: Int, name: Text, value: Int) {
@@ -39,6 +44,8 @@ pub fn World.checksum(self) -> u64 {
       sum = sum
         +% if name == "speed" {
           hash(id, xxh.xxh64("speed: f64", seed), F64(value).bits())
+        } else if name == "wheels" {
+          hash(id, xxh.xxh64("wheels: int = 2", seed), u64.wrap(value) ^ 2)
         } else {
           hash(id, xxh.xxh64("{name}: int", seed), u64.wrap(value))
         }
@@ -78,7 +85,7 @@ fn count_changes(before: World, after: World) -> Int {
   var count = 0
   for object in Set.of(before.objects.keys() + after.objects.keys()) {
     if before.objects.has(object) != after.objects.has(object) { count += 1 }
-    for name in ["fuel", "speed", "mass"] {
+    for name in ["fuel", "speed", "mass", "wheels"] {
       if before.value(object, name) != after.value(object, name) { count += 1 }
     }
   }
@@ -87,8 +94,8 @@ fn count_changes(before: World, after: World) -> Int {
 }
 
 fn World.value(self, object: (Text, Int), name: Str) -> Int {
-  fields = @objects.get(object) else return 0
-  fields.get(name) else 0
+  fields = @objects.get(object) else return start_of(name)
+  fields.get(name) else start_of(name)
 }
 
 fn Player.retains(self, tick: Int) -> Bool { @counts.size - @max_ticks <= tick < @counts.size }
@@ -131,7 +138,7 @@ fn differences(before: World, ours: World, theirs: World) -> List<Difference> {
       continue
     }
 
-    for name in ["fuel", "mass", "speed"] {
+    for name in ["fuel", "mass", "speed", "wheels"] {
       if ours.value(object, name) == theirs.value(object, name) { continue }
       field = FieldDifference {
         name,

@@ -167,16 +167,17 @@ test "a peer whose version hashes ids without a seed is refused, though its sche
 fn random_moves(edit rng: random.Rng, count: Size) -> List<Move> {
   List.filled_by(count, _ => {
     (id, amount) = (rng.below(2), rng.below(3))
-    moves: [Move; 6] = [
+    moves: [Move; 7] = [
       :toggle_truck(id),
       :toggle_trailer(id),
       :fuel(id, amount),
       :speed(id, amount),
       :smoke(id, amount),
       :mass(id, amount),
+      :wheels(id, amount),
     ]
 
-    moves[rng.below(6)]
+    moves[rng.below(moves.size)]
   })
 }
 

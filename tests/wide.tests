@@ -24,23 +24,26 @@ data Fields {
 type Key = (Size, Int)
 type World = Map<Key, [u64; 5]>
 
-data Player { kinds: List<Fields>, tracker: Tracker, world: World = Map() }
+// The bits of each kind's starting values.
+type Starts = [[u64; 5]; 2]
 
-fn Player.new() -> Player {
+data Player { kinds: List<Fields>, starts: Starts, tracker: Tracker, world: World = Map() }
+
+fn Player.new(starts: Starts = [[0; 5]; 2]) -> Player {
   var schema = Schema.new()
-  kinds = kind_names.map(name => {
-    kind = schema.kind(name)
+  kinds = List.filled_by(2, at => {
+    (kind, start) = (schema.kind(kind_names[at]), starts[at])
     Fields {
       kind,
-      x: schema.field<F64>(kind, "x"),
-      fuel: schema.field<Int>(kind, "fuel"),
-      brake: schema.field<Bool>(kind, "brake"),
-      speed: schema.field<F32>(kind, "speed"),
-      plate: schema.field<u64>(kind, "plate"),
+      x: schema.field<F64>(kind, "x", F64.from_bits(start[4])),
+      fuel: schema.field<Int>(kind, "fuel", Int.wrap(start[1])),
+      brake: schema.field<Bool>(kind, "brake", start[0] == 1),
+      speed: schema.field<F32>(kind, "speed", F32.from_bits(u32.wrap(start[3]))),
+      plate: schema.field<u64>(kind, "plate", start[2]),
     }
   })
 
-  Player { kinds, tracker: Tracker(schema, Limits { changes: 50_000 }) }
+  Player { kinds, starts, tracker: Tracker(schema, Limits { changes: 50_000 }) }
 }
 
 // Makes a field's value from any 64 bits.
@@ -71,7 +74,7 @@ fn Player.toggle(edit self, key: Key) {
     @tracker.despawn(@tracker.find(kind, key.1) else panic("it was spawned"))
   } else {
     _ = @tracker.spawn(kind, key.1)
-    @world[key] = [0; 5]
+    @world[key] = @starts[key.0]
   }
 }
 
@@ -110,6 +113,18 @@ fn any_bits(edit rng: random.Rng) -> u64 {
   splitmix.mix(u64(rng.below(1 << 50))) >> rng.below(8).pow(2)
 }
 
+// Two players of one game, in which about half of the fields have a starting value.
+fn random_players(edit rng: random.Rng) -> [Player; 2] {
+  var starts: Starts = [[0; 5]; 2]
+  for edit row in starts {
+    for field, edit start in row {
+      if rng.below(2) == 0 { start = bits_of(reading_of(field, any_bits(edit rng))).1 }
+    }
+  }
+
+  [Player(starts), Player(starts)]
+}
+
 // Players who are given the same generator make the same moves.
 fn Player.move_at_random(edit self, ids: [Int], take rng: random.Rng, count: Size) {
   for _ in 0..count {
@@ -124,7 +139,7 @@ fn line_of(difference: Difference) -> Text {
   "{difference.kind} {difference.id}, {field.name}: {values}"
 }
 
-fn expected_lines(before: World, ours: World, theirs: World) -> List<Text> {
+fn expected_lines(starts: Starts, before: World, ours: World, theirs: World) -> List<Text> {
   var lines = List<Text>()
   for key in Set.of(ours.keys() + theirs.keys()).keys().sorted() {
     object = "{kind_names[key.0]} {key.1}"
@@ -135,7 +150,8 @@ fn expected_lines(before: World, ours: World, theirs: World) -> List<Text> {
     }
 
     for field, name in field_names {
-      values = [before.get(key) else [0; 5], ours[key], theirs[key]].map(row => (field, row[field]))
+      values =
+        [before.get(key) else starts[key.0], ours[key], theirs[key]].map(row => (field, row[field]))
       if values[1] != values[2] { lines.push("{object}, {name}: {values}") }
     }
   }
@@ -147,7 +163,7 @@ fn expected_lines(before: World, ours: World, theirs: World) -> List<Text> {
 fn check_split(seed: u64, id_count: Size, move_count: Size) {
   var rng = random.new(seed)
   ids = List.filled_by(id_count, _ => Int.wrap(any_bits(edit rng)))
-  var players = [Player.new(), Player.new()], before = World(), after = List<World>()
+  var players = random_players(edit rng), before = World(), after = List<World>()
   for tick in 0..5 {
     if tick == 2 { before = players[0].world }
     for edit player in players {
@@ -171,7 +187,8 @@ fn check_split(seed: u64, id_count: Size, move_count: Size) {
     }
 
     :diverged(2, differences) = report else panic("the report is: {report}")
-    expect differences.map(line_of) == expected_lines(before, after[at], after[1 - at])
+    expect differences.map(line_of)
+      == expected_lines(players[0].starts, before, after[at], after[1 - at])
   }
 }
 
@@ -185,7 +202,7 @@ test "so does one about a world that fills several blocks" {
 }
 
 // The corrections that lead from one world to another, found by comparing them whole.
-fn expected_corrections(ours: World, theirs: World) -> List<Text> {
+fn expected_corrections(starts: Starts, ours: World, theirs: World) -> List<Text> {
   var lines = List<Text>()
   for key in Set.of(ours.keys() + theirs.keys()).keys().sorted() {
     object = "{kind_names[key.0]} {key.1}"
@@ -196,7 +213,7 @@ fn expected_corrections(ours: World, theirs: World) -> List<Text> {
 
     if not ours.has(key) { lines.push("{object}: spawn") }
     for field, name in field_names {
-      values = [ours.get(key) else [0; 5], theirs[key]].map(row => (field, row[field]))
+      values = [ours.get(key) else starts[key.0], theirs[key]].map(row => (field, row[field]))
       if values[0] != values[1] { lines.push("{object}, {name}: {values}") }
     }
   }
@@ -233,7 +250,7 @@ fn Player.correct(edit self, correction: Correction) -> Text {
 
 // Three times over, two players make some moves alike and some of their own, and one is repaired.
 fn check_repairs(seed: u64, id_count: Size, move_count: Size) {
-  var rng = random.new(seed), players = [Player.new(), Player.new()]
+  var rng = random.new(seed), players = random_players(edit rng)
   ids = List.filled_by(id_count, _ => Int.wrap(any_bits(edit rng)))
   for round in 0..3 {
     for edit player in players {
@@ -246,7 +263,7 @@ fn check_repairs(seed: u64, id_count: Size, move_count: Size) {
     at = rng.below(2)
     host = copy players[1 - at]
     edit guest = players[at]
-    expected = expected_corrections(guest.world, host.world)
+    expected = expected_corrections(guest.starts, guest.world, host.world)
     var repair = guest.tracker.repair()
     list = exchange(host.tracker.offer(), edit repair).corrections.list
     expect list.map(correction => guest.correct(correction)) == expected
@@ -325,7 +342,7 @@ test "every bit of an id counts" (id: Int, plate: u64) {
 }
 
 test "two players' sums are equal just when their worlds are, for any values" (seed: u64) {
-  var rng = random.new(seed), players = [Player.new(), Player.new()]
+  var rng = random.new(seed), players = random_players(edit rng)
   ids = List.filled_by(3, _ => Int.wrap(any_bits(edit rng)))
   for _ in 0..40 {
     // The second player catches up after each move.
