@@ -26,6 +26,8 @@ pub type FieldCorrection {
   pub readonly name: Text,
   pub readonly own: Reading,
   pub readonly host: Reading,
+  // The same two values, as they're stored.
+  step: ProofOnly<Step>,
 }
 
 // The place that it changes. A spawn or a despawn changes the kind's own code.
@@ -39,7 +41,7 @@ internal spec fn Correction.step(self) -> Step {
   match @action {
     :spawn => Step { before: 0, after: 1 }
     :despawn => Step { before: 1, after: 0 }
-    :set(field) => Step { before: field.own.word(), after: field.host.word() }
+    :set(field) => field.step
   }
 }
 
@@ -52,8 +54,8 @@ internal spec fn Correction.fits(self, declared: Schema) -> Bool {
       column.offset > 0
         and declared.fields.get(shown.code) is some(field)
         and shown.name == field.name
-        and shown.own.stands_for(@step().before, field.format)
-        and shown.host.stands_for(@step().after, field.format)
+        and shown.own.stands_for(declared.game_word(shown.code, @step().before), field.format)
+        and shown.host.stands_for(declared.game_word(shown.code, @step().after), field.format)
     } else {
       column.offset == 0
     }
@@ -211,7 +213,7 @@ fn correction_of(declared: Schema, place: Place, step: Step) -> Correction? {
     field = try declared.fields.get(place.field)
     own = try field.format.read(column.decode(step.before))
     host = try field.format.read(column.decode(step.after))
-    :set(FieldCorrection { code: place.field, name: field.name, own, host })
+    :set(FieldCorrection { code: place.field, name: field.name, own, host, step: proof_only(step) })
   }
 
   kind_name = declared.kinds[column.kind].name

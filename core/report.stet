@@ -114,9 +114,9 @@ internal spec fn Difference.says(self, found: Mismatch, schema: Schema) -> Bool 
     :field(shown) => schema.fields.get(code) is some(field)
       and schema.kinds.get(field.kind)?.name == @kind
       and shown.name == field.name
-      and shown.before.stands_for(found.before, field.format)
-      and shown.here.stands_for(found.ours, field.format)
-      and shown.there.stands_for(found.theirs, field.format)
+      and shown.before.stands_for(schema.game_word(code, found.before), field.format)
+      and shown.here.stands_for(schema.game_word(code, found.ours), field.format)
+      and shown.there.stands_for(schema.game_word(code, found.theirs), field.format)
     :spawned_only(side) => schema.kinds.get(code)?.name == @kind
       and values == if side == :here { (0, 1, 0) } else { (0, 0, 1) }
     :despawned_only(side) => schema.kinds.get(code)?.name == @kind

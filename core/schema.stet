@@ -35,12 +35,14 @@ pub type Schema {
   internal readonly salts: Map<u64, u64>,
 }
   claim every kind, info in @kinds {
-    info.columns[0].salt == 0 and every position, column in info.columns {
-      column.kind == kind
-        and column.offset == position * cells.run_size
-        and @columns.get(column.code()) == column
-        and (position == 0 or @salts.get(column.salt) == kind)
-    }
+    info.columns[0].salt == 0
+      and info.columns[0].start == 0
+      and every position, column in info.columns {
+        column.kind == kind
+          and column.offset == position * cells.run_size
+          and @columns.get(column.code()) == column
+          and (position == 0 or @salts.get(column.salt) == kind)
+      }
   }
   claim every code, column in @columns {
     column.code() == code
@@ -84,6 +86,10 @@ pub fn Schema.field<T: Value>(edit self, kind: Kind, name: Str, start: T? = none
     fails SchemaError {
   claim if succeeds { not result.is_cosmetic() and result.column.kind == kind.code }
   claim if succeeds {
+    result.column.start == if start is some(given) { given.to_word() } else { 0 }
+  }
+
+  claim if succeeds {
     not (old @columns).has(result.column.code())
       and @columns.get(result.column.code()) == result.column
   }
@@ -115,6 +121,11 @@ pub fn Schema.cosmetic_field<T: Value>(edit self, kind: Kind, name: Str) -> Fiel
 
   @reserve_name(kind, name)
   Field { column: Column(kind.code, kind.code, 0) }
+}
+
+// The word of the value that the game has in a field, given what's stored for it.
+internal spec fn Schema.game_word(self, field: u64, stored: u64) -> u64 {
+  stored ^ (@columns.get(field)?.start else 0)
 }
 
 pub fn Field.is_cosmetic(self) -> Bool { @column.offset == 0 }

@@ -110,6 +110,15 @@ pub fn Tracker.spawn(edit self, kind: Kind, id: Int) -> Object fails TrackerErro
     (old @world).becomes(@world, Place { id, field: kind.code }, 1)
   }
 
+  // Its fields have their starting values, even if its id has been used before.
+  claim if succeeds {
+    every field, column in @world.schema.columns {
+      if column.kind == kind.code and column.offset > 0 {
+        @world.game_word(Place { id, field }) == column.start
+      }
+    }
+  }
+
   claim if fails { identical(self, old self) }
 
   if not @world.schema.kinds.has(kind.code) { fail :not_in_schema }
@@ -165,18 +174,27 @@ pub fn Tracker.find(self, kind: Kind, id: Int) -> Object? {
 // Reports a field's new value, in constant time. For a cosmetic field, it does nothing.
 pub inline fn Tracker.set<T: Value>(edit self, object: Object, field: Field<T>, value: T)
     fails TrackerError {
+  spec place = object.place(field.column)
+  spec is_valid = not field.is_cosmetic() and (old self).accepts(object, field.column)
   claim never allocates
 
   // A valid value is accepted, and stored under its object and field. Nothing else changes.
-  claim if not field.is_cosmetic() and (old self).accepts(object, field.column) {
-    succeeds == (old self).has(object.kind(), object.id)
-      and (fails or (old @world).becomes(@world, object.place(field.column), value.to_word()))
+  claim if is_valid { succeeds == (old self).has(object.kind(), object.id) }
+  claim if is_valid and succeeds {
+    @world.game_word(place) == value.to_word()
+      and (old @world).becomes(@world, place, @world.value(place))
+  }
+
+  // The value that a field already has, such as a new object's starting value, changes nothing.
+  claim if is_valid and (old @world).game_word(place) == value.to_word() {
+    @world.value(place) == (old @world).value(place) and @history.entries == old @history.entries
   }
 
   claim if field.is_cosmetic() { succeeds and identical(self, old self) }
   claim if fails { identical(self, old self) }
 
   if field.is_cosmetic() { return }
+  proof encoding_is_undone(field.column, value.to_word(), @world.value(place))
   @set_word(object, field.column, field.column.encode(value.to_word()))
 }
 
@@ -273,6 +291,10 @@ inline fn write(
   claim now.cells.words == (old now.cells.words).with_item_at(object.row + column.offset, value)
   claim now.keeps_objects(old now) and is_in_step(now, past, object, is_clearing)
   claim has_same_ticks(past, old past)
+  claim if (old now).value((old now).place_at(object.row + column.offset)) == value {
+    past.entries == old past.entries
+  }
+
   claim (old now).becomes(now, (old now).place_at(object.row + column.offset), value)
 
   at = object.row + column.offset
@@ -321,6 +343,9 @@ inline fn Tracker.set_word(edit self, object: Object, column: Column, value: u64
   claim if (old self).accepts(object, column) {
     succeeds == (old self).has(object.kind(), object.id)
       and (fails or (old @world).becomes(@world, object.place(column), value))
+      and if (old @world).value(object.place(column)) == value {
+        @history.entries == old @history.entries
+      }
   }
 
   claim if fails { identical(self, old self) }
@@ -339,6 +364,9 @@ fn Tracker.set_slowly(edit self, object: Object, column: Column, value: u64) fai
   claim if (old self).accepts(object, column) {
     succeeds == (old self).has(object.kind(), object.id)
       and (fails or (old @world).becomes(@world, object.place(column), value))
+      and if (old @world).value(object.place(column)) == value {
+        @history.entries == old @history.entries
+      }
   }
 
   claim if fails { identical(self, old self) }

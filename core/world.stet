@@ -50,12 +50,17 @@ spec fn Roster.fits(self, kind: u64, stored: Cells) -> Bool {
     }
 }
 
-// The value of one field of one object, or 0 if there's no such field or object. Under the code of
-// its kind, an object has 1.
+// What's stored for one field of one object. That's 0 if it has its starting value, or if there's
+// no such field or object. Under the code of its kind, an object has 1.
 pub spec fn World.value(self, place: Place) -> u64 {
   column = @schema.columns.get(place.field) else return 0
   row = @row_of(column.kind, place.id) else return 0
   if column.offset == 0 { 1 } else { @cells.words.get(row + column.offset) else 0 }
+}
+
+// The word of the value that the game has there.
+pub spec fn World.game_word(self, place: Place) -> u64 {
+  @schema.game_word(place.field, @value(place))
 }
 
 // The object and the field that a cell belongs to.

@@ -90,6 +90,10 @@ proof fn field_is_found(now: World, object: Object, column: Column) {
   }
 }
 
+proof fn encoding_is_undone(column: Column, word: u64, stored: u64) {
+  claim (stored == column.encode(word)) == (stored ^ column.start == word)
+}
+
 proof fn tag_gives_key(column: Column, id: Int) {
   claim column.key(tag_of(column.kind, id)) == key_of(Place { id, field: column.code() })
 }
