@@ -194,8 +194,10 @@ pub inline fn Tracker.set<T: Value>(edit self, object: Object, field: Field<T>, 
   claim if fails { identical(self, old self) }
 
   if field.is_cosmetic() { return }
-  proof encoding_is_undone(field.column, value.to_word(), @world.value(place))
   @set_word(object, field.column, field.column.encode(value.to_word()))
+  proof if is_valid {
+    encoding_is_undone(old @world, @world, place, field.column, value.to_word())
+  }
 }
 
 // The tick in progress, which the changes that are reported now belong to.

@@ -60,6 +60,8 @@ pub spec fn World.value(self, place: Place) -> u64 {
 
 // The word of the value that the game has there.
 pub spec fn World.game_word(self, place: Place) -> u64 {
+  opaque
+
   @schema.game_word(place.field, @value(place))
 }
 

@@ -90,8 +90,11 @@ proof fn field_is_found(now: World, object: Object, column: Column) {
   }
 }
 
-proof fn encoding_is_undone(column: Column, word: u64, stored: u64) {
-  claim (stored == column.encode(word)) == (stored ^ column.start == word)
+// Storing a word's encoding gives the game that word, and nothing else that's stored does.
+proof fn encoding_is_undone(a: World, b: World, place: Place, column: Column, word: u64) {
+  require a.schema.columns.get(place.field) == column, a.becomes(b, place, column.encode(word))
+  claim b.game_word(place) == word and b.value(place) == column.encode(word)
+  claim (a.game_word(place) == word) == (a.value(place) == column.encode(word))
 }
 
 proof fn tag_gives_key(column: Column, id: Int) {
