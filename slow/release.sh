@@ -29,6 +29,19 @@ release() (
   diff "../$1.txt" printed.txt
 )
 
-readme_block stet 1 > "$work/example_1.stet"
-readme_block text 1 > "$work/example_1.txt"
-release example_1
+# Each of README.md's examples has to print the text that's shown after it.
+for number in $(seq "$(grep -c '^```stet' README.md)"); do
+  readme_block stet "$number" > "$work/example_$number.stet"
+  readme_block text "$number" > "$work/example_$number.txt"
+  release "example_$number"
+done
+
+# These have to print what they do in this project. Which claims a game proves depends on its calls.
+for program in demo/main.stet slow/*.stet; do
+  name=$(echo "${program%.stet}" | tr / _)
+  sed 's|^import convoy|import games/convoy|' "$program" > "$work/$name.stet"
+  stet run "$program" > "$work/$name.txt"
+  release "$name"
+done
+
+echo "Every game was released."
