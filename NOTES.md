@@ -15,6 +15,7 @@ None.
 10. A repair finishes only once, and only when the guest's checksum is that of the offered world.
 11. An object has its fields' starting values as soon as it's spawned, or spawned again. Setting one of them to that value changes nothing.
 12. A game that gives no starting values keeps the fingerprint, words, messages and reports that it had before there were any.
+13. A game that uses the package as README.md shows can be proved and released, with the ordinary commands and no change to its copy of the package.
 
 ## Other rules
 - The history also keeps the sum that its oldest tick started from. If the peers agree on that sum, a split in the oldest tick is traced like any other. If they don't, and that tick's sums differ, the split predates the history.

@@ -351,6 +351,7 @@ inline fn Tracker.set_word(edit self, object: Object, column: Column, value: u64
   }
 
   claim if fails { identical(self, old self) }
+  claim has_same_ticks(@history, old @history)
 
   proof field_is_found(@world, object, column)
   if @world.cells.has(object.row, object.tag, column) and @history.has_room() {
@@ -372,6 +373,7 @@ fn Tracker.set_slowly(edit self, object: Object, column: Column, value: u64) fai
   }
 
   claim if fails { identical(self, old self) }
+  claim has_same_ticks(@history, old @history)
 
   row = if @world.cells.has(object.row, object.tag, column) {
     object.row

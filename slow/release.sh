@@ -1,9 +1,11 @@
 #!/bin/sh
 # Adds the package to new games as README.md says, and checks that each can be proved and released.
 # A game proves the package's claims again, in its own project and without proofs/found/, so the
-# package's own `stet prove` doesn't show this. Run it from the project's top.
+# package's own `stet prove` doesn't show this. Run it from the project's top. Given one game's
+# name, it skips the others.
 set -eu
 
+only=${1-}
 package=$PWD
 work=$(mktemp -d)
 trap 'rm -rf "$work"' EXIT
@@ -17,15 +19,18 @@ readme_block() {
 
 # Releases the program in $work/NAME.stet, which has to print $work/NAME.txt.
 release() (
+  if [ -n "$only" ] && [ "$only" != "$1" ]; then exit 0; fi
   echo "== $1"
   stet new "$work/$1" tool empty > /dev/null
   cd "$work/$1"
   stet add "$package" games/convoy > /dev/null
   cp "../$1.stet" src/main.stet
   stet check --fix
-  stet prove
+
+  # A proof in this machine's cache could be one that a player's machine wouldn't find.
+  stet prove --fresh
   stet release
-  "out/$1" > printed.txt
+  out/main > printed.txt
   diff "../$1.txt" printed.txt
 )
 
@@ -44,4 +49,5 @@ for program in demo/main.stet slow/*.stet; do
   release "$name"
 done
 
-echo "Every game was released."
+# A name that no game has mustn't pass.
+test -d "$work/$only"

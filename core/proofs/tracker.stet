@@ -97,8 +97,10 @@ proof fn encoding_is_undone(a: World, b: World, place: Place, column: Column, wo
   claim (a.game_word(place) == word) == (a.value(place) == column.encode(word))
 }
 
-proof fn tag_gives_key(column: Column, id: Int) {
-  claim column.key(tag_of(column.kind, id)) == key_of(Place { id, field: column.code() })
+// It takes a Place and not an id, since a lemma's own Int may be too large for `tag_of`.
+proof fn tag_gives_key(column: Column, place: Place) {
+  require place.field == column.code()
+  claim column.key(tag_of(column.kind, place.id)) == key_of(place)
 }
 
 proof fn new_rows_are_explained(entries: [Entry], a: World, b: World) {
@@ -144,7 +146,7 @@ proof fn write_is_explained(
   cell_has_place(a, row)
   place_has_cell(a, a.place_at(at))
   prove a.value(a.place_at(at)) == a.cells.words[at]
-  tag_gives_key(entry.column, entry.change.id)
+  tag_gives_key(entry.column, entry.place())
   prove a.place_at(at) != a.place_at(row) and b.place_at(row) == a.place_at(row)
   prove are_in(entries + [entry], b.cells.columns)
 }

@@ -11,6 +11,23 @@ pub proof fn place_has_cell(world: World, place: Place) {
       and world.cells.column_at(row + column.offset) == column
       and world.place_at(row + column.offset) == place
   }
+
+  // A game proves this again with no saved search to start from, so the steps are spelled out.
+  if world.schema.columns.get(place.field) is some(column)
+      and world.row_of(column.kind, place.id) is some(row) {
+    (stored, at) = (world.cells, row + column.offset)
+    prove stored.is_row(row) and stored.column_at(row).kind == column.kind
+    prove column.code() == place.field
+    block_has_column(stored.columns, world.schema, row / run_size, column)
+    prove at / run_size == row / run_size + column.position() and at % run_size == row % run_size
+    prove stored.is_cell(at) and stored.column_at(at) == column
+  }
+}
+
+proof fn block_has_column(runs: [Column], declared: Schema, run: Int, column: Column) {
+  require fits(runs, declared), declared.columns.get(column.code()) == column
+  require 0 <= run < runs.size, runs[run].offset == 0, runs[run].kind == column.kind
+  claim run + column.position() < runs.size and runs[run + column.position()] == column
 }
 
 // Each cell of a row that's in use is for a field of a spawned object.
