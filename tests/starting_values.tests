@@ -88,6 +88,50 @@ test "a peer with another starting value is refused, and so is a Field of theirs
   expect one.set(one.spawn(ours.truck, 1), theirs.fuel, 5) fails :not_in_schema
 }
 
+// A player who spawns truck 1 and only ever changes its speed. Returns their words.
+fn words_for(litres: Int, is_reordered: Bool = false) -> List<u64> {
+  var schema = Schema.new()
+  truck = schema.kind("truck")
+  if not is_reordered { _ = schema.field<Int>(truck, "fuel", start: litres) }
+  speed = schema.field<F64>(truck, "speed")
+  if is_reordered {
+    _ = schema.cosmetic_field<Int>(truck, "smoke")
+    _ = schema.field<Int>(truck, "fuel", start: litres)
+  }
+
+  var player = tracker_of(schema), words = List<u64>()
+  rig = player.spawn(truck, 1)
+  for tick in 0..1000 {
+    player.set(rig, speed, F64(tick))
+    words.push(player.end_tick())
+    expect words[tick] == player.checksum_from_scratch()
+  }
+
+  words
+}
+
+test "words differ in every tick if a field that's never set has another starting value" {
+  (ours, theirs) = (words_for(900), words_for(500))
+  for tick in 0..1000 { expect ours[tick] != theirs[tick] }
+  expect words_for(900, is_reordered: true) == ours
+}
+
+fn empty_yard(towed_by: Int?) -> Tracker {
+  var schema = Schema.new()
+  _ = schema.field<Int>(schema.kind("trailer"), "towed_by", start: towed_by)
+  tracker_of(schema)
+}
+
+test "empty worlds have different words if their starting values differ" {
+  var one = empty_yard(-1), other = empty_yard(none)
+  (our_word, their_word) = (one.end_tick(), other.end_tick())
+  expect one.check(0, their_word) == :differs and other.check(0, our_word) == :differs
+
+  var search = one.search(), zeroed = empty_yard(0)
+  expect search.receive(other.search().opening()) fails :different_schema
+  expect zeroed.end_tick() == their_word
+}
+
 fn fingerprint_with(speed: F64?) -> u64 { Depot(speed: speed).schema.fingerprint() }
 
 test "a starting value of 0 is the same as none, -0 isn't, and all NaNs are alike" {
