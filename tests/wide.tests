@@ -113,8 +113,8 @@ fn any_bits(edit rng: random.Rng) -> u64 {
   splitmix.mix(u64(rng.below(1 << 50))) >> rng.below(8).pow(2)
 }
 
-// Two players of one game, in which about half of the fields have a starting value.
-fn random_players(edit rng: random.Rng) -> [Player; 2] {
+// About half of the fields have a starting value.
+fn random_starts(edit rng: random.Rng) -> Starts {
   var starts: Starts = [[0; 5]; 2]
   for edit row in starts {
     for field, edit start in row {
@@ -122,6 +122,12 @@ fn random_players(edit rng: random.Rng) -> [Player; 2] {
     }
   }
 
+  starts
+}
+
+// Two players of one game.
+fn random_players(edit rng: random.Rng) -> [Player; 2] {
+  starts = random_starts(edit rng)
   [Player(starts), Player(starts)]
 }
 
@@ -352,6 +358,41 @@ test "two players' sums are equal just when their worlds are, for any values" (s
       expect (players[0].tracker.checksum() == players[1].tracker.checksum())
         == (players[0].world == players[1].world)
     }
+  }
+}
+
+// Changes all the starting values or one, or has two kinds or two fields trade theirs.
+fn altered(take starts: Starts, edit rng: random.Rng, way: Int) -> Starts {
+  (others, kind, field) = (random_starts(edit rng), rng.below(2), rng.below(5))
+  match way {
+    0 => return others
+    1 => starts[kind][field] = others[kind][field]
+    2 => starts.swap(0, 1)
+    else => starts[kind].swap(1, 2)
+  }
+
+  starts
+}
+
+test "players who make the same moves agree just when their starting values do" (seed: u64) {
+  var rng = random.new(seed)
+  ours = random_starts(edit rng)
+  theirs = altered(ours, edit rng, way: each(0..4))
+
+  // The worlds are empty in the first tick, and in the others some fields are never set.
+  var players = [Player(ours), Player(theirs)]
+  ids = List.filled_by(3, _ => Int.wrap(any_bits(edit rng)))
+  for tick in 0..6 {
+    var words = List<u64>()
+    for edit player in players {
+      player.move_at_random(ids, random.new(seed +% u64(tick)), count: tick)
+      if tick == 4 { player.tracker.restart(tick) }
+      words.push(player.tracker.end_tick())
+      expect words.last() == player.tracker.checksum_from_scratch()
+    }
+
+    expect players[0].tracker.check(tick, words[1])
+      == if ours == theirs { :agrees } else { :differs }
   }
 }
 
