@@ -3,7 +3,7 @@
 None.
 
 ## Rules that must always hold
-1. The running checksum always equals one computed from scratch. So players who hold the same world have the same checksum, however they got there.
+1. The running checksum always equals one computed from scratch. So players with the same starting values who hold the same world have the same checksum, however they got there.
 2. Cosmetic fields never affect the checksum, the history or a report.
 3. The report names the earliest tick that both players retain and whose sums differ.
 4. If the split predates the history, the report says so and blames no field.
@@ -16,6 +16,7 @@ None.
 11. An object has its fields' starting values as soon as it's spawned, or spawned again. Setting one of them to that value changes nothing.
 12. A game that gives no starting values keeps the fingerprint, words, messages and reports that it had before there were any.
 13. A game that uses the package as README.md shows can be proved and released, with the ordinary commands and no change to its copy of the package.
+14. Players who declare the same fields with different starting values get different words from tick 0, even while their worlds are empty.
 
 ## Other rules
 - The history also keeps the sum that its oldest tick started from. If the peers agree on that sum, a split in the oldest tick is traced like any other. If they don't, and that tick's sums differ, the split predates the history.
@@ -27,7 +28,7 @@ None.
 - Only the world at the end of a tick counts. Players may make their changes in any order, and by different routes.
 - A split that later heals is still the one that's reported, if it's the earliest retained.
 - A spawn takes one change in the history, and a despawn takes one more than the object's fields that aren't at their starting values. Setting a field to the value that it has takes none.
-- A checksum depends on the names of the kinds and on the names, types and starting values of the fields, and not on the order they're declared in. So does the fingerprint. A search or a repair with a peer whose schema has another fingerprint is refused.
+- A checksum depends on the names of its objects' kinds, on the names and types of the fields that have left their starting values, and on every starting value in the schema. The fingerprint depends on all the names, types and starting values. Neither depends on the order they're declared in. A search or a repair with a peer whose schema has another fingerprint is refused.
 - A starting value is compared as any other value is. Giving none is the same as giving 0 or false, or for a game's own type, the value whose word is 0.
 - A Field from a schema that gives it another starting value is another field, so `set` refuses it as `:not_in_schema`.
 - If a report lists a field of an object that wasn't there before that tick, the value that it "was" is its starting value.

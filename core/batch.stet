@@ -38,10 +38,10 @@ pub spec fn Batch.total(self) -> u64 {
   @hashed_sum +% plain_effect(@inputs[@hashed..@count], @bits[@hashed..@count])
 }
 
-pub fn Batch.new() -> Batch {
-  claim result.count == 0 and result.total() == 0
+pub fn Batch.new(sum: u64 = 0) -> Batch {
+  claim result.count == 0 and result.total() == sum
 
-  Batch {}
+  Batch { hashed_sum: sum }
 }
 
 pub fn Batch.is_full(self) -> Bool { @count == batch_size }

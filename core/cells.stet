@@ -123,7 +123,7 @@ pub spec fn Cells.hash_at(self, at: Int) -> u64 {
   zobrist.hash(@column_at(at).key(@words[@row_of(at)]), if @is_row(at) { 1 } else { @words[at] })
 }
 
-// The checksum of the world.
+// What the objects add to the checksum of an empty world.
 pub spec fn Cells.total(self) -> u64 {
   opaque
 

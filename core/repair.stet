@@ -198,7 +198,9 @@ pub fn Repair.receive(edit self, message: [u8]) -> RepairProgress fails RepairEr
 
 fn Repair.receive_groups(edit self, subject: Subject, theirs: Sums) -> List<u8> fails RepairError {
   if @stage is not :awaiting_offer { fail :out_of_turn }
-  if subgroups.total(theirs) != subject.checksum { fail :inconsistent }
+  if @world.schema.empty_checksum() +% subgroups.total(theirs) != subject.checksum {
+    fail :inconsistent
+  }
 
   wanted = subgroups.disputed(by_group(@sums), theirs)
   @stage = :awaiting_sums(subject, wanted)

@@ -147,11 +147,22 @@ fn Schema.add_column(edit self, column: Column) {
   @salts[column.salt] = column.kind
 }
 
+// The checksum of a world with no objects. A field that's at its starting value adds nothing to a
+// checksum, so this is what tells players with different starting values apart.
+internal fn Schema.empty_checksum(self) -> u64 {
+  claim if @columns.all((_, column) => column.start == 0) { result == 0 }
+
+  var sum: u64 = 0
+  for code, column in @columns { sum = sum +% zobrist.hash(code, column.start) }
+  sum
+}
+
 // A hash of the kinds and of the fields that aren't cosmetic. Players can only compare their
-// worlds if it's the same for both, so a game can check it as they connect. It covers the seed too,
-// since a version of this package with another one has other sums for the same world.
+// worlds if it's the same for both, so a game can check it as they connect. It covers the seed and
+// the empty world's checksum too, since a version of this package with others has other sums for
+// the same world.
 pub fn Schema.fingerprint(self) -> u64 {
-  var sum = zobrist.id_seed
+  var sum = zobrist.id_seed +% @empty_checksum()
   for _, info in @kinds {
     for column in info.columns { sum = sum +% column.code() }
   }

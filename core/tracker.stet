@@ -34,7 +34,8 @@ spec fn Object.owns(self, place: Place, declared: Schema) -> Bool {
 
 pub type Tracker { world: World, history: History }
   // The running checksum always equals one computed from scratch.
-  claim @history.total() == @world.cells.total()
+  claim @history.total() == @history.empty_sum +% @world.cells.total()
+  claim @history.empty_sum == @world.schema.empty_checksum()
   // The history's changes are the ones that led to the world, cell by cell and field by field.
   claim explain(@history.entries, @world, vacated: none)
   // What it remembers of a retained tick never changes, until a restart.
@@ -76,7 +77,8 @@ pub fn Tracker.new(take schema: Schema, limits: Limits = Limits {}) -> Tracker {
   claim identical(result.world.schema, schema)
     and every place: Place { result.world.value(place) == 0 }
 
-  Tracker { world: World(schema), history: History(limits) }
+  history = History(limits, schema.empty_checksum())
+  Tracker { world: World(schema), history }
 }
 
 // The checksum of the world as it is now.
@@ -86,16 +88,20 @@ pub fn Tracker.checksum(self) -> u64 {
   @history.sum()
 }
 
-// Players who hold the same world have the same checksum, however they got there.
+// Players who hold the same world have the same checksum, however they got there. If they've made
+// the same changes to different starting values, it differs as much as their empty worlds' do.
 pub proof fn same_worlds_agree(one: Tracker, other: Tracker) {
   require every place: Place { one.world.value(place) == other.world.value(place) }
-  claim one.checksum() == other.checksum()
+  claim one.checksum() -% one.world.schema.empty_checksum()
+    == other.checksum() -% other.world.schema.empty_checksum()
 
   sum_is_of_values(one.history.entries, other.history.entries)
 }
 
 // The same number, found the slow way by hashing every field again.
-pub fn Tracker.checksum_from_scratch(self) -> u64 { @world.cells.sum_from_scratch() }
+pub fn Tracker.checksum_from_scratch(self) -> u64 {
+  @world.schema.empty_checksum() +% @world.cells.sum_from_scratch()
+}
 
 // Adds an object whose fields have their starting values. All players have to give it the same id.
 // Each kind has its own ids.

@@ -51,7 +51,7 @@ test "a build with other cosmetic fields, in another order, gets the same checks
   game.play(edit tracker, :smoke(1, 2))
 
   var schema = Schema.new()
-  _ = schema.kind("trailer")
+  _ = schema.field<Int>(schema.kind("trailer"), "wheels", start: 2)
   truck = schema.kind("truck")
   dirt = schema.cosmetic_field<F32>(truck, "dirt")
   _ = schema.field<F64>(truck, "speed")

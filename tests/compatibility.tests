@@ -1,4 +1,4 @@
-// What a game with no starting values gave before a field could have one.
+// What games gave with earlier versions of the package.
 
 import convoy { Limits, Schema, Tracker }
 import xxh
@@ -35,4 +35,11 @@ test "a game with no starting values keeps its fingerprint, words, messages and 
     0x5d54_eb88_c9d9_1a6b,
     0x2bd6_1256_84db_c1df,
   ]
+}
+
+// Its words didn't always cover its starting values. Those of that version would never agree.
+test "a game with a starting value doesn't have the fingerprint that went with other words" {
+  var schema = Schema.new()
+  _ = schema.field<Int>(schema.kind("truck"), "part", start: 900)
+  expect schema.fingerprint() != 0x5729_7837_dbbb_d9ea
 }

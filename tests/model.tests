@@ -36,7 +36,9 @@ fn World.set(edit self, kind: Text, id: Int, name: Text, value: Int) {
 }
 
 pub fn World.checksum(self) -> u64 {
-  var sum: u64 = 0
+  // The starting values count, even if there's no object that has them.
+  wheels = xxh.xxh64("wheels: int = 2", seed: xxh.xxh64("trailer"))
+  var sum = splitmix.mix(wheels ^ 2) -% splitmix.mix(wheels)
   for (kind, id), fields in @objects {
     seed = xxh.xxh64(kind)
     sum = sum +% hash(id, seed, 1)
@@ -45,7 +47,7 @@ pub fn World.checksum(self) -> u64 {
         +% if name == "speed" {
           hash(id, xxh.xxh64("speed: f64", seed), F64(value).bits())
         } else if name == "wheels" {
-          hash(id, xxh.xxh64("wheels: int = 2", seed), u64.wrap(value) ^ 2)
+          hash(id, wheels, u64.wrap(value) ^ 2)
         } else {
           hash(id, xxh.xxh64("{name}: int", seed), u64.wrap(value))
         }

@@ -32,6 +32,7 @@ spec fn is_despawning(entries: [Entry], tag: u64) -> Bool {
 
 spec fn has_same_ticks(past: History, earlier: History) -> Bool {
   identical(past.timeline, earlier.timeline)
+    and past.empty_sum == earlier.empty_sum
     and past.past().starts == earlier.past().starts
     and earlier.entries.is_prefix_of(past.entries)
 }
@@ -62,7 +63,9 @@ spec fn tag_entry(now: World, row: Size, before: u64, after: u64) -> Entry {
 }
 
 // How far the history's sum is behind the cells'. That's 0, except partway through a despawn.
-spec fn unhashed(now: World, past: History) -> u64 { now.cells.total() -% past.total() }
+spec fn unhashed(now: World, past: History) -> u64 {
+  past.empty_sum +% now.cells.total() -% past.total()
+}
 
 // Whether the object has its row, and the column is one of the fields there.
 spec fn Object.has_field(self, stored: Cells, column: Column) -> Bool {
