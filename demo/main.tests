@@ -108,7 +108,7 @@ type Latency = Int where 1 <= it <= 8
 data Session {
   players: [Player; 2],
   latencies: [Latency; 2],
-  links: [Deque<(Int, Packet)>; 2] = [Deque(), Deque()],
+  links: [List<(Int, Packet)>; 2] = [List(), List()],
   now: Int = 0,
 }
 
@@ -117,17 +117,22 @@ fn Session.new(latencies: [Latency; 2], brunos_distance: F64 = 500.0) -> Session
   Session { players, latencies }
 }
 
-fn Session.play(edit self, ticks: Size) {
+fn Session.play(edit self, ticks: Size) { @play_over(ticks, (_, packet) => [(0, packet)]) }
+
+// The link is given each packet and its receiver, and returns what arrives and how many ticks late.
+fn Session.play_over(edit self, ticks: Size, link: fn(Int, Packet) -> List<(Int, Packet)>) {
   for _ in 0..ticks {
     for at in 0..2 {
-      while @links[at].first() is some((arrival, packet)) and arrival <= @now {
-        @players[at].receive(packet)
-        @links[at].pop_front()
+      for (arrival, packet) in @links[at] {
+        if arrival <= @now { @players[at].receive(packet) }
       }
 
+      @links[at].retain(((arrival, _)) => arrival > @now)
       @players[at].take_turn(@now)
       for packet in @players[at].outbox.take() {
-        @links[1 - at].push_back((@now + @latencies[at], packet))
+        for (delay, arriving) in link(1 - at, packet) {
+          @links[1 - at].push((@now + @latencies[at] + delay, arriving))
+        }
       }
     }
 
@@ -252,4 +257,57 @@ test "the guest plays on, whatever world and tick the host offers" (
   }
 
   expect bruno.tracker.tick() == tick + 3 and bruno.trucks.size == trucks.size
+}
+
+// The clock is at tick 10, and the link takes six ticks each way.
+fn session_at_tick_10() -> Session {
+  var session = Session([6, 6])
+  session.play(10)
+  session
+}
+
+fn lines_with(words: Str, output: [u8]) -> List<Text> {
+  output.utf8_lossy().lines().filter(line => line.contains(words)).map(line => copy line)
+}
+
+test "a desync is still traced and repaired after an unreadable search message, or a lost offer" {
+  set_time_limit(120s)
+  var stdout = FakeStdout.new(), session = session_at_tick_10(), is_spoiled = false
+  spoiled = each("search", "offer")
+  session.players[1].load_cargo(8001)
+  with Console = edit stdout {
+    session.play_over(990, (receiver, packet) => {
+      is_target = if spoiled == "search" {
+        receiver == 0 and packet is :search(_)
+      } else {
+        packet is :to_guest(_)
+      }
+
+      if is_spoiled or not is_target { return [(0, packet)] }
+      is_spoiled = true
+      if spoiled == "search" { [(0, Packet.search([1, 2, 3]))] } else { [] }
+    })
+  }
+
+  expect session.is_in_step()
+  (_, later) = stdout.out.cut_bytes("the {spoiled} was given up")
+  some(output) = later else panic("nothing was given up")
+  for name in ["Ada", "Bruno"] { expect splits_found_by(name, output) == [10] }
+  expect lines_with("cargo 1, kilograms: was 8000, and became", output).size == 2
+}
+
+test "a guest who hears no more of an offer holds still for 300 ticks, and then catches up" {
+  set_time_limit(120s)
+  var stdout = FakeStdout.new(), session = session_at_tick_10()
+  session.links[1].push((10, :to_guest(session.players[0].tracker.offer().opening())))
+  with Console = edit stdout { session.play(300) }
+  expect session.players[1].tracker.tick() == 10 and not stdout.out.contains("given up")
+
+  with Console = edit stdout { session.play(1) }
+  expect session.is_in_step()
+  expect lines_with("given up", stdout.out)
+    == ["Bruno, in tick 10: the repair was given up, with no progress from tick 10 to tick 310."]
+
+  with Console = edit stdout { session.play(689) }
+  expect session.is_in_step() and not stdout.out.contains("doesn't match")
 }
