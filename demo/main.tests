@@ -1,3 +1,4 @@
+import random
 import system { FakeLog, FakeStdout }
 
 test "both players trace the rounding bug to the first truck that's out of Bruno's sight" {
@@ -310,4 +311,59 @@ test "a guest who hears no more of an offer holds still for 300 ticks, and then 
 
   with Console = edit stdout { session.play(689) }
   expect session.is_in_step() and not stdout.out.contains("doesn't match")
+}
+
+fn flip_a_bit(take message: List<u8>, edit rng: random.Rng) -> List<u8> {
+  at = rng.below(message.size)
+  message[at] ^= u8(1) << rng.below(8)
+  message
+}
+
+fn damage(packet: Packet, edit rng: random.Rng) -> Packet {
+  match packet {
+    :word(tick, word) => :word(tick, ~word)
+    :search(message) => :search(flip_a_bit(message, edit rng))
+    :to_guest(message) => :to_guest(flip_a_bit(message, edit rng))
+    :to_host(message) => :to_host(flip_a_bit(message, edit rng))
+  }
+}
+
+// One packet in `odds` is lost, damaged, late or repeated.
+fn mishandle(packet: Packet, odds: Int, edit rng: random.Rng) -> List<(Int, Packet)> {
+  if rng.below(odds) > 0 { return [(0, packet)] }
+  delay = if rng.below(2) == 0 { 285 + rng.below(30) } else { rng.below(700) }
+  match rng.below(4) {
+    0 => []
+    1 => [(0, damage(packet, edit rng))]
+    2 => [(delay, packet)]
+    else => [(0, packet), (delay, packet)]
+  }
+}
+
+fn Player.is_idle(self) -> Bool { @search is none and @offer is none and @repair is none }
+
+test "once the link behaves again, the players end in step, whatever it did before" (
+  latencies: [Latency; 2],
+  mishaps: Mishaps,
+  seed: u64,
+) {
+  set_time_limit(120s)
+  var stdout = FakeStdout.new(), session = Session(latencies), rng = random.new(seed)
+
+  // Words far outnumber the other packets, so they have their own odds.
+  (word_odds, message_odds) = (1 << rng.below(12), 1 + rng.below(8))
+  with Console = edit stdout {
+    for (is_bruno, mishap) in mishaps + [(true, Mishap.heavy_cargo)] {
+      session.players[Int(is_bruno)].suffer(mishap)
+      session.play_over(1 + rng.below(400), (_, packet) => {
+        mishandle(packet, if packet is :word(_, _) { word_odds } else { message_odds }, edit rng)
+      })
+    }
+
+    // That's time for the latest packet to come, and for a repair, an offer and a search to be
+    // given up in turn.
+    session.play(700 + 3 * 300 + 200)
+  }
+
+  expect session.is_in_step() and session.players.all(player => player.is_idle())
 }
