@@ -17,6 +17,7 @@ None.
 12. A game that gives no starting values keeps the fingerprint, words, messages and reports that it had before there were any.
 13. A game that uses the package as README.md shows can be proved and released, with the ordinary commands and no change to its copy of the package.
 14. Players who declare the same fields with different starting values get different words from tick 0, even while their worlds are empty.
+15. Once the link behaves again, the demo's players end in step, whatever was lost, damaged or late before.
 
 ## Other rules
 - The history also keeps the sum that its oldest tick started from. If the peers agree on that sum, a split in the oldest tick is traced like any other. If they don't, and that tick's sums differ, the split predates the history.
@@ -43,3 +44,4 @@ None.
 - Corrections are sorted by kind, id and field, with a spawn before its object's fields. Those are just the fields that the host doesn't have at their starting values, and each is set from that value.
 - A repair can't be finished before its corrections have come, even if the worlds are alike.
 - A message from the repair of another tick or another world is refused as out of turn. So is every message once a side's part is over.
+- In the demo, a message that's refused gives its search, offer or repair no more time. One that comes in the 300th tick is too late.

@@ -10,6 +10,9 @@ import convoy {
 const latency_in_ticks = 6
 const truck_count = 4
 
+// The package has no time limit, so the game decides how long to wait for a peer's next message.
+const patience_in_ticks = 300
+
 data Fields {
   truck: Kind,
   position: Field<F64>,
@@ -55,12 +58,16 @@ type Player {
   search: Search? = none,
   // Words go on differing after a split, so there's only one search until they agree again.
   has_searched: Bool = false,
+  // The clock's tick when the search began, or last accepted a message.
+  search_moved_at: Int = 0,
 
   // After a report, it's the host's world that both go on with.
   is_host: Bool,
   is_offer_due: Bool = false,
   offer: Offer? = none,
   repair: Repair? = none,
+  // The same for the host's offer, or the guest's repair.
+  repair_moved_at: Int = 0,
   outbox: List<Packet> = [],
 }
 
@@ -79,12 +86,32 @@ fn Player.new(name: Text, draw_distance: F64, is_host: Bool = false) -> Player {
 
 // Plays up to the game's clock. That's one tick, unless a repair has left us behind.
 fn Player.take_turn(edit self, now: Int) {
+  @give_up_if_stalled(now)
+
   // The guest holds still, since its corrections will be for the world that it started from.
   if @repair is not none { return }
 
   while @tracker.tick() <= now { @drive() }
-  if @is_offer_due { @start_offer() }
-  @check_words()
+  if @is_offer_due { @start_offer(now) }
+  @check_words(now)
+}
+
+fn Player.give_up_if_stalled(edit self, now: Int) {
+  if @search is not none and now - @search_moved_at >= patience_in_ticks {
+    @search = none
+    @give_up("search", since: @search_moved_at, now)
+  }
+
+  if now - @repair_moved_at >= patience_in_ticks {
+    if @offer.take() is not none { @give_up("offer", since: @repair_moved_at, now) }
+    if @repair.take() is not none { @give_up("repair", since: @repair_moved_at, now) }
+  }
+}
+
+// If the worlds are still apart, the next word starts a new search.
+fn Player.give_up(edit self, what: Str, since: Int, now: Int) {
+  @say("the {what} was given up, with no progress from tick {since} to tick {now}.")
+  @has_searched = false
 }
 
 fn Player.drive(edit self) {
@@ -108,7 +135,7 @@ fn Player.drive(edit self) {
 }
 
 // A word can come before our own tick has ended, so it waits until then.
-fn Player.check_words(edit self) {
+fn Player.check_words(edit self, now: Int) {
   while @words.first() is some((tick, word)) {
     match @tracker.check(tick, word) {
       :not_ended_yet => return
@@ -116,7 +143,7 @@ fn Player.check_words(edit self) {
       :not_retained => Console.print("{@name}: the word for tick {tick} came too late.")
       :differs => if @search is none and not @has_searched {
         @say("a word doesn't match.")
-        @search = @start_search()
+        @start_search(now)
       }
     }
 
@@ -124,25 +151,31 @@ fn Player.check_words(edit self) {
   }
 }
 
-fn Player.start_search(edit self) -> Search {
-  @has_searched = true
+fn Player.start_search(edit self, now: Int) {
   search = @tracker.search()
   @outbox.push(:search(search.opening()))
-  search
+  @search = search
+  @search_moved_at = now
+  @has_searched = true
 }
 
 // This has to be between ticks.
-fn Player.start_offer(edit self) {
+fn Player.start_offer(edit self, now: Int) {
   @is_offer_due = false
   offer = @tracker.offer() catch problem { return @say("{problem}.") }
   @outbox.push(:to_guest(offer.opening()))
   @offer = offer
+  @repair_moved_at = now
   @forget_old_world()
 }
 
-fn Player.receive(edit self, packet: Packet) {
+fn Player.receive(edit self, packet: Packet, now: Int) {
   // Nothing that a peer sends ends the game.
   claim succeeds
+
+  // A peer who has given up sends a new opening, which tends to come in the very tick that our own
+  // time runs out. The old search would refuse it, and each would go on missing the other's.
+  @give_up_if_stalled(now)
 
   // From its first answer until it has finished, the guest sends only the repair's messages. So
   // whatever else comes while the offer is open was already on its way, and would be a false alarm.
@@ -151,15 +184,15 @@ fn Player.receive(edit self, packet: Packet) {
   // A message that's refused leaves its search or its repair as it was.
   match packet {
     :word(tick, word) => @words.push_back((tick, word))
-    :search(message) => @receive_search(message) catch problem { @say("{problem}.") }
-    :to_host(message) => @receive_as_host(message) catch problem { @say("{problem}.") }
-    :to_guest(message) => @receive_as_guest(message) catch problem { @say("{problem}.") }
+    :search(message) => @receive_search(message, now) catch problem { @say("{problem}.") }
+    :to_host(message) => @receive_as_host(message, now) catch problem { @say("{problem}.") }
+    :to_guest(message) => @receive_as_guest(message, now) catch problem { @say("{problem}.") }
   }
 }
 
-fn Player.receive_search(edit self, message: [u8]) {
+fn Player.receive_search(edit self, message: [u8], now: Int) {
   // The peer may have noticed first.
-  if @search is none { @search = @start_search() }
+  if @search is none { @start_search(now) }
   edit search = @search else panic("it has just been started")
   match search.receive(message) {
     :send(reply) => @outbox.push(:search(reply))
@@ -171,9 +204,11 @@ fn Player.receive_search(edit self, message: [u8]) {
       @is_offer_due = @is_host
     }
   }
+
+  @search_moved_at = now
 }
 
-fn Player.receive_as_host(edit self, message: [u8]) {
+fn Player.receive_as_host(edit self, message: [u8], now: Int) {
   edit offer = @offer else fail RepairError.out_of_turn
   match offer.receive(message) {
     :send(reply) => @outbox.push(:to_guest(reply))
@@ -182,11 +217,13 @@ fn Player.receive_as_host(edit self, message: [u8]) {
       @offer = none
     }
   }
+
+  @repair_moved_at = now
 }
 
-fn Player.receive_as_guest(edit self, message: [u8]) {
+fn Player.receive_as_guest(edit self, message: [u8], now: Int) {
   if @is_host { fail RepairError.out_of_turn }
-  edit repair = @repair else return @start_repair(message)
+  edit repair = @repair else return @start_repair(message, now)
   match repair.receive(message) {
     :send(reply) => @outbox.push(:to_host(reply))
     :done(corrections) => {
@@ -196,14 +233,17 @@ fn Player.receive_as_guest(edit self, message: [u8]) {
       @tracker.finish_repair(edit ending)
     }
   }
+
+  @repair_moved_at = now
 }
 
 // The guest only stops playing for an offer that it accepts.
-fn Player.start_repair(edit self, opening: [u8]) {
+fn Player.start_repair(edit self, opening: [u8], now: Int) {
   var repair = @tracker.repair()
   :send(reply) = repair.receive(opening) else panic("an opening is always answered")
   @outbox.push(:to_host(reply))
   @repair = repair
+  @repair_moved_at = now
   @forget_old_world()
 }
 
@@ -257,7 +297,7 @@ fn main() {
   for now in 0..600 {
     for at, edit player in players {
       while links[at].first() is some((arrival, packet)) and arrival <= now {
-        player.receive(packet)
+        player.receive(packet, now)
         links[at].pop_front()
       }
 

@@ -32,7 +32,7 @@ test "both players trace the rounding bug to the first truck that's out of Bruno
 
 test "a message that can't be read doesn't end the game" {
   var stdout = FakeStdout.new(), ada = Player("Ada", draw_distance: 500.0)
-  with Console = edit stdout { expect ada.receive(:search([1, 2, 3])) succeeds }
+  with Console = edit stdout { expect ada.receive(:search([1, 2, 3]), now: 0) succeeds }
   expect stdout.out.utf8_lossy() == "Ada, in tick 0: the peer's message can't be read.\n"
 }
 
@@ -43,9 +43,10 @@ fn equal_players() -> [Player; 2] { [Player("Ada", 500.0), Player("Bruno", 500.0
 fn play(edit players: [Player; 2], ticks: Size) {
   for _ in 0..ticks {
     for at in 0..2 {
-      for packet in players[1 - at].outbox.take() { players[at].receive(packet) }
+      now = players[at].tracker.tick()
+      for packet in players[1 - at].outbox.take() { players[at].receive(packet, now) }
       players[at].drive()
-      players[at].check_words()
+      players[at].check_words(now)
     }
   }
 }
@@ -125,7 +126,7 @@ fn Session.play_over(edit self, ticks: Size, link: fn(Int, Packet) -> List<(Int,
   for _ in 0..ticks {
     for at in 0..2 {
       for (arrival, packet) in @links[at] {
-        if arrival <= @now { @players[at].receive(packet) }
+        if arrival <= @now { @players[at].receive(packet, @now) }
       }
 
       @links[at].retain(((arrival, _)) => arrival > @now)
@@ -150,8 +151,8 @@ fn Session.is_in_step(self) -> Bool {
 
 type Mishap = heavy_cargo | unhitched | extra_truck | lost_truck
 
-fn Player.suffer(edit self, mishap: Mishap) {
-  id = 100 + @tracker.tick()
+fn Player.suffer(edit self, mishap: Mishap, now: Int) {
+  id = 100 + now
   match mishap {
     :heavy_cargo => @load_cargo(id)
     :unhitched => {
@@ -178,7 +179,7 @@ test "each desync gets one report and one repair, and no old word raises another
     session.play(2)
     for (is_bruno, mishap) in mishaps {
       splits.push(session.now)
-      session.players[Int(is_bruno)].suffer(mishap)
+      session.players[Int(is_bruno)].suffer(mishap, session.now)
       session.play(100)
       expect session.is_in_step()
     }
@@ -218,7 +219,7 @@ test "a repair's message that's refused doesn't stop either player" {
   with Console = edit stdout {
     for edit player in session.players {
       for packet in [Packet.to_guest([1, 2, 3]), Packet.to_host([1, 2, 3])] {
-        player.receive(packet)
+        player.receive(packet, now: 0)
       }
     }
 
@@ -245,15 +246,15 @@ test "the guest plays on, whatever world and tick the host offers" (
   host.restart(tick)
   var offer = host.offer()
   with Console = edit stdout {
-    bruno.receive(:to_guest(offer.opening()))
+    bruno.receive(:to_guest(offer.opening()), now: tick)
     while bruno.outbox.pop() is some(:to_host(request)) {
       match offer.receive(request) {
-        :send(reply) | :send_last(reply) => bruno.receive(:to_guest(reply))
+        :send(reply) | :send_last(reply) => bruno.receive(:to_guest(reply), now: tick)
       }
     }
 
     expect bruno.tracker.tick() == tick and bruno.tracker.checksum() == host.checksum()
-    bruno.receive(:word(word_tick, 0))
+    bruno.receive(:word(word_tick, 0), now: tick)
     bruno.take_turn(tick + 2)
   }
 
@@ -354,7 +355,7 @@ test "once the link behaves again, the players end in step, whatever it did befo
   (word_odds, message_odds) = (1 << rng.below(12), 1 + rng.below(8))
   with Console = edit stdout {
     for (is_bruno, mishap) in mishaps + [(true, Mishap.heavy_cargo)] {
-      session.players[Int(is_bruno)].suffer(mishap)
+      session.players[Int(is_bruno)].suffer(mishap, session.now)
       session.play_over(1 + rng.below(400), (_, packet) => {
         mishandle(packet, if packet is :word(_, _) { word_odds } else { message_odds }, edit rng)
       })
@@ -366,4 +367,54 @@ test "once the link behaves again, the players end in step, whatever it did befo
   }
 
   expect session.is_in_step() and session.players.all(player => player.is_idle())
+}
+
+// A player's new opening may then come just before the peer gives up the old search, and be lost.
+test "they also do if the link then keeps its order, but not its pace" (seed: u64) {
+  set_time_limit(120s)
+  var stdout = FakeStdout.new(), session = session_at_tick_10(), rng = random.new(seed)
+  var delays = [0, 0]
+  session.players[1].load_cargo(8001)
+  with Console = edit stdout {
+    session.play_over(100, (_, packet) => mishandle(packet, 2, edit rng))
+    for _ in 0..6000 {
+      for edit delay in delays {
+        delay = max(delay - 1, if rng.below(8) == 0 { rng.below(8) } else { 0 })
+      }
+
+      session.play_over(1, (receiver, packet) => [(delays[receiver], packet)])
+    }
+  }
+
+  expect session.is_in_step() and session.players.all(player => player.is_idle())
+}
+
+test "only a message that's accepted gives a search, an offer or a repair more time" {
+  var stdout = FakeStdout.new(), players = Session([1, 1]).players
+  for edit player in players { player.take_turn(0) }
+  players[1].load_cargo(8001)
+  for edit player in players { player.take_turn(1) }
+
+  // One player waits, and is sent the other's first message in tick 100, and again in tick 200.
+  (what, waiter) = each(("search", 0), ("offer", 0), ("repair", 1))
+  for edit player in players { player.outbox.clear() }
+  if what == "search" {
+    for edit player in players { player.start_search(2) }
+  } else {
+    players[0].start_offer(2)
+    players[1].receive(players[0].outbox.remove(0), now: 2)
+    if what == "repair" { players[0].receive(players[1].outbox.remove(0), now: 2) }
+  }
+
+  packet = players[1 - waiter].outbox.remove(0)
+  with Console = edit stdout {
+    for now in [100, 200] { players[waiter].receive(packet, now) }
+    players[waiter].take_turn(399)
+    expect not players[waiter].is_idle()
+    players[waiter].take_turn(400)
+  }
+
+  expect players[waiter].is_idle() and players[waiter].tracker.tick() == 401
+  expect lines_with("given up", stdout.out).size == 1
+  expect stdout.out.contains("the {what} was given up, with no progress from tick 100 to tick 400.")
 }
