@@ -418,3 +418,61 @@ test "only a message that's accepted gives a search, an offer or a repair more t
   expect lines_with("given up", stdout.out).size == 1
   expect stdout.out.contains("the {what} was given up, with no progress from tick 100 to tick 400.")
 }
+
+// Takes the guest through a whole offer at once, of the host's world with cargo 1 at 5 kilograms.
+fn Session.forge_offer(edit self, tick: convoy.Tick) {
+  var forger = Player("Mallory", 500.0)
+  forger.take_turn(@now - 1)
+  forger.load_cargo(5)
+  forger.tracker.restart(tick)
+
+  var offer = forger.tracker.offer()
+  edit guest = @players[1]
+  guest.receive(:to_guest(offer.opening()), @now)
+  while guest.outbox.pop() is some(:to_host(request)) {
+    match offer.receive(request) {
+      :send(reply) | :send_last(reply) => guest.receive(:to_guest(reply), @now)
+    }
+  }
+}
+
+test "an offer for a tick that's more than 300 ahead is turned down" {
+  var stdout = FakeStdout.new(), session = session_at_tick_10()
+  tick = each(1_000_000, 311)
+  with Console = edit stdout { session.forge_offer(tick) }
+  expect session.is_in_step()
+
+  with Console = edit stdout { session.play(90) }
+  expect session.is_in_step()
+    and stdout.out.utf8_lossy().lines() == [
+      "Bruno, in tick 10: the offer for tick {tick} was turned down, with the clock at tick 10.",
+    ]
+}
+
+test "an offer for a tick that's just 300 ahead is carried out" {
+  var stdout = FakeStdout.new(), session = session_at_tick_10()
+  with Console = edit stdout { session.forge_offer(310) }
+  expect session.players[1].tracker.tick() == 310
+    and stdout.out.utf8_lossy().lines() == [
+      "Bruno, in tick 10: To reach the host's world at the start of tick 310:",
+      "  cargo 1, kilograms: set from 8000 to 5",
+    ]
+
+  with Console = edit stdout { session.play(400) }
+  expect session.is_in_step()
+}
+
+test "a word for a far-off tick is turned down, and later words are checked as usual" {
+  var stdout = FakeStdout.new(), session = session_at_tick_10()
+  session.links[0].push((10, :word(1_000_000, 0)))
+  with Console = edit stdout {
+    session.play(10)
+    session.players[1].load_cargo(8001)
+    session.play(180)
+  }
+
+  expect session.is_in_step()
+  for name in ["Ada", "Bruno"] { expect splits_found_by(name, stdout.out) == [20] }
+  expect lines_with("turned down", stdout.out)
+    == ["Ada, in tick 10: the word for tick 1000000 was turned down, with the clock at tick 10."]
+}
