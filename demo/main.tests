@@ -322,7 +322,11 @@ fn flip_a_bit(take message: List<u8>, edit rng: random.Rng) -> List<u8> {
 
 fn damage(packet: Packet, edit rng: random.Rng) -> Packet {
   match packet {
-    :word(tick, word) => :word(tick, ~word)
+    :word(tick, word) => if rng.below(2) == 0 {
+      :word(tick, ~word)
+    } else {
+      :word(tick ^ (1 << rng.below(63)), word)
+    }
     :search(message) => :search(flip_a_bit(message, edit rng))
     :to_guest(message) => :to_guest(flip_a_bit(message, edit rng))
     :to_host(message) => :to_host(flip_a_bit(message, edit rng))
@@ -475,4 +479,36 @@ test "a word for a far-off tick is turned down, and later words are checked as u
   for name in ["Ada", "Bruno"] { expect splits_found_by(name, stdout.out) == [20] }
   expect lines_with("turned down", stdout.out)
     == ["Ada, in tick 10: the word for tick 1000000 was turned down, with the clock at tick 10."]
+}
+
+type Lead = Int where -10 <= it <= 600
+
+test "no word's tick keeps a player from checking the others" (lead: Lead, any_tick: Int) {
+  var stdout = FakeStdout.new(), session = session_at_tick_10()
+  (at, tick) = (each(0, 1), each(any_tick, 10 + lead, 310, 311))
+  session.links[at].push((10, :word(tick, 0)))
+  with Console = edit stdout {
+    for _ in 0..50 {
+      session.play(1)
+
+      // It's the only word that can be early, unless it has led to a repair and the guest is
+      // behind.
+      player = session.players[at]
+      if player.repair is none { expect player.words.size == Int(session.now <= tick <= 310) }
+    }
+  }
+
+  expect lines_with("turned down", stdout.out).size == Int(tick > 310)
+}
+
+test "no offer's tick stops the guest for good" (lead: Lead, any_tick: convoy.Tick) {
+  set_time_limit(120s)
+  var stdout = FakeStdout.new(), session = session_at_tick_10()
+  tick = each(any_tick, 10 + lead)
+  with Console = edit stdout { session.forge_offer(tick) }
+  expect lines_with("turned down", stdout.out).size == Int(tick > 310)
+  expect session.players[1].tracker.tick() == if tick > 310 { 10 } else { tick }
+
+  with Console = edit stdout { session.play(400) }
+  expect session.is_in_step()
 }
