@@ -45,3 +45,6 @@ None.
 - A repair can't be finished before its corrections have come, even if the worlds are alike.
 - A message from the repair of another tick or another world is refused as out of turn. So is every message once a side's part is over.
 - In the demo, a message that's refused gives its search, offer or repair no more time. One that comes in the 300th tick is too late.
+- The demo's guest learns an offer's tick with its corrections, so that's when the tick is compared with the clock. Until then it holds still, as for any offer.
+- After an offer for a tick that's ahead of the clock, the demo's guest waits for the clock to reach it.
+- In the demo, a word that's early doesn't hold up the checking of those that come after it.

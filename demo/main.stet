@@ -13,6 +13,9 @@ const truck_count = 4
 // The package has no time limit, so the game decides how long to wait for a peer's next message.
 const patience_in_ticks = 300
 
+// Nor does it know the game's clock. A peer's tick may be this far ahead of that, and no more.
+const max_lead_in_ticks = 300
+
 data Fields {
   truck: Kind,
   position: Field<F64>,
@@ -54,7 +57,7 @@ type Player {
   trucks: Map<Int, Truck>,
 
   // The peer's words that haven't been checked yet, each with its tick.
-  words: Deque<(Int, u64)> = Deque(),
+  words: List<(Int, u64)> = [],
   search: Search? = none,
   // Words go on differing after a split, so there's only one search until they agree again.
   has_searched: Bool = false,
@@ -134,11 +137,12 @@ fn Player.drive(edit self) {
   @outbox.push(:word(tick, @tracker.end_tick()))
 }
 
-// A word can come before our own tick has ended, so it waits until then.
+// A word can come before our own tick has ended, so it waits until then. It mustn't hold up the
+// others, since its tick may be wrong.
 fn Player.check_words(edit self, now: Int) {
-  while @words.first() is some((tick, word)) {
+  for (tick, word) in @words.take() {
     match @tracker.check(tick, word) {
-      :not_ended_yet => return
+      :not_ended_yet => @words.push((tick, word))
       :agrees => @has_searched = false
       :not_retained => Console.print("{@name}: the word for tick {tick} came too late.")
       :differs => if @search is none and not @has_searched {
@@ -146,8 +150,6 @@ fn Player.check_words(edit self, now: Int) {
         @start_search(now)
       }
     }
-
-    @words.pop_front()
   }
 }
 
@@ -177,17 +179,25 @@ fn Player.receive(edit self, packet: Packet, now: Int) {
   // time runs out. The old search would refuse it, and each would go on missing the other's.
   @give_up_if_stalled(now)
 
+  if packet is :word(tick, _) and is_far_off(tick, now) { return @turn_down("word", tick, now) }
+
   // From its first answer until it has finished, the guest sends only the repair's messages. So
   // whatever else comes while the offer is open was already on its way, and would be a false alarm.
   if @offer is not none and packet is :word(_, _) | :search(_) { return }
 
   // A message that's refused leaves its search or its repair as it was.
   match packet {
-    :word(tick, word) => @words.push_back((tick, word))
+    :word(tick, word) => @words.push((tick, word))
     :search(message) => @receive_search(message, now) catch problem { @say("{problem}.") }
     :to_host(message) => @receive_as_host(message, now) catch problem { @say("{problem}.") }
     :to_guest(message) => @receive_as_guest(message, now) catch problem { @say("{problem}.") }
   }
+}
+
+fn is_far_off(tick: Int, now: Int) -> Bool { tick > now + max_lead_in_ticks }
+
+fn Player.turn_down(self, what: Str, tick: Int, now: Int) {
+  @say("the {what} for tick {tick} was turned down, with the clock at tick {now}.")
 }
 
 fn Player.receive_search(edit self, message: [u8], now: Int) {
@@ -227,8 +237,12 @@ fn Player.receive_as_guest(edit self, message: [u8], now: Int) {
   match repair.receive(message) {
     :send(reply) => @outbox.push(:to_host(reply))
     :done(corrections) => {
-      @say("{corrections}")
       var ending = @repair.take() else panic("it has just been used")
+
+      // The guest would have to wait for the clock to reach the offer's tick.
+      if is_far_off(corrections.tick, now) { return @turn_down("offer", corrections.tick, now) }
+
+      @say("{corrections}")
       for correction in corrections.list { @correct(correction) }
       @tracker.finish_repair(edit ending)
     }
