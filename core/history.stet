@@ -10,7 +10,8 @@ import ./zobrist
 
 pub type Limit = Size where it >= 1
 
-// The history should reach back over a few round trips to the slowest player.
+// Whichever limit is reached first decides how far back a field can be traced. For a search that
+// starts up to `delay` ticks after a split, keep `delay + 2` ticks, and all their changes.
 pub data Limits {
   // This is ten seconds, at 60 ticks a second.
   ticks: Limit = 600,

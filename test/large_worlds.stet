@@ -154,6 +154,25 @@ fn run_at_rest(truck_count: Size) {
   }
 }
 
+// These are the limits that README.md works out for this world, and a delay of one tick.
+fn run_with_a_late_search() {
+  Console.print("100,000 trucks, and a search that starts a tick after the split")
+  var players = List.filled_by(2, _ => Player(100_000, Limits { ticks: 3, changes: 2_400_000 }))
+  for at, edit player in players {
+    player.change_every_field()
+    player.tracker.set(player.trucks[5], player.fields[0], 2 + at)
+    _ = player.tracker.end_tick()
+    player.change_every_field()
+    _ = player.tracker.end_tick()
+  }
+
+  report = "{investigate(players[0].tracker, players[1].tracker)}"
+  if report
+      != "The worlds split in tick 0.\n  truck 5, field_0: was 0, and became 2 here but 3 there" {
+    fail WrongAnswer { what: report }
+  }
+}
+
 // A search can't find this field, but a repair does.
 fn run_with_an_old_split() {
   Console.print("100,000 trucks, of which one went astray 1,000 ticks ago")
@@ -195,6 +214,7 @@ fn main() {
   run(1_000_000, ticks: 2, limits: Limits { changes: 8_000_001 })
   run_with_every_field_wrong(100_000)
   run_at_rest(1_000_000)
+  run_with_a_late_search()
   run_with_an_old_split()
   run_with_a_late_joiner(100_000)
 }
