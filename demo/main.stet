@@ -45,8 +45,8 @@ fn declare(edit schema: Schema) -> Fields {
 
 data Truck { object: Object, position: F64 = 0.0, speed: F64 = 0.0 }
 
-// What goes over the game's own link, which is reliable and keeps its order. A word comes with its
-// tick, since a repair takes the guest to another one.
+// What goes over the game's own link, which should be reliable and keep its order. A word comes
+// with its tick, since a repair takes the guest to another one.
 type Packet = word(Int, u64) | search(List<u8>) | to_guest(List<u8>) | to_host(List<u8>)
 
 type Player {
