@@ -314,6 +314,34 @@ test "a guest who hears no more of an offer holds still for 300 ticks, and then 
   expect session.is_in_step() and not stdout.out.contains("doesn't match")
 }
 
+// Bruno accepts an offer's opening in tick 10, and gets the host's second message in the given
+// tick.
+fn second_message_in(tick: Int) -> Session {
+  var session = session_at_tick_10(), offer = session.players[0].tracker.offer()
+  edit guest = session.players[1]
+  guest.receive(:to_guest(offer.opening()), now: 10)
+  [:to_host(request)] = guest.outbox.take() else panic("an opening is always answered")
+  :send(second) = offer.receive(request) else panic("the host has three messages")
+  for now in 10..tick { guest.take_turn(now) }
+  guest.receive(:to_guest(second), now: tick)
+  guest.take_turn(tick)
+  session
+}
+
+test "the host's next message is in time after 299 ticks, and too late after 300" {
+  var stdout = FakeStdout.new()
+  in_time = with Console = edit stdout { second_message_in(309) }
+  expect in_time.players[1].outbox is [:to_host(_)] and stdout.out.is_empty()
+  expect in_time.players[1].tracker.tick() == 10
+
+  late = with Console = edit stdout { second_message_in(310) }
+  expect late.players[1].tracker.tick() == 311
+  expect stdout.out.utf8_lossy().lines() == [
+    "Bruno, in tick 10: the repair was given up, with no progress from tick 10 to tick 310.",
+    "Bruno, in tick 10: the peer's message isn't the one that comes next in this repair.",
+  ]
+}
+
 fn flip_a_bit(take message: List<u8>, edit rng: random.Rng) -> List<u8> {
   at = rng.below(message.size)
   message[at] ^= u8(1) << rng.below(8)
@@ -479,6 +507,14 @@ test "a word for a far-off tick is turned down, and later words are checked as u
   for name in ["Ada", "Bruno"] { expect splits_found_by(name, stdout.out) == [20] }
   expect lines_with("turned down", stdout.out)
     == ["Ada, in tick 10: the word for tick 1000000 was turned down, with the clock at tick 10."]
+}
+
+test "a word for a tick that has left the history is only said to be late" {
+  var stdout = FakeStdout.new(), session = Session([6, 6])
+  session.links[0].push((700, :word(100, 0)))
+  with Console = edit stdout { session.play(901) }
+  expect session.is_in_step()
+    and stdout.out.utf8_lossy().lines() == ["Ada: the word for tick 100 came too late."]
 }
 
 type Lead = Int where -10 <= it <= 600

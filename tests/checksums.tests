@@ -97,6 +97,32 @@ test "a repeated id, another kind's field and a late declaration are refused" {
   expect tracker.spawn(game.schema.kind("ferry"), 1) fails :not_in_schema
 }
 
+test "each refusal says what was wrong, and a cosmetic field is never refused" {
+  var schema = Schema.new(), refusals = List<Text>()
+  (truck, trailer) = (schema.kind("truck"), schema.kind("trailer"))
+  (fuel, mass) = (schema.field<Int>(truck, "fuel"), schema.field<Int>(trailer, "mass"))
+  sway = schema.cosmetic_field<Int>(trailer, "sway")
+  _ = schema.field<Int>(truck, "fuel") catch problem { refusals.push("{problem}") }
+
+  var tracker = Tracker(schema)
+  rig = tracker.spawn(truck, 1)
+  _ = tracker.spawn(truck, 1) catch problem { refusals.push("{problem}") }
+  tracker.set(rig, mass, 1) catch problem { refusals.push("{problem}") }
+  tracker.despawn(rig)
+  tracker.set(rig, fuel, 1) catch problem { refusals.push("{problem}") }
+  expect refusals == [
+    "truck.fuel is declared twice",
+    "object 1 has already been spawned",
+    "the field belongs to another kind of object",
+    "object 1 has been despawned, or was never spawned",
+  ]
+
+  _ = tracker.end_tick()
+  expect tracker.set(rig, sway, 1) succeeds
+  expect tracker.checksum() == 0
+  expect tracker.offer() succeeds
+}
+
 test "a peer's word is checked against the retained ticks" {
   game = new_game()
   var tracker = game.tracker(ticks: 2), words = List<u64>()

@@ -37,6 +37,20 @@ test "a game with no starting values keeps its fingerprint, words, messages and 
   ]
 }
 
+test "a game with a starting value keeps its fingerprint and words" {
+  var schema = Schema.new()
+  truck = schema.kind("truck")
+  fuel = schema.field<Int>(truck, "fuel", start: 900)
+  expect schema.fingerprint() == 0x6d81_7ea2_7ae1_8e15
+
+  var tracker = Tracker(schema)
+  expect tracker.end_tick() == 0xdb7d_0a25_b672_a6b4
+  rig = tracker.spawn(truck, 1)
+  expect tracker.end_tick() == 0x796b_a05c_8c2d_37a3
+  tracker.set(rig, fuel, 0)
+  expect tracker.end_tick() == 0x0a1f_c3b0_a302_3578
+}
+
 // Its words didn't always cover its starting values. Those of that version would never agree.
 test "a game with a starting value doesn't have the fingerprint that went with other words" {
   var schema = Schema.new()

@@ -1,7 +1,7 @@
 import codec
-import convoy { Tracker }
+import convoy { Report, Schema, Tracker }
 import random
-import ./game { Game, Move, investigate, new_game }
+import ./game { Game, Move, exchange, investigate, new_game }
 import ./model { Player, expected_report }
 
 // Two players who agree in tick 0, make the given moves in tick 1, and agree on the next two.
@@ -32,6 +32,46 @@ test "the oldest retained tick is traced, and a split before it blames no field"
   [forgetful, another] = split_in_tick_1(new_game(), [:fuel(0, 2)], [], ticks: 2)
   expect investigate(forgetful, another) == (:predates_history(2), :predates_history(2))
   expect investigate(one, another) == (:predates_history(2), :predates_history(2))
+}
+
+// One player's horn sounds in ticks 10 and 11, and the other's fuel goes astray in the last tick.
+fn reports_after_horn(last_tick: Int) -> (Report, Report) {
+  var schema = Schema.new()
+  truck = schema.kind("truck")
+  (fuel, horn) = (schema.field<Int>(truck, "fuel", start: 900), schema.field<Bool>(truck, "horn"))
+  var one = Tracker(schema), other = Tracker(schema)
+  (our_rig, their_rig) = (one.spawn(truck, 1), other.spawn(truck, 1))
+  for tick in 0..=last_tick {
+    one.set(our_rig, horn, tick is 10 | 11)
+    if tick == last_tick { other.set(their_rig, fuel, 899) }
+    _ = (one.end_tick(), other.end_tick())
+  }
+
+  investigate(one, other)
+}
+
+test "a split that has healed hides a later one, until it has left the history" {
+  expect "{reports_after_horn(609).0}".lines() == [
+    "The worlds split in tick 10.",
+    "  truck 1, horn: was false, and became true here but false there",
+  ]
+
+  expect reports_after_horn(610) == (:predates_history(11), :predates_history(11))
+  expect "{reports_after_horn(611).0}".lines() == [
+    "The worlds split in tick 611.",
+    "  truck 1, fuel: was 900, and became 900 here but 899 there",
+  ]
+}
+
+test "players whose schema has no kinds can search and repair, and find nothing" {
+  var one = Tracker(Schema.new()), other = Tracker(Schema.new())
+  expect investigate(one, other) == (:no_shared_ticks, :no_shared_ticks)
+  for _ in 0..3 { expect one.end_tick() == 0 and other.end_tick() == 0 }
+  expect investigate(one, other) == (:no_difference(0, 2), :no_difference(0, 2))
+
+  var repair = other.repair()
+  expect "{exchange(one.offer(), edit repair).corrections}"
+    == "The world is already the host's at the start of tick 3."
 }
 
 test "a tick with more changes than the history holds blames no field" {
@@ -183,9 +223,9 @@ fn random_moves(edit rng: random.Rng, count: Size) -> List<Move> {
 
 // Each player has their own limits, sometimes makes a move of their own, and may be behind. After
 // each of their ticks, the reports are compared with the plain version's. Returns the reports.
-fn play_at_random(seed: u64) -> List<convoy.Report> {
+fn play_at_random(seed: u64) -> List<Report> {
   game = new_game()
-  var rng = random.new(seed), reports = List<convoy.Report>()
+  var rng = random.new(seed), reports = List<Report>()
   script = List.filled_by(12, _ => random_moves(edit rng, rng.below(4)))
   var models = List.filled_by(2, _ => {
     Player { max_ticks: 1 + rng.below(8), max_changes: 1 + rng.below(24) }
@@ -213,7 +253,7 @@ test "the reports are those of a plain version that keeps whole worlds" (seed: u
 }
 
 test "random games reach every kind of report" {
-  var reports = List<convoy.Report>()
+  var reports = List<Report>()
   for seed in 0..20 { reports.append(play_at_random(u64(seed))) }
   expect reports.any(found => found is :diverged(_, differences) and differences.size > 1)
   expect reports.any(found => found is :changes_lost(_))
@@ -230,7 +270,7 @@ Forged is convoy.Value {
 }
 
 test "a peer's value that its field can't have is refused, even if the sums fit" {
-  var schema = convoy.Schema.new()
+  var schema = Schema.new()
   truck = schema.kind("truck")
   brake = schema.field<Forged>(truck, "brake")
   var players = List.filled(2, Tracker(schema, convoy.Limits { changes: 10 }))
