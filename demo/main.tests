@@ -36,77 +36,10 @@ test "a message that can't be read doesn't end the game" {
   expect stdout.out.utf8_lossy() == "Ada, in tick 0: the peer's message can't be read.\n"
 }
 
-// Neither has the rounding bug, since they draw as far as each other.
-fn equal_players() -> [Player; 2] { [Player("Ada", 500.0), Player("Bruno", 500.0)] }
+type Latency = Int where 0 <= it <= 8
 
-// Plays over a link that delivers each packet in the other player's next turn.
-fn play(edit players: [Player; 2], ticks: Size) {
-  for _ in 0..ticks {
-    for at in 0..2 {
-      now = players[at].tracker.tick()
-      for packet in players[1 - at].outbox.take() { players[at].receive(packet, now) }
-      players[at].drive()
-      players[at].check_words(now)
-    }
-  }
-}
-
-fn Player.load_cargo(edit self, kilograms: Int) {
-  cargo = @tracker.find(@fields.cargo, 1) else panic("it was spawned")
-  @tracker.set(cargo, @fields.kilograms, kilograms)
-}
-
-// One player goes astray for some ticks, and then both start again from the same world.
-fn split_and_mend(edit players: [Player; 2], culprit: Int, ticks: Size) {
-  players[culprit].load_cargo(8001)
-  play(edit players, ticks)
-  players[culprit].load_cargo(8000)
-  for edit player in players { player.tracker.restart(player.tracker.tick()) }
-}
-
-// The ticks that a player's reports name.
-fn splits_found_by(name: Str, output: [u8]) -> List<Int> {
-  text = output.utf8_lossy()
-  text.lines().filter(line => line.starts_with(name)).filter_map(line => {
-    try (try line.cut_text("The worlds split in tick ").1).trim_suffix(".").to_int()
-  })
-}
-
-test "a second desync is traced too" {
-  var stdout = FakeStdout.new(), players = equal_players()
-  with Console = edit stdout {
-    for _ in 0..2 {
-      play(edit players, 10)
-      split_and_mend(edit players, culprit: 1, ticks: 10)
-    }
-  }
-
-  for name in ["Ada", "Bruno"] { expect splits_found_by(name, stdout.out) == [10, 30] }
-}
-
-// It takes two ticks for both players to start a search, and a few more for it to end.
-type Calm = Int where 4 <= it <= 8
-type Astray = Int where 2 <= it <= 12
-
-test "each player reports every desync, and just once" (spells: List<(Calm, Bool, Astray)>) {
-  var stdout = FakeStdout.new(), players = equal_players(), splits = List<Int>()
-  with Console = edit stdout {
-    for (calm, is_bruno, ticks) in spells {
-      play(edit players, calm)
-      splits.push(players[0].tracker.tick())
-      split_and_mend(edit players, culprit: Int(is_bruno), ticks)
-    }
-
-    play(edit players, 4)
-  }
-
-  for name in ["Ada", "Bruno"] { expect splits_found_by(name, stdout.out) == splits }
-  expect not stdout.out.contains("No field is blamed") and not stdout.out.contains("the peer's")
-}
-
-type Latency = Int where 1 <= it <= 8
-
-// Ada is the host. The packets on their way to each player come with the tick that they arrive in.
+// Ada moves first in each tick, and then Bruno. The packets on their way to each player come with
+// the tick that they arrive in.
 data Session {
   players: [Player; 2],
   latencies: [Latency; 2],
@@ -114,8 +47,13 @@ data Session {
   now: Int = 0,
 }
 
-fn Session.new(latencies: [Latency; 2], brunos_distance: F64 = 500.0) -> Session {
-  players = [Player("Ada", 500.0, is_host: true), Player("Bruno", brunos_distance)]
+// Ada is the host, if there is one. Neither has the rounding bug while they draw equally far.
+fn Session.new(
+  latencies: [Latency; 2],
+  brunos_distance: F64 = 500.0,
+  has_host: Bool = true,
+) -> Session {
+  players = [Player("Ada", 500.0, is_host: has_host), Player("Bruno", brunos_distance)]
   Session { players, latencies }
 }
 
@@ -147,6 +85,62 @@ fn Session.is_in_step(self) -> Bool {
   ada.tracker.tick() == @now
     and bruno.tracker.tick() == @now
     and ada.tracker.checksum() == bruno.tracker.checksum()
+}
+
+fn Player.load_cargo(edit self, kilograms: Int) {
+  cargo = @tracker.find(@fields.cargo, 1) else panic("it was spawned")
+  @tracker.set(cargo, @fields.kilograms, kilograms)
+}
+
+// Nobody offers a repair, and each packet is delivered in the other player's next turn.
+fn session_without_host() -> Session { Session([0, 1], has_host: false) }
+
+// One player goes astray for some ticks, and then both start again from the same world.
+fn Session.split_and_mend(edit self, culprit: Int, ticks: Size) {
+  @players[culprit].load_cargo(8001)
+  @play(ticks)
+  @players[culprit].load_cargo(8000)
+  for edit player in @players { player.tracker.restart(@now) }
+}
+
+// The ticks that a player's reports name.
+fn splits_found_by(name: Str, output: [u8]) -> List<Int> {
+  text = output.utf8_lossy()
+  text.lines().filter(line => line.starts_with(name)).filter_map(line => {
+    try (try line.cut_text("The worlds split in tick ").1).trim_suffix(".").to_int()
+  })
+}
+
+test "a second desync is traced too" {
+  var stdout = FakeStdout.new(), session = session_without_host()
+  with Console = edit stdout {
+    for _ in 0..2 {
+      session.play(10)
+      session.split_and_mend(culprit: 1, ticks: 10)
+    }
+  }
+
+  for name in ["Ada", "Bruno"] { expect splits_found_by(name, stdout.out) == [10, 30] }
+}
+
+// It takes two ticks for both players to start a search, and a few more for it to end.
+type Calm = Int where 4 <= it <= 8
+type Astray = Int where 2 <= it <= 12
+
+test "each player reports every desync, and just once" (spells: List<(Calm, Bool, Astray)>) {
+  var stdout = FakeStdout.new(), session = session_without_host(), splits = List<Int>()
+  with Console = edit stdout {
+    for (calm, is_bruno, ticks) in spells {
+      session.play(calm)
+      splits.push(session.now)
+      session.split_and_mend(culprit: Int(is_bruno), ticks)
+    }
+
+    session.play(4)
+  }
+
+  for name in ["Ada", "Bruno"] { expect splits_found_by(name, stdout.out) == splits }
+  expect not stdout.out.contains("No field is blamed") and not stdout.out.contains("the peer's")
 }
 
 type Mishap = heavy_cargo | unhitched | extra_truck | lost_truck
@@ -229,6 +223,17 @@ test "a repair's message that's refused doesn't stop either player" {
   expect session.is_in_step() and stdout.out.utf8_lossy().count("the peer's message") == 4
 }
 
+// Takes the guest through a whole offer of another tracker's world, at once.
+fn Player.take_offer(edit self, host: Tracker, now: Int) {
+  var offer = host.offer()
+  @receive(:to_guest(offer.opening()), now)
+  while @outbox.pop() is some(:to_host(request)) {
+    match offer.receive(request) {
+      :send(reply) | :send_last(reply) => @receive(:to_guest(reply), now)
+    }
+  }
+}
+
 test "the guest plays on, whatever world and tick the host offers" (
   trucks: Map<Int, (F64, F64)>,
   word_tick: Int,
@@ -244,15 +249,8 @@ test "the guest plays on, whatever world and tick the host offers" (
 
   tick = each(0, 5, 1 << 56)
   host.restart(tick)
-  var offer = host.offer()
   with Console = edit stdout {
-    bruno.receive(:to_guest(offer.opening()), now: tick)
-    while bruno.outbox.pop() is some(:to_host(request)) {
-      match offer.receive(request) {
-        :send(reply) | :send_last(reply) => bruno.receive(:to_guest(reply), now: tick)
-      }
-    }
-
+    bruno.take_offer(host, now: tick)
     expect bruno.tracker.tick() == tick and bruno.tracker.checksum() == host.checksum()
     bruno.receive(:word(word_tick, 0), now: tick)
     bruno.take_turn(tick + 2)
@@ -451,21 +449,13 @@ test "only a message that's accepted gives a search, an offer or a repair more t
   expect stdout.out.contains("the {what} was given up, with no progress from tick 100 to tick 400.")
 }
 
-// Takes the guest through a whole offer at once, of the host's world with cargo 1 at 5 kilograms.
+// Offers the guest the host's world, but with cargo 1 at 5 kilograms, and for any tick.
 fn Session.forge_offer(edit self, tick: convoy.Tick) {
   var forger = Player("Mallory", 500.0)
   forger.take_turn(@now - 1)
   forger.load_cargo(5)
   forger.tracker.restart(tick)
-
-  var offer = forger.tracker.offer()
-  edit guest = @players[1]
-  guest.receive(:to_guest(offer.opening()), @now)
-  while guest.outbox.pop() is some(:to_host(request)) {
-    match offer.receive(request) {
-      :send(reply) | :send_last(reply) => guest.receive(:to_guest(reply), @now)
-    }
-  }
+  @players[1].take_offer(forger.tracker, @now)
 }
 
 test "an offer for a tick that's more than 300 ahead is turned down" {
