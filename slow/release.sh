@@ -17,14 +17,14 @@ readme_block() {
     is_inside' README.md
 }
 
-# Releases the program in $work/NAME.stet, which has to print $work/NAME.txt.
+# Releases the program whose files are in $work/NAME.src, which has to print $work/NAME.txt.
 release() (
   if [ -n "$only" ] && [ "$only" != "$1" ]; then exit 0; fi
   echo "== $1"
   stet new "$work/$1" tool empty > /dev/null
   cd "$work/$1"
   stet add "$package" games/convoy > /dev/null
-  cp "../$1.stet" src/main.stet
+  cp "../$1.src"/*.stet src/
   stet check --fix
 
   # A proof in this machine's cache could be one that a player's machine wouldn't find.
@@ -36,7 +36,8 @@ release() (
 
 # Each of README.md's examples has to print the text that's shown after it.
 for number in $(seq "$(grep -c '^```stet' README.md)"); do
-  readme_block stet "$number" > "$work/example_$number.stet"
+  mkdir "$work/example_$number.src"
+  readme_block stet "$number" > "$work/example_$number.src/main.stet"
   readme_block text "$number" > "$work/example_$number.txt"
   release "example_$number"
 done
@@ -44,7 +45,13 @@ done
 # These have to print what they do in this project. Which claims a game proves depends on its calls.
 for program in demo/main.stet slow/*.stet; do
   name=$(echo "${program%.stet}" | tr / _)
-  sed 's|^import convoy|import games/convoy|' "$program" > "$work/$name.stet"
+  mkdir "$work/$name.src"
+  case $program in
+    demo/*) cp demo/*.stet "$work/$name.src" ;;
+    *) cp "$program" "$work/$name.src/main.stet" ;;
+  esac
+
+  sed -i 's|^import convoy|import games/convoy|' "$work/$name.src"/*.stet
   stet run "$program" > "$work/$name.txt"
   release "$name"
 done
