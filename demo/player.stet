@@ -6,36 +6,45 @@
 
 import convoy { Offer, Repair, RepairError, Search }
 import ./game { Game }
+import ./timed { Timed, drop_if_stalled }
 
-// The package has no time limit, so the game decides how long to wait for a peer's next message.
-const patience_in_ticks = 300
-
-// Nor does it know the game's clock. A peer's tick may be this far ahead of that, and no more.
+// The package doesn't know the game's clock. A peer's tick may be this far ahead of that, and no
+// more.
 const max_lead_in_ticks = 300
 
 // What goes over the game's own link, which should be reliable and keep its order. A word comes
 // with its tick, since a repair takes the guest to another one.
 pub type Packet = word(Int, u64) | search(List<u8>) | to_guest(List<u8>) | to_host(List<u8>)
 
+// The lookout for a desync. It's all about one world, so a repair starts a new one.
+type Watch {
+  // The peer's words that haven't been checked yet, each with its tick.
+  words: List<(Int, u64)> = [],
+  search: Timed<Search>? = none,
+  // Words go on differing after a split, so a search disarms the alarm.
+  is_armed: Bool = true,
+}
+
+fn Watch.raises_alarm(self) -> Bool { @is_armed and @search is none }
+
+fn Watch.start_search(edit self, take search: Search, now: Int) {
+  @search = Timed(search, now)
+  @is_armed = false
+}
+
+// The words agree again, or whatever would have mended the split has been given up.
+fn Watch.rearm(edit self) { @is_armed = true }
+
 pub type Player {
   name: Text,
   pub game: Game,
-
-  // The peer's words that haven't been checked yet, each with its tick.
-  words: List<(Int, u64)> = [],
-  search: Search? = none,
-  // Words go on differing after a split, so there's only one search until they agree again.
-  has_searched: Bool = false,
-  // The clock's tick when the search began, or last accepted a message.
-  search_moved_at: Int = 0,
+  watch: Watch = Watch {},
 
   // After a report, it's the host's world that both go on with.
   is_host: Bool,
   is_offer_due: Bool = false,
-  offer: Offer? = none,
-  repair: Repair? = none,
-  // The same for the host's offer, or the guest's repair.
-  repair_moved_at: Int = 0,
+  offer: Timed<Offer>? = none,
+  repair: Timed<Repair>? = none,
 
   // The game sends these after each turn.
   pub outbox: List<Packet> = [],
@@ -65,32 +74,26 @@ pub fn Player.take_turn(edit self, now: Int) {
 }
 
 fn Player.give_up_if_stalled(edit self, now: Int) {
-  if @search is not none and now - @search_moved_at >= patience_in_ticks {
-    @search = none
-    @give_up("search", since: @search_moved_at, now)
-  }
-
-  if now - @repair_moved_at >= patience_in_ticks {
-    if @offer.take() is not none { @give_up("offer", since: @repair_moved_at, now) }
-    if @repair.take() is not none { @give_up("repair", since: @repair_moved_at, now) }
-  }
+  if drop_if_stalled(edit @watch.search, now) is some(since) { @give_up("search", since, now) }
+  if drop_if_stalled(edit @offer, now) is some(since) { @give_up("offer", since, now) }
+  if drop_if_stalled(edit @repair, now) is some(since) { @give_up("repair", since, now) }
 }
 
 // If the worlds are still apart, the next word starts a new search.
 fn Player.give_up(edit self, what: Str, since: Int, now: Int) {
   @say("the {what} was given up, with no progress from tick {since} to tick {now}.")
-  @has_searched = false
+  @watch.rearm()
 }
 
 // A word can come before our own tick has ended, so it waits until then. It mustn't hold up the
 // others, since its tick may be wrong.
 fn Player.check_words(edit self, now: Int) {
-  for (tick, word) in @words.take() {
+  for (tick, word) in @watch.words.take() {
     match @game.tracker.check(tick, word) {
-      :not_ended_yet => @words.push((tick, word))
-      :agrees => @has_searched = false
+      :not_ended_yet => @watch.words.push((tick, word))
+      :agrees => @watch.rearm()
       :not_retained => Console.print("{@name}: the word for tick {tick} came too late.")
-      :differs => if @search is none and not @has_searched {
+      :differs => if @watch.raises_alarm() {
         @say("a word doesn't match.")
         @start_search(now)
       }
@@ -101,9 +104,7 @@ fn Player.check_words(edit self, now: Int) {
 fn Player.start_search(edit self, now: Int) {
   search = @game.tracker.search()
   @outbox.push(:search(search.opening()))
-  @search = search
-  @search_moved_at = now
-  @has_searched = true
+  @watch.start_search(search, now)
 }
 
 // This has to be between ticks.
@@ -111,8 +112,7 @@ fn Player.start_offer(edit self, now: Int) {
   @is_offer_due = false
   offer = @game.tracker.offer() catch problem { return @say("{problem}.") }
   @outbox.push(:to_guest(offer.opening()))
-  @offer = offer
-  @repair_moved_at = now
+  @offer = Timed(offer, now)
   @forget_old_world()
 }
 
@@ -132,7 +132,7 @@ pub fn Player.receive(edit self, packet: Packet, now: Int) {
 
   // A message that's refused leaves its search or its repair as it was.
   match packet {
-    :word(tick, word) => @words.push((tick, word))
+    :word(tick, word) => @watch.words.push((tick, word))
     :search(message) => @receive_search(message, now) catch problem { @say("{problem}.") }
     :to_host(message) => @receive_as_host(message, now) catch problem { @say("{problem}.") }
     :to_guest(message) => @receive_as_guest(message, now) catch problem { @say("{problem}.") }
@@ -147,42 +147,38 @@ fn Player.turn_down(self, what: Str, tick: Int, now: Int) {
 
 fn Player.receive_search(edit self, message: [u8], now: Int) {
   // The peer may have noticed first.
-  if @search is none { @start_search(now) }
-  edit search = @search else panic("it has just been started")
-  match search.receive(message) {
+  if @watch.search is none { @start_search(now) }
+  edit search = @watch.search else panic("it has just been started")
+  match search.advance(now, (edit side) => side.receive(message)) {
     :send(reply) => @outbox.push(:search(reply))
     :done(report) => {
       @say("{report}")
 
       // The search is dropped, since another desync needs a new one.
-      @search = none
+      @watch.search = none
       @is_offer_due = @is_host
     }
   }
-
-  @search_moved_at = now
 }
 
 fn Player.receive_as_host(edit self, message: [u8], now: Int) {
   edit offer = @offer else fail RepairError.out_of_turn
-  match offer.receive(message) {
+  match offer.advance(now, (edit side) => side.receive(message)) {
     :send(reply) => @outbox.push(:to_guest(reply))
     :send_last(reply) => {
       @outbox.push(:to_guest(reply))
       @offer = none
     }
   }
-
-  @repair_moved_at = now
 }
 
 fn Player.receive_as_guest(edit self, message: [u8], now: Int) {
   if @is_host { fail RepairError.out_of_turn }
   edit repair = @repair else return @start_repair(message, now)
-  match repair.receive(message) {
+  match repair.advance(now, (edit side) => side.receive(message)) {
     :send(reply) => @outbox.push(:to_host(reply))
     :done(corrections) => {
-      var ending = @repair.take() else panic("it has just been used")
+      var ending = (@repair.take() else panic("it has just been used")).into_side()
 
       // The guest would have to wait for the clock to reach the offer's tick.
       if is_far_off(corrections.tick, now) { return @turn_down("offer", corrections.tick, now) }
@@ -192,8 +188,6 @@ fn Player.receive_as_guest(edit self, message: [u8], now: Int) {
       @game.tracker.finish_repair(edit ending)
     }
   }
-
-  @repair_moved_at = now
 }
 
 // The guest only stops playing for an offer that it accepts.
@@ -201,18 +195,13 @@ fn Player.start_repair(edit self, opening: [u8], now: Int) {
   var repair = @game.tracker.repair()
   :send(reply) = repair.receive(opening) else panic("an opening is always answered")
   @outbox.push(:to_host(reply))
-  @repair = repair
-  @repair_moved_at = now
+  @repair = Timed(repair, now)
   @forget_old_world()
 }
 
 // As a repair begins, the waiting words and any open search are about the world that it replaces.
 // The host's later words are kept, and are checked as the guest replays their ticks.
-fn Player.forget_old_world(edit self) {
-  @words.clear()
-  @search = none
-  @has_searched = false
-}
+fn Player.forget_old_world(edit self) { @watch = Watch {} }
 
 pub fn Player.say(self, news: Str) {
   Console.print("{@name}, in tick {@game.tracker.tick()}: {news}")

@@ -349,7 +349,7 @@ fn mishandle(packet: Packet, odds: Int, edit rng: random.Rng) -> List<(Int, Pack
   }
 }
 
-fn Player.is_idle(self) -> Bool { @search is none and @offer is none and @repair is none }
+fn Player.is_idle(self) -> Bool { @watch.search is none and @offer is none and @repair is none }
 
 test "once the link behaves again, the players end in step, whatever it did before" (
   latencies: [Latency; 2],
@@ -498,7 +498,9 @@ test "no word's tick keeps a player from checking the others" (lead: Lead, any_t
       // It's the only word that can be early, unless it has led to a repair and the guest is
       // behind.
       player = session.players[at]
-      if player.repair is none { expect player.words.size == Int(session.now <= tick <= 310) }
+      if player.repair is none {
+        expect player.watch.words.size == Int(session.now <= tick <= 310)
+      }
     }
   }
 
