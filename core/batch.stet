@@ -1,6 +1,6 @@
 // The running checksum, and the latest few changes.
 //
-// Each change takes its old value's hash out of the sum, and adds its new one's. That's several
+// Each change takes its old word's hash out of the sum, and adds its new one's. That's several
 // times faster for eight changes at once, so they wait here until there's a batch of them. The
 // batch has a fixed size, so a change and a look at the sum both still take constant time.
 
@@ -17,7 +17,7 @@ pub data Flip { at: Size, bits: u64 }
 type Count = Int where 0 <= it <= batch_size
 
 pub type Batch {
-  // For each change, the cell, its flipped bits, and its key XOR its old value.
+  // For each change, the cell, its flipped bits, and its key XOR its old word.
   pub readonly cells: [u64; batch_size] = [0; batch_size],
   pub readonly bits: [u64; batch_size] = [0; batch_size],
   inputs: [u64; batch_size] = [0; batch_size],

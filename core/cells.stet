@@ -3,14 +3,16 @@
 // They're stored by column, so a tick only brings the fields that it reports into the cache. The
 // objects of a kind are kept in blocks, and a block has a run of 512 cells for each column:
 //
-//   the first run    | label | tag   | tag   | tag   | …
-//   one per field    | label | value | value | value | …
+//   the first run    | label | tag  | tag  | tag  | …
+//   one per field    | label | word | word | word | …
 //
-// An object's row is the position of its tag, and its value for a field is at that plus the
+// An object's row is the position of its tag, and its word for a field is at that plus the
 // column's offset. The tag says which object has the row, and the label which column has the run.
 //
-// A cell stores its value XOR the field's starting value, and so do the history, the sums and the
-// messages. So a new object is all zeros, whatever it starts with, and a spawn writes only its tag.
+// A *value* is always the game's own, and its *game word* is what `to_word` gives. A cell holds the
+// *stored word*, which is that XOR the game word of the field's starting value. So a new object is
+// all zeros, whatever it starts with, and a spawn writes only its tag. The history, the sums and
+// the messages all have stored words, and only reports and corrections turn them back into values.
 
 part proofs/cells
 
@@ -40,7 +42,7 @@ pub data Column {
   // This turns an object's tag into its key for this field.
   salt: u64,
   offset: Size,
-  // The word of the field's starting value.
+  // The game word of the field's starting value.
   start: u64 = 0,
   // A record with an array in it is read in place. Without this one, every `set` would begin by
   // loading all its words, and take about 7% longer.
@@ -56,11 +58,9 @@ pub fn Column.code(self) -> u64 { @kind ^ @salt }
 
 pub fn Column.key(self, tag: u64) -> u64 { tag ^ @salt }
 
-// What's stored for a value's word.
-pub fn Column.encode(self, word: u64) -> u64 { word ^ @start }
+pub fn Column.encode(self, game_word: u64) -> u64 { game_word ^ @start }
 
-// The word of the value that's stored.
-pub fn Column.decode(self, stored: u64) -> u64 { stored ^ @start }
+pub fn Column.decode(self, stored_word: u64) -> u64 { stored_word ^ @start }
 
 // There's a column for each run.
 pub type Cells { pub readonly words: List<u64> = [], pub readonly columns: List<Column> = [] }
@@ -180,7 +180,7 @@ pub fn Cells.add_block(edit self, columns: [Column]) -> List<Size> {
 
 // Whether the object with this tag has the row, and the column is one of its own. The row may come
 // from another tracker and the column from another schema. The label is checked first, since
-// that's what shows that the row holds a tag and not a value.
+// that's what shows that the row holds a tag and not a field's word.
 pub inline fn Cells.has(self, row: Size, tag: u64, column: Column) -> Bool {
   claim if row % run_size >= label_size {
     result
@@ -198,8 +198,8 @@ pub inline fn Cells.has(self, row: Size, tag: u64, column: Column) -> Bool {
     and @words[row] == tag
 }
 
-// Stores a value or a tag, and returns the one that it replaced. A tag can only change while its
-// fields are 0, since their keys come from it.
+// Stores a field's word or a tag, and returns the one that it replaced. A tag can only change while
+// its fields are 0, since their keys come from it.
 pub inline fn Cells.write(edit self, at: Int, word: u64) -> u64 {
   proved require @is_cell(at)
     and if @is_row(at) { @is_blank(at) } else { not @is_vacant(@row_of(at)) }

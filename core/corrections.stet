@@ -129,31 +129,32 @@ pub fn describe(declared: Schema, delta: Delta) -> List<Correction>? {
 pub spec fn are_sound(list: [Correction], own: World) -> Bool {
   are_distinct(list) and every at, each in list {
     each.fits(own.schema)
-      and each.step().before == own.value(each.place())
-      and each.step().after != own.value(each.place())
+      and each.step().before == own.stored_word(each.place())
+      and each.step().after != own.stored_word(each.place())
       and if each.action is :set(_) { is_there(each.object(), own, list, at) }
   }
 }
 
 // Whether an object is one that's kept, or one that's spawned earlier in the list.
 spec fn is_there(object: Place, own: World, list: [Correction], at: Int) -> Bool {
-  if own.value(object) == 1 { return not is_corrected(object, list) }
+  if own.stored_word(object) == 1 { return not is_corrected(object, list) }
   any earlier in 0..min(at, list.size) {
     list[earlier].place() == object and list[earlier].action is :spawn
   }
 }
 
-// Whether a place has this value once the corrections have been made. A despawn clears its fields.
-pub spec fn leaves(list: [Correction], own: World, place: Place, value: u64) -> Bool {
+// Whether a place has this stored word once the corrections have been made. A despawn clears its
+// fields.
+pub spec fn leaves(list: [Correction], own: World, place: Place, word: u64) -> Bool {
   if is_corrected(place, list) {
-    return every each in list { each.place() != place or each.step().after == value }
+    return every each in list { each.place() != place or each.step().after == word }
   }
 
   is_cleared = own.schema.columns.get(place.field) is some(column) and any each in list {
     each.action is :despawn and each.place() == Place { id: place.id, field: column.kind }
   }
 
-  value == if is_cleared { 0 } else { own.value(place) }
+  word == if is_cleared { 0 } else { own.stored_word(place) }
 }
 
 // An object is either there or not.

@@ -2,7 +2,8 @@
 
 import ./zobrist
 
-// The field is a code from the schema. A spawn or a despawn changes the kind's own code.
+// The field is a code from the schema, and the words are stored ones. A spawn or a despawn changes
+// the kind's own code.
 pub data Change { id: Int, field: u64, before: u64, after: u64 }
 
 // One field of one object.
@@ -15,7 +16,7 @@ pub type Delta = Map<Place, Step>
 
 pub data Mismatch { place: Place, before: u64, ours: u64, theirs: u64 }
 
-// What some changes did to one field: the value before the first of them, and after the last.
+// What some changes did to one field: the word before the first of them, and after the last.
 pub spec fn step_of(changes: [Change], place: Place) -> Step? {
   last = changes.last() else return none
   earlier = step_of(changes[..changes.size - 1], place)
@@ -61,18 +62,18 @@ pub fn find_mismatches(ours: Delta, theirs: Delta) -> List<Mismatch> {
 
   // No guilty one is missed.
   claim every place, step in ours {
-    step.after == value_after(theirs, place, step.before) or is_listed(place, result)
+    step.after == word_after(theirs, place, step.before) or is_listed(place, result)
   }
 
   claim every place, step in theirs {
-    step.after == value_after(ours, place, step.before) or is_listed(place, result)
+    step.after == word_after(ours, place, step.before) or is_listed(place, result)
   }
 
   var found = List<Mismatch>()
   for place, step in ours {
-    their_value = theirs.get(place)?.after else step.before
-    if step.after != their_value {
-      found.push(Mismatch { place, before: step.before, ours: step.after, theirs: their_value })
+    their_word = theirs.get(place)?.after else step.before
+    if step.after != their_word {
+      found.push(Mismatch { place, before: step.before, ours: step.after, theirs: their_word })
     }
   }
 
@@ -87,12 +88,12 @@ pub fn find_mismatches(ours: Delta, theirs: Delta) -> List<Mismatch> {
 
 pub spec fn Mismatch.is_between(self, ours: Delta, theirs: Delta) -> Bool {
   @ours != @theirs
-    and @ours == value_after(ours, @place, @before)
-    and @theirs == value_after(theirs, @place, @before)
+    and @ours == word_after(ours, @place, @before)
+    and @theirs == word_after(theirs, @place, @before)
     and (ours.get(@place) else theirs.get(@place))?.before == @before
 }
 
-spec fn value_after(delta: Delta, place: Place, before: u64) -> u64 {
+spec fn word_after(delta: Delta, place: Place, before: u64) -> u64 {
   if delta.get(place) is some(step) { step.after } else { before }
 }
 

@@ -8,11 +8,11 @@ import ./subgroups { subgroup_of }
 import ./world { World }
 
 // For each field's code, its stored words that aren't 0, by id. Under the code of its kind, an
-// object has 1. A code takes more bytes than most values do, so it's only sent once.
+// object has 1. A code takes more bytes than most words do, so it's only sent once.
 pub type Excerpt = Map<u64, Map<Int, u64>>
 
-pub fn word_of(values: Excerpt, place: Place) -> u64 {
-  words = values.get(place.field) else return 0
+pub fn word_of(objects: Excerpt, place: Place) -> u64 {
+  words = objects.get(place.field) else return 0
   words.get(place.id) else 0
 }
 
@@ -30,25 +30,25 @@ pub fn excerpt_of(world: World, wanted: Set<u16>) -> Excerpt {
     rows[kind] = wanted_rows(world, kind, wanted)
   }
 
-  var values = Excerpt()
+  var objects = Excerpt()
   for field, column in world.schema.columns {
     invariant every place: Place {
       is_taken = wanted.has(subgroup_of(place.id)) and not _rest.has(place.field)
-      word_of(values, place) == if is_taken { world.value(place) } else { 0 }
+      word_of(objects, place) == if is_taken { world.stored_word(place) } else { 0 }
     }
 
-    invariant every place: Place { is_listed(values, place) == (word_of(values, place) != 0) }
+    invariant every place: Place { is_listed(objects, place) == (word_of(objects, place) != 0) }
 
     words = words_in(world, column, rows[column.kind])
     prove every id: Int {
       (words.get(id) else 0)
-        == if wanted.has(subgroup_of(id)) { world.value(Place { id, field }) } else { 0 }
+        == if wanted.has(subgroup_of(id)) { world.stored_word(Place { id, field }) } else { 0 }
     }
 
-    if not words.is_empty() { values[field] = words }
+    if not words.is_empty() { objects[field] = words }
   }
 
-  values
+  objects
 }
 
 fn wanted_rows(world: World, kind: u64, wanted: Set<u16>) -> Map<Int, Size> {
@@ -64,14 +64,14 @@ spec fn are_rows(rows: Map<Int, Size>, world: World, kind: u64, wanted: Set<u16>
   }
 }
 
-// The values in one column of some rows, unless they're 0.
+// The stored words in one column of some rows, unless they're 0.
 fn words_in(world: World, column: Column, rows: Map<Int, Size>) -> Map<Int, u64> {
   proved require world.schema.columns.get(column.code()) == column
   proved require every id, row in rows { world.row_of(column.kind, id) == row }
   claim every id: Int {
     result.get(id) != 0
       and (result.get(id) else 0)
-        == if rows.has(id) { world.value(Place { id, field: column.code() }) } else { 0 }
+        == if rows.has(id) { world.stored_word(Place { id, field: column.code() }) } else { 0 }
   }
 
   var words = Map<Int, u64>()
@@ -83,36 +83,37 @@ fn words_in(world: World, column: Column, rows: Map<Int, Size>) -> Map<Int, u64>
   words
 }
 
-pub spec fn is_excerpt(values: Excerpt, world: World, wanted: Set<u16>) -> Bool {
+pub spec fn is_excerpt(objects: Excerpt, world: World, wanted: Set<u16>) -> Bool {
   every place: Place {
-    word_of(values, place) == if wanted.has(subgroup_of(place.id)) { world.value(place) } else { 0 }
+    word_of(objects, place)
+      == if wanted.has(subgroup_of(place.id)) { world.stored_word(place) } else { 0 }
   }
 }
 
-// Whether each value is for one of the schema's fields, on an object that's there and was wanted.
+// Whether each word is for one of the schema's fields, on an object that's there and was wanted.
 // Otherwise the game could be told to set a field that it doesn't have.
-pub fn is_whole(values: Excerpt, declared: Schema, wanted: Set<u16>) -> Bool {
-  claim if result { has_no_strays(values, declared, wanted) }
+pub fn is_whole(objects: Excerpt, declared: Schema, wanted: Set<u16>) -> Bool {
+  claim if result { has_no_strays(objects, declared, wanted) }
 
-  values.all((field, words) => {
+  objects.all((field, words) => {
     declared.columns.get(field) is some(column) and words.all((id, _) => {
-      wanted.has(subgroup_of(id)) and word_of(values, Place { id, field: column.kind }) == 1
+      wanted.has(subgroup_of(id)) and word_of(objects, Place { id, field: column.kind }) == 1
     })
   })
 }
 
-pub spec fn has_no_strays(values: Excerpt, declared: Schema, wanted: Set<u16>) -> Bool {
+pub spec fn has_no_strays(objects: Excerpt, declared: Schema, wanted: Set<u16>) -> Bool {
   every place: Place {
-    if is_listed(values, place) {
+    if is_listed(objects, place) {
       wanted.has(subgroup_of(place.id))
         and declared.columns.get(place.field) is some(column)
-        and word_of(values, Place { id: place.id, field: column.kind }) == 1
+        and word_of(objects, Place { id: place.id, field: column.kind }) == 1
     }
   }
 }
 
-spec fn is_listed(values: Excerpt, place: Place) -> Bool {
-  values.get(place.field) is some(words) and words.has(place.id)
+spec fn is_listed(objects: Excerpt, place: Place) -> Bool {
+  objects.get(place.field) is some(words) and words.has(place.id)
 }
 
 // What has to change for a world to have just the excerpt's objects in the wanted subgroups.
@@ -174,6 +175,6 @@ pub spec fn is_delta(delta: Delta, world: World, theirs: Excerpt, wanted: Set<u1
 }
 
 spec fn step_at(theirs: Excerpt, world: World, place: Place) -> Step? {
-  step = Step { before: world.value(place), after: word_of(theirs, place) }
+  step = Step { before: world.stored_word(place), after: word_of(theirs, place) }
   if step.before == step.after { none } else { step }
 }

@@ -6,9 +6,9 @@ test "a delta has what differs in the wanted subgroups, and nothing from the oth
   ours = trucks_with(Map.of_pairs([(1, 5), (2, 6), (3, 7), (5, 8), (6, 1)]))
   theirs = trucks_with(Map.of_pairs([(1, 5), (2, 0), (4, 0), (5, 9), (7, 1)]))
   wanted = subgroups_of([1, 2, 3, 4, 5])
-  values = excerpt_of(theirs.world, wanted)
-  expect is_whole(values, ours.world.schema, wanted)
-  expect delta_to(values, ours.world, wanted) == Map.of_pairs([
+  objects = excerpt_of(theirs.world, wanted)
+  expect is_whole(objects, ours.world.schema, wanted)
+  expect delta_to(objects, ours.world, wanted) == Map.of_pairs([
     (Place { id: 2, field: ours.fuel }, Step { before: 6, after: 0 }),
     (Place { id: 3, field: ours.truck }, Step { before: 1, after: 0 }),
     (Place { id: 3, field: ours.fuel }, Step { before: 7, after: 0 }),
@@ -28,7 +28,7 @@ test "an excerpt isn't whole if a value has no object, or no field, or wasn't as
     (game.truck, 3, 1),
   )
 
-  var values = excerpt_of(game.world, wanted)
-  values.get_or_insert(field, Map())[id] = u64(word)
-  expect not is_whole(values, game.world.schema, wanted)
+  var objects = excerpt_of(game.world, wanted)
+  objects.get_or_insert(field, Map())[id] = u64(word)
+  expect not is_whole(objects, game.world.schema, wanted)
 }

@@ -11,7 +11,7 @@ pub fn reconcile(take offer: Offer, take repair: Repair) -> Corrections fails Re
   // None is needless: each replaces the guest's value with the host's, which is another.
   claim if succeeds {
     are_sound(result.list, own) and every correction in result.list {
-      correction.step().after == offered.value(correction.place())
+      correction.step().after == offered.stored_word(correction.place())
     }
   }
 
@@ -19,9 +19,9 @@ pub fn reconcile(take offer: Offer, take repair: Repair) -> Corrections fails Re
   // objects are alike, so that's a condition.
   claim if succeeds {
     every place: Place {
-      if own.value(place) == offered.value(place)
+      if own.stored_word(place) == offered.stored_word(place)
           or sums_differ(place.id, (old repair).sums, (old offer).sums) {
-        leaves(result.list, own, place, offered.value(place))
+        leaves(result.list, own, place, offered.stored_word(place))
       }
     }
   }

@@ -50,16 +50,16 @@ pub fn investigate(take one: Search, take other: Search) -> Report fails SearchE
 
 spec fn were_alike(ours: Past, theirs: Past, tick: Int) -> Bool {
   every place: Place {
-    value_in(ours.before(tick), place) == value_in(theirs.before(tick), place)
+    stored_word_in(ours.before(tick), place) == stored_word_in(theirs.before(tick), place)
   }
 }
 
-// Whether a field had these values in the two worlds, as a tick began and as it ended.
+// Whether a field had these stored words in the two worlds, as a tick began and as it ended.
 spec fn is_real(found: Mismatch, ours: Past, theirs: Past, tick: Int) -> Bool {
-  found.before == value_in(ours.before(tick), found.place)
-    and found.before == value_in(theirs.before(tick), found.place)
-    and found.ours == value_in(ours.before(tick + 1), found.place)
-    and found.theirs == value_in(theirs.before(tick + 1), found.place)
+  found.before == stored_word_in(ours.before(tick), found.place)
+    and found.before == stored_word_in(theirs.before(tick), found.place)
+    and found.ours == stored_word_in(ours.before(tick + 1), found.place)
+    and found.theirs == stored_word_in(theirs.before(tick + 1), found.place)
     and found.ours != found.theirs
 }
 

@@ -1,8 +1,7 @@
 // All that a player has done, as the proofs remember it. None of this is built.
 //
 // An entry has a change in both of its forms: the flipped bits that the history keeps, and the
-// object, field and values that the game reported. A list of entries stands for the world that they
-// lead to.
+// object, the field and its stored words. A list of entries stands for the world that they lead to.
 
 part proofs/journal
 
@@ -27,17 +26,17 @@ pub spec fn Entry.is_despawning(self) -> Bool {
   @is_clearing or (@column.offset == 0 and @change.after == 0)
 }
 
-// A field has the last value that it was given.
-pub spec fn value_in(entries: [Entry], place: Place) -> u64 {
+// A field has the last word that was stored for it.
+pub spec fn stored_word_in(entries: [Entry], place: Place) -> u64 {
   last = entries.last() else return 0
   if last.place() == place {
     last.change.after
   } else {
-    value_in(entries[..entries.size - 1], place)
+    stored_word_in(entries[..entries.size - 1], place)
   }
 }
 
-// What a field's value is hashed with.
+// What a field's word is hashed with.
 pub spec fn key_of(place: Place) -> u64 { zobrist.key_of(zobrist.hash_id(place.id), place.field) }
 
 pub spec fn Entry.effect(self) -> u64 {
@@ -65,7 +64,7 @@ pub spec fn blank_of(at: Int, column: Column) -> u64 {
 // Whether an entry's two forms say the same, after the earlier entries.
 pub spec fn Entry.follows(self, earlier: [Entry]) -> Bool {
   if @flip.at < @column.offset or @change.field != @column.code() { return false }
-  if @change.before != value_in(earlier, @place()) { return false }
+  if @change.before != stored_word_in(earlier, @place()) { return false }
 
   row = @flip.at - @column.offset
   occupant = word_in(earlier, row, u64(row))
@@ -130,7 +129,7 @@ pub spec fn Past.has_lost(self, tick: Int) -> Bool {
 
 // Whether a step is what a tick did to a field. No step means that the field stayed the same.
 pub spec fn Past.has_step(self, tick: Int, place: Place, step: Step?) -> Bool {
-  (before, after) = (value_in(@before(tick), place), value_in(@before(tick + 1), place))
+  (before, after) = (stored_word_in(@before(tick), place), stored_word_in(@before(tick + 1), place))
   if step is some(taken) {
     taken.before == before and taken.after == after
   } else {

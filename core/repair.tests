@@ -19,13 +19,13 @@ fn Codes.new() -> Codes {
 
 // Offers a world to an empty guest, and then sends some objects. Returns the corrections.
 fn Codes.forge(self, offered: [Forged], sent: [Forged]) -> List<Text> {
-  var sums = Sums(), values = Excerpt()
+  var sums = Sums(), objects = Excerpt()
   for (field, id, word) in offered {
     edit sum = sums.get_or_insert(subgroups.subgroup_of(id), 0)
     sum = sum +% zobrist.effect(id, field, 0, word)
   }
 
-  for (field, id, word) in sent { values.get_or_insert(field, Map())[id] = word }
+  for (field, id, word) in sent { objects.get_or_insert(field, Map())[id] = word }
 
   subject = Subject {
     fingerprint: @declared.fingerprint(),
@@ -38,7 +38,7 @@ fn Codes.forge(self, offered: [Forged], sent: [Forged]) -> List<Text> {
     expect guest.receive(bytes.encode(Message { subject, body })) is :send(_)
   }
 
-  last = guest.receive(bytes.encode(Message { subject, body: :objects(values) }))
+  last = guest.receive(bytes.encode(Message { subject, body: :objects(objects) }))
   :done(found) = last else panic("that was the last message")
   found.list.map(correction => "{correction}")
 }

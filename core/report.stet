@@ -109,7 +109,7 @@ pub spec fn are_among(differences: [Difference], mismatches: [Mismatch], schema:
 // Whether a difference has a mismatch's object, field and values, in the schema's names and types.
 internal spec fn Difference.says(self, found: Mismatch, schema: Schema) -> Bool {
   if @id != found.place.id { return false }
-  (code, values) = (found.place.field, (found.before, found.ours, found.theirs))
+  (code, words) = (found.place.field, (found.before, found.ours, found.theirs))
   match @detail {
     :field(shown) => schema.fields.get(code) is some(field)
       and schema.kinds.get(field.kind)?.name == @kind
@@ -118,8 +118,8 @@ internal spec fn Difference.says(self, found: Mismatch, schema: Schema) -> Bool 
       and shown.here.stands_for(schema.game_word(code, found.ours), field.format)
       and shown.there.stands_for(schema.game_word(code, found.theirs), field.format)
     :spawned_only(side) => schema.kinds.get(code)?.name == @kind
-      and values == if side == :here { (0, 1, 0) } else { (0, 0, 1) }
+      and words == if side == :here { (0, 1, 0) } else { (0, 0, 1) }
     :despawned_only(side) => schema.kinds.get(code)?.name == @kind
-      and values == if side == :here { (1, 0, 1) } else { (1, 1, 0) }
+      and words == if side == :here { (1, 0, 1) } else { (1, 1, 0) }
   }
 }

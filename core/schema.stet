@@ -124,8 +124,8 @@ pub fn Schema.cosmetic_field<T: Value>(edit self, kind: Kind, name: Str) -> Fiel
 }
 
 // The word of the value that the game has in a field, given what's stored for it.
-internal spec fn Schema.game_word(self, field: u64, stored: u64) -> u64 {
-  stored ^ (@columns.get(field)?.start else 0)
+internal spec fn Schema.game_word(self, field: u64, stored_word: u64) -> u64 {
+  stored_word ^ (@columns.get(field)?.start else 0)
 }
 
 pub fn Field.is_cosmetic(self) -> Bool { @column.offset == 0 }

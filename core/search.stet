@@ -9,7 +9,7 @@ import bytes { Bytes }
 import ./archive { Archive }
 import ./deltas { Change, Delta, Mismatch, Place, step_of }
 import ./groups { GroupEffects, is_disputed }
-import ./journal { Past, changes_have_steps, value_in }
+import ./journal { Past, changes_have_steps, stored_word_in }
 import ./report { Difference, Report }
 import ./schema { Schema }
 import ./split { find_split, is_split }

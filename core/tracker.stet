@@ -9,7 +9,7 @@ import ./change_log
 import ./deltas { Change, Place }
 import ./history { History, Limits }
 import ./journal {
-  Entry, blank_of, key_of, sum_is_of_values, untouched_cell_is_blank, value_in, word_in,
+  Entry, blank_of, key_of, sum_is_of_stored_words, untouched_cell_is_blank, stored_word_in, word_in,
 }
 import ./repair { Offer, Repair, RepairError }
 import ./schema { Field, Kind, Schema }
@@ -48,7 +48,7 @@ pub type Tracker { world: World, history: History }
 // Whether the history has the world as it is now as the one that the tick in progress began with.
 spec fn Tracker.is_at_tick_start(self) -> Bool {
   began = @history.past().before(@history.timeline.first_tick + @history.timeline.sums.size)
-  every place: Place { value_in(began, place) == @world.value(place) }
+  every place: Place { stored_word_in(began, place) == @world.stored_word(place) }
 }
 
 spec fn Tracker.has(self, kind: u64, id: Int) -> Bool { @world.row_of(kind, id) is not none }
@@ -75,7 +75,7 @@ pub TrackerError is Shown {
 pub fn Tracker.new(take schema: Schema, limits: Limits = Limits {}) -> Tracker {
   claim result.history.max_ticks == limits.ticks and result.history.max_changes == limits.changes
   claim identical(result.world.schema, schema)
-    and every place: Place { result.world.value(place) == 0 }
+    and every place: Place { result.world.stored_word(place) == 0 }
 
   history = History(limits, schema.empty_checksum())
   Tracker { world: World(schema), history }
@@ -91,11 +91,14 @@ pub fn Tracker.checksum(self) -> u64 {
 // Players who hold the same world have the same checksum, however they got there. If they've made
 // the same changes to different starting values, it differs as much as their empty worlds' do.
 pub proof fn same_worlds_agree(one: Tracker, other: Tracker) {
-  require every place: Place { one.world.value(place) == other.world.value(place) }
+  require every place: Place {
+    one.world.stored_word(place) == other.world.stored_word(place)
+  }
+
   claim one.checksum() -% one.world.schema.empty_checksum()
     == other.checksum() -% other.world.schema.empty_checksum()
 
-  sum_is_of_values(one.history.entries, other.history.entries)
+  sum_is_of_stored_words(one.history.entries, other.history.entries)
 }
 
 // The same number, found the slow way by hashing every field again.
@@ -149,7 +152,8 @@ pub fn Tracker.despawn(edit self, object: Object) fails TrackerError {
   claim succeeds == (old self).has(object.kind(), object.id)
   claim not @has(object.kind(), object.id) and identical(@world.schema, old @world.schema)
   claim every place: Place {
-    object.owns(place, @world.schema) or @world.value(place) == (old @world).value(place)
+    object.owns(place, @world.schema)
+      or @world.stored_word(place) == (old @world).stored_word(place)
   }
 
   claim if fails { identical(self, old self) }
@@ -188,12 +192,13 @@ pub inline fn Tracker.set<T: Value>(edit self, object: Object, field: Field<T>, 
   claim if is_valid { succeeds == (old self).has(object.kind(), object.id) }
   claim if is_valid and succeeds {
     @world.game_word(place) == value.to_word()
-      and (old @world).becomes(@world, place, @world.value(place))
+      and (old @world).becomes(@world, place, @world.stored_word(place))
   }
 
   // The value that a field already has, such as a new object's starting value, changes nothing.
   claim if is_valid and (old @world).game_word(place) == value.to_word() {
-    @world.value(place) == (old @world).value(place) and @history.entries == old @history.entries
+    @world.stored_word(place) == (old @world).stored_word(place)
+      and @history.entries == old @history.entries
   }
 
   claim if field.is_cosmetic() { succeeds and identical(self, old self) }
@@ -284,33 +289,33 @@ pub fn Tracker.restart(edit self, tick: Tick) {
   @history.restart(tick)
 }
 
-// Every change to a value comes through here, so that the history misses none.
+// Every change to a field comes through here, so that the history misses none.
 inline fn write(
   edit now: World,
   edit past: History,
   object: Object,
   column: Column,
-  value: u64,
+  word: u64,
   is_clearing: ProofOnly<Bool>,
 ) {
   proved require is_in_step(now, past, object, is_clearing)
   proved require object.has_field(now.cells, column)
   claim unhashed(now, past) == unhashed(old now, old past)
-  claim now.cells.words == (old now.cells.words).with_item_at(object.row + column.offset, value)
+  claim now.cells.words == (old now.cells.words).with_item_at(object.row + column.offset, word)
   claim now.keeps_objects(old now) and is_in_step(now, past, object, is_clearing)
   claim has_same_ticks(past, old past)
-  claim if (old now).value((old now).place_at(object.row + column.offset)) == value {
+  claim if (old now).stored_word((old now).place_at(object.row + column.offset)) == word {
     past.entries == old past.entries
   }
 
-  claim (old now).becomes(now, (old now).place_at(object.row + column.offset), value)
+  claim (old now).becomes(now, (old now).place_at(object.row + column.offset), word)
 
   at = object.row + column.offset
   spec was = now
-  before = now.write(at, value)
-  spec entry = field_entry(was, at, value, is_clearing)
-  proof write_is_explained(past.entries, was, now, at, value, is_clearing)
-  past.record(at, column.key(object.tag), before, after: value, entry: proof_only(entry))
+  before = now.write(at, word)
+  spec entry = field_entry(was, at, word, is_clearing)
+  proof write_is_explained(past.entries, was, now, at, word, is_clearing)
+  past.record(at, column.key(object.tag), before, after: word, entry: proof_only(entry))
 }
 
 fn clear_fields(edit now: World, edit past: History, object: Object) {
@@ -321,7 +326,7 @@ fn clear_fields(edit now: World, edit past: History, object: Object) {
   claim now.keeps_objects(old now) and now.cells.is_blank(object.row)
   claim is_in_step(now, past, object, is_clearing: true) and has_same_ticks(past, old past)
   claim every place: Place {
-    object.owns(place, now.schema) or now.value(place) == (old now).value(place)
+    object.owns(place, now.schema) or now.stored_word(place) == (old now).stored_word(place)
   }
 
   spec was = now
@@ -332,7 +337,7 @@ fn clear_fields(edit now: World, edit past: History, object: Object) {
     invariant is_in_step(now, past, object, is_clearing: true) and has_same_ticks(past, old past)
     invariant unhashed(now, past) == unhashed(was, old past)
     invariant every place: Place {
-      object.owns(place, was.schema) or now.value(place) == was.value(place)
+      object.owns(place, was.schema) or now.stored_word(place) == was.stored_word(place)
     }
 
     column = copy now.cells.columns[object.row / run_size + position]
@@ -344,14 +349,14 @@ fn clear_fields(edit now: World, edit past: History, object: Object) {
   }
 }
 
-inline fn Tracker.set_word(edit self, object: Object, column: Column, value: u64)
+inline fn Tracker.set_word(edit self, object: Object, column: Column, word: u64)
     fails TrackerError {
   proved require column.offset > 0
   claim never panics except [change_log.too_many_changes]
   claim if (old self).accepts(object, column) {
     succeeds == (old self).has(object.kind(), object.id)
-      and (fails or (old @world).becomes(@world, object.place(column), value))
-      and if (old @world).value(object.place(column)) == value {
+      and (fails or (old @world).becomes(@world, object.place(column), word))
+      and if (old @world).stored_word(object.place(column)) == word {
         @history.entries == old @history.entries
       }
   }
@@ -361,19 +366,19 @@ inline fn Tracker.set_word(edit self, object: Object, column: Column, value: u64
 
   proof field_is_found(@world, object, column)
   if @world.cells.has(object.row, object.tag, column) and @history.has_room() {
-    write(edit @world, edit @history, object, column, value, is_clearing: proof_only(false))
+    write(edit @world, edit @history, object, column, word, is_clearing: proof_only(false))
   } else {
-    @set_slowly(object, column, value)
+    @set_slowly(object, column, word)
   }
 }
 
 // The history may need room, and the object may be gone or have been spawned again in another row.
-fn Tracker.set_slowly(edit self, object: Object, column: Column, value: u64) fails TrackerError {
+fn Tracker.set_slowly(edit self, object: Object, column: Column, word: u64) fails TrackerError {
   require column.offset > 0
   claim if (old self).accepts(object, column) {
     succeeds == (old self).has(object.kind(), object.id)
-      and (fails or (old @world).becomes(@world, object.place(column), value))
-      and if (old @world).value(object.place(column)) == value {
+      and (fails or (old @world).becomes(@world, object.place(column), word))
+      and if (old @world).stored_word(object.place(column)) == word {
         @history.entries == old @history.entries
       }
   }
@@ -394,7 +399,7 @@ fn Tracker.set_slowly(edit self, object: Object, column: Column, value: u64) fai
     edit @history,
     Object { ..object, row },
     column,
-    value,
+    word,
     is_clearing: proof_only(false),
   )
 }

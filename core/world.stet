@@ -52,17 +52,17 @@ spec fn Roster.fits(self, kind: u64, stored: Cells) -> Bool {
 
 // What's stored for one field of one object. That's 0 if it has its starting value, or if there's
 // no such field or object. Under the code of its kind, an object has 1.
-pub spec fn World.value(self, place: Place) -> u64 {
+pub spec fn World.stored_word(self, place: Place) -> u64 {
   column = @schema.columns.get(place.field) else return 0
   row = @row_of(column.kind, place.id) else return 0
   if column.offset == 0 { 1 } else { @cells.words.get(row + column.offset) else 0 }
 }
 
-// The word of the value that the game has there.
+// The word of the game's own value there.
 pub spec fn World.game_word(self, place: Place) -> u64 {
   opaque
 
-  @schema.game_word(place.field, @value(place))
+  @schema.game_word(place.field, @stored_word(place))
 }
 
 // The object and the field that a cell belongs to.
@@ -73,10 +73,10 @@ pub spec fn World.place_at(self, at: Int) -> Place {
   Place { id: id_of(column.kind, @cells.words[@cells.row_of(at)]), field: column.code() }
 }
 
-// Whether another world is this one with a value at one place, and no other change.
-pub spec fn World.becomes(self, after: World, place: Place, value: u64) -> Bool {
+// Whether another world is this one with a stored word at one place, and no other change.
+pub spec fn World.becomes(self, after: World, place: Place, word: u64) -> Bool {
   identical(after.schema, @schema) and every each: Place {
-    after.value(each) == if each == place { value } else { @value(each) }
+    after.stored_word(each) == if each == place { word } else { @stored_word(each) }
   }
 }
 
@@ -89,7 +89,7 @@ pub spec fn World.keeps_objects(self, earlier: World) -> Bool {
 
 pub fn World.new(take declared: Schema) -> World {
   claim identical(result.schema, declared) and result.cells.words.is_empty()
-  claim result.cells.total() == 0 and every place: Place { result.value(place) == 0 }
+  claim result.cells.total() == 0 and every place: Place { result.stored_word(place) == 0 }
 
   var rosters = Map<u64, Roster>()
   for kind, _ in declared.kinds { rosters[kind] = Roster {} }
@@ -109,18 +109,18 @@ pub fn World.rows_of(self, kind: u64) -> read Map<Int, Size> {
   @rosters[kind].rows
 }
 
-// An object's value in one of its kind's columns, given its row.
+// An object's stored word in one of its kind's columns, given its row.
 pub fn World.word_at(self, id: ProofOnly<Int>, row: Size, column: Column) -> u64 {
   proved require @schema.columns.get(column.code()) == column and @row_of(column.kind, id) == row
   claim never panics
-  claim result == @value(Place { id, field: column.code() })
+  claim result == @stored_word(Place { id, field: column.code() })
 
   proof place_has_cell(self, Place { id, field: column.code() })
   if column.offset == 0 { 1 } else { @cells.words[row + column.offset] }
 }
 
 pub fn World.look_up(self, place: Place) -> u64 {
-  claim result == @value(place)
+  claim result == @stored_word(place)
 
   column = @schema.columns.get(place.field) else return 0
   row = @row_of(column.kind, place.id) else return 0
@@ -136,7 +136,7 @@ pub fn World.has_room(self, kind: u64, id: Int) -> Bool {
 pub fn World.make_room(edit self, kind: u64, id: Int) {
   proved require @schema.kinds.has(kind)
   claim identical(@schema, old @schema) and @cells.total() == (old @cells).total()
-  claim every place: Place { @value(place) == (old self).value(place) }
+  claim every place: Place { @stored_word(place) == (old self).stored_word(place) }
   claim @cells.extends(old @cells)
   claim @has_room(kind, id) and @row_of(kind, id) == (old self).row_of(kind, id)
 
@@ -144,7 +144,7 @@ pub fn World.make_room(edit self, kind: u64, id: Int) {
 
   spec was = self
   @rosters[kind].vacant_rows.append(@cells.add_block(@schema.kinds[kind].columns))
-  proof no_value_changes(was, self)
+  proof no_word_changes(was, self)
   spec (rows, kept) = (@rosters[kind].vacant_rows, was.rosters[kind].vacant_rows.size)
   prove rows[kept] != rows[kept + 1]
 }
@@ -197,19 +197,20 @@ pub fn World.remove(edit self, kind: u64, id: Int, row: Size) {
   proof one_object_appears(self, was, kind, id, row)
 }
 
-// Stores a field's value, and returns the one that it replaced.
-pub inline fn World.write(edit self, at: Int, value: u64) -> u64 {
+// Stores a field's word, and returns the one that it replaced.
+pub inline fn World.write(edit self, at: Int, word: u64) -> u64 {
   spec key = (old @cells).column_at(at).key((old @cells).words[(old @cells).row_of(at)])
   proved require @cells.is_field(at) and not @cells.is_vacant(@cells.row_of(at))
-  claim result == (old @cells.words)[at] and result == (old self).value((old self).place_at(at))
-  claim @cells.words == (old @cells.words).with_item_at(at, value)
+  claim result == (old @cells.words)[at]
+    and result == (old self).stored_word((old self).place_at(at))
+  claim @cells.words == (old @cells.words).with_item_at(at, word)
   claim @keeps_objects(old self)
   claim @cells.total()
-    == (old @cells).total() -% zobrist.hash(key, result) +% zobrist.hash(key, value)
-  claim (old self).becomes(self, (old self).place_at(at), value)
+    == (old @cells).total() -% zobrist.hash(key, result) +% zobrist.hash(key, word)
+  claim (old self).becomes(self, (old self).place_at(at), word)
 
   spec was = self
-  before = @cells.write(at, value)
-  proof one_value_changes(was, self, at, value)
+  before = @cells.write(at, word)
+  proof one_word_changes(was, self, at, word)
   before
 }

@@ -31,10 +31,10 @@ pub fn unhash_id(id_hash: u64) -> Int {
 pub fn key_of(id_hash: u64, field: u64) -> u64 { id_hash ^ field }
 
 // A stored 0 hashes to 0 under every key, so a field at its starting value counts for nothing.
-pub fn hash(key: u64, value: u64) -> u64 {
-  claim if value == 0 { result == 0 }
+pub fn hash(key: u64, word: u64) -> u64 {
+  claim if word == 0 { result == 0 }
 
-  splitmix.mix(key ^ value) -% splitmix.mix(key)
+  splitmix.mix(key ^ word) -% splitmix.mix(key)
 }
 
 // How much a change to one field adds to the checksum.

@@ -26,8 +26,8 @@ proof fn step_spans_changes(entries: [Entry], from: Int, changes: [Change], plac
   require are_coherent(entries), 0 <= from, from + changes.size <= entries.size
   require every at, change in changes { change == entries[from + at].change }
 
-  spec before = value_in(entries[..from], place)
-  spec after = value_in(entries[..from + changes.size], place)
+  spec before = stored_word_in(entries[..from], place)
+  spec after = stored_word_in(entries[..from + changes.size], place)
   claim if step_of(changes, place) is some(step) {
     step.before == before and step.after == after
   } else {
@@ -39,10 +39,10 @@ proof fn step_spans_changes(entries: [Entry], from: Int, changes: [Change], plac
   }
 }
 
-// The sum depends only on the values that some entries lead to, and not on the route.
-pub proof fn sum_is_of_values(a: [Entry], b: [Entry]) {
+// The sum depends only on the words that some entries lead to, and not on the route.
+pub proof fn sum_is_of_stored_words(a: [Entry], b: [Entry]) {
   require are_coherent(a), are_coherent(b)
-  require every place: Place { value_in(a, place) == value_in(b, place) }
+  require every place: Place { stored_word_in(a, place) == stored_word_in(b, place) }
   claim sum_of(a) == sum_of(b)
 
   places = places_in(a + b)
@@ -52,7 +52,7 @@ pub proof fn sum_is_of_values(a: [Entry], b: [Entry]) {
 }
 
 spec fn hash_in(entries: [Entry], place: Place) -> Int {
-  zobrist.hash(key_of(place), value_in(entries, place))
+  zobrist.hash(key_of(place), stored_word_in(entries, place))
 }
 
 spec fn places_in(entries: [Entry]) -> [Place] {

@@ -1,6 +1,6 @@
 part of repair
 
-// Whether corrections bring the wanted subgroups to an excerpt's values, and touch no others.
+// Whether corrections bring the wanted subgroups to an excerpt's words, and touch no others.
 spec fn lead_to(list: [Correction], own: World, theirs: Excerpt, wanted: Set<u16>) -> Bool {
   opaque
 
@@ -10,7 +10,12 @@ spec fn lead_to(list: [Correction], own: World, theirs: Excerpt, wanted: Set<u16
   })
     and every place: Place {
       is_wanted = wanted.has(subgroup_of(place.id))
-      leaves(list, own, place, if is_wanted { word_of(theirs, place) } else { own.value(place) })
+      leaves(
+        list,
+        own,
+        place,
+        if is_wanted { word_of(theirs, place) } else { own.stored_word(place) },
+      )
     }
 }
 
@@ -44,7 +49,12 @@ proof fn steps_lead_to_excerpt(
 
   prove every place: Place {
     is_wanted = wanted.has(subgroup_of(place.id))
-    leaves(list, own, place, if is_wanted { word_of(theirs, place) } else { own.value(place) })
+    leaves(
+      list,
+      own,
+      place,
+      if is_wanted { word_of(theirs, place) } else { own.stored_word(place) },
+    )
   } by {
     if own.schema.columns.get(place.field) is some(column) {
       object = Place { id: place.id, field: column.kind }
@@ -65,9 +75,9 @@ spec fn Offer.answers(self, request: Body, answer: OfferProgress) -> Bool {
     (:wanted_groups(wanted), :send(reply)) => @latest is some(:subgroup_sums(sums))
       and is_within(sums, @sums, wanted)
       and bytes.spells(reply, Message { subject: @subject, body: :subgroup_sums(sums) })
-    (:wanted_subgroups(wanted), :send_last(reply)) => @latest is some(:objects(values))
-      and is_excerpt(values, @world, wanted)
-      and bytes.spells(reply, Message { subject: @subject, body: :objects(values) })
+    (:wanted_subgroups(wanted), :send_last(reply)) => @latest is some(:objects(objects))
+      and is_excerpt(objects, @world, wanted)
+      and bytes.spells(reply, Message { subject: @subject, body: :objects(objects) })
     else => false
   }
 }
@@ -114,10 +124,13 @@ proof fn excerpt_leads_to_world(
   wanted: Set<u16>,
 ) {
   require lead_to(list, own, theirs, wanted), is_excerpt(theirs, offered, wanted)
-  claim every correction in list { correction.step().after == offered.value(correction.place()) }
+  claim every correction in list {
+    correction.step().after == offered.stored_word(correction.place())
+  }
+
   claim every place: Place {
-    if own.value(place) == offered.value(place) or wanted.has(subgroup_of(place.id)) {
-      leaves(list, own, place, offered.value(place))
+    if own.stored_word(place) == offered.stored_word(place) or wanted.has(subgroup_of(place.id)) {
+      leaves(list, own, place, offered.stored_word(place))
     }
   }
 }

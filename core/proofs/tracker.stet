@@ -15,7 +15,7 @@ spec fn explain(entries: [Entry], now: World, vacated: Size?) -> Bool {
     })
     and every place: Place {
       is_gone = vacated is some(row) and stored.is_row(row) and place == now.place_at(row)
-      value_in(entries, place) == if is_gone { 0 } else { now.value(place) }
+      stored_word_in(entries, place) == if is_gone { 0 } else { now.stored_word(place) }
     }
 }
 
@@ -37,13 +37,13 @@ spec fn has_same_ticks(past: History, earlier: History) -> Bool {
     and earlier.entries.is_prefix_of(past.entries)
 }
 
-spec fn field_entry(now: World, at: Size, value: u64, is_clearing: Bool) -> Entry {
+spec fn field_entry(now: World, at: Size, word: u64, is_clearing: Bool) -> Entry {
   require now.cells.is_cell(at)
 
   (place, before) = (now.place_at(at), now.cells.words[at])
   Entry {
-    change: Change { id: place.id, field: place.field, before, after: value },
-    flip: Flip { at, bits: before ^ value },
+    change: Change { id: place.id, field: place.field, before, after: word },
+    flip: Flip { at, bits: before ^ word },
     column: now.cells.column_at(at),
     is_clearing,
   }
@@ -94,10 +94,10 @@ proof fn field_is_found(now: World, object: Object, column: Column) {
 }
 
 // Storing a word's encoding gives the game that word, and nothing else that's stored does.
-proof fn encoding_is_undone(a: World, b: World, place: Place, column: Column, word: u64) {
-  require a.schema.columns.get(place.field) == column, a.becomes(b, place, column.encode(word))
-  claim b.game_word(place) == word and b.value(place) == column.encode(word)
-  claim (a.game_word(place) == word) == (a.value(place) == column.encode(word))
+proof fn encoding_is_undone(a: World, b: World, place: Place, column: Column, game_word: u64) {
+  require a.schema.columns.get(place.field) == column, a.becomes(b, place, column.encode(game_word))
+  claim b.game_word(place) == game_word and b.stored_word(place) == column.encode(game_word)
+  claim (a.game_word(place) == game_word) == (a.stored_word(place) == column.encode(game_word))
 }
 
 // It takes a Place and not an id, since a lemma's own Int may be too large for `tag_of`.
@@ -107,7 +107,8 @@ proof fn tag_gives_key(column: Column, place: Place) {
 }
 
 proof fn new_rows_are_explained(entries: [Entry], a: World, b: World) {
-  require explain(entries, a, none), every place: Place { b.value(place) == a.value(place) }
+  require explain(entries, a, none),
+    every place: Place { b.stored_word(place) == a.stored_word(place) }
   require b.cells.extends(a.cells)
   claim explain(entries, b, none)
 
@@ -125,30 +126,30 @@ proof fn write_is_explained(
   a: World,
   b: World,
   at: Size,
-  value: u64,
+  word: u64,
   is_clearing: Bool,
 ) {
   require a.cells.is_field(at), not a.cells.is_vacant(a.cells.row_of(at))
 
   spec row = Size(a.cells.row_of(at))
   spec vacated = if is_clearing { some(row) } else { none }
-  spec entry = field_entry(a, at, value, is_clearing)
+  spec entry = field_entry(a, at, word, is_clearing)
 
   require explain(entries, a, vacated),
     if is_clearing { is_despawning(entries, a.cells.words[row]) }
-  require b.cells.columns == a.cells.columns, b.cells.words == a.cells.words.with_item_at(at, value)
-  require a.becomes(b, a.place_at(at), value)
+  require b.cells.columns == a.cells.columns, b.cells.words == a.cells.words.with_item_at(at, word)
+  require a.becomes(b, a.place_at(at), word)
 
   claim entry.follows(entries) and entry.tag() == a.cells.words[row]
   claim key_of(entry.place()) == a.cells.column_at(at).key(a.cells.words[row])
-  claim explain(if a.cells.words[at] == value { entries } else { entries + [entry] }, b, vacated)
+  claim explain(if a.cells.words[at] == word { entries } else { entries + [entry] }, b, vacated)
 
   unfold explain(entries, a, vacated)
   prove a.cells.is_row(row) and a.cells.row_of(row) == row
   cell_has_place(a, at)
   cell_has_place(a, row)
   place_has_cell(a, a.place_at(at))
-  prove a.value(a.place_at(at)) == a.cells.words[at]
+  prove a.stored_word(a.place_at(at)) == a.cells.words[at]
   tag_gives_key(entry.column, entry.place())
   prove a.place_at(at) != a.place_at(row) and b.place_at(row) == a.place_at(row)
   prove are_in(entries + [entry], b.cells.columns)
@@ -168,9 +169,9 @@ proof fn spawn_is_explained(entries: [Entry], a: World, b: World, kind: u64, id:
   tags_have_no_salt(b, row)
   prove b.place_at(row) == Place { id, field: kind } and not b.cells.is_vacant(row)
   cell_has_place(b, row)
-  prove a.value(Place { id, field: kind }) == 0
+  prove a.stored_word(Place { id, field: kind }) == 0
   prove entry.tag() == b.cells.words[row] and word_in(entries, row, u64(row)) == row
-  prove value_in(entries, entry.place()) == 0
+  prove stored_word_in(entries, entry.place()) == 0
   prove are_in(entries + [entry], b.cells.columns)
 }
 
@@ -186,7 +187,7 @@ proof fn despawn_is_explained(entries: [Entry], now: World, row: Size) {
   tags_have_no_salt(now, row)
   cell_has_place(now, row)
   place_has_cell(now, now.place_at(row))
-  prove now.value(now.place_at(row)) == 1
+  prove now.stored_word(now.place_at(row)) == 1
   prove are_in(entries + [entry], now.cells.columns)
 }
 

@@ -84,11 +84,11 @@ pub proof fn row_has_cells(world: World, row: Int) {
   }
 }
 
-proof fn no_value_changes(a: World, b: World) {
+proof fn no_word_changes(a: World, b: World) {
   require identical(a.schema, b.schema), a.cells.words.size <= b.cells.words.size
   require every at in 0..a.cells.words.size { b.cells.words[at] == a.cells.words[at] }
   require every kind, roster in a.rosters { identical(b.rosters[kind].rows, roster.rows) }
-  claim every place: Place { b.value(place) == a.value(place) } by {
+  claim every place: Place { b.stored_word(place) == a.stored_word(place) } by {
     place_has_cell(a, place)
     if a.schema.columns.get(place.field) is some(column) {
       prove a.rosters.has(column.kind)
@@ -97,15 +97,15 @@ proof fn no_value_changes(a: World, b: World) {
   }
 }
 
-proof fn one_value_changes(a: World, b: World, at: Int, value: u64) {
+proof fn one_word_changes(a: World, b: World, at: Int, word: u64) {
   require identical(a.schema, b.schema), identical(a.rosters, b.rosters)
   require a.cells.is_field(at), not a.cells.is_vacant(a.cells.row_of(at))
-  require b.cells.words == a.cells.words.with_item_at(at, value)
-  claim a.becomes(b, a.place_at(at), value)
+  require b.cells.words == a.cells.words.with_item_at(at, word)
+  claim a.becomes(b, a.place_at(at), word)
 
   cell_has_place(a, at)
   prove every place: Place {
-    b.value(place) == if place == a.place_at(at) { value } else { a.value(place) }
+    b.stored_word(place) == if place == a.place_at(at) { word } else { a.stored_word(place) }
   } by {
     place_has_cell(a, place)
   }
@@ -124,7 +124,7 @@ proof fn one_object_appears(a: World, b: World, kind: u64, id: Int, row: Size) {
 
   prove a.schema.columns.get(kind) == Column { kind, salt: 0, offset: 0 }
   prove every place: Place {
-    place == Place { id, field: kind } or a.value(place) == b.value(place)
+    place == Place { id, field: kind } or a.stored_word(place) == b.stored_word(place)
   } by {
     place_has_cell(b, place)
     if a.schema.columns.get(place.field) is some(column) {
