@@ -38,7 +38,8 @@ pub spec fn Batch.total(self) -> u64 {
   @hashed_sum +% plain_effect(@inputs[@hashed..@count], @bits[@hashed..@count])
 }
 
-pub fn Batch.new(sum: u64 = 0) -> Batch {
+// Starts with no changes, from the given sum.
+pub fn Batch.new(sum: u64) -> Batch {
   claim result.count == 0 and result.total() == sum
 
   Batch { hashed_sum: sum }

@@ -1,7 +1,7 @@
 data Write { key: u64, before: u64, after: u64, is_repeated: Bool, settles: Bool }
 
 test "the sum is that of one change at a time" (writes: List<Write>) {
-  var batch = Batch.new(), sum: u64 = 0
+  var batch = Batch(sum: 0), sum: u64 = 0
   for write in writes {
     after = if write.is_repeated { write.before } else { write.after }
     for copies in 0..13 {

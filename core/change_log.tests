@@ -1,6 +1,6 @@
 // A change of one bit takes a word, and one of every bit a word and a quarter.
 fn batch_of(bits: u64) -> Batch {
-  var full = Batch.new()
+  var full = Batch(sum: 0)
   for at in 0..batch_size { full.push(at, key: 0, before: 0, after: bits) }
   full
 }

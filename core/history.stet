@@ -30,16 +30,16 @@ pub type History {
   starts: Deque<Int>,
   // Every change that has been recorded, including those that it has since let go.
   pub readonly entries: ProofOnly<List<Entry>> = proof_only([]),
-  // The sum before any of them.
-  pub readonly empty_sum: ProofOnly<u64>,
+  // The checksum before any of them.
+  pub readonly empty_checksum: ProofOnly<u64>,
 }
   claim @timeline.sums.size <= @max_ticks and @starts.size == @timeline.sums.size + 1
   claim @log.capacity == @max_changes and @log.oldest <= @entries.size and @past().is_valid()
   claim are_kept(@entries, @log.flips + @latest.flips)
-  claim @latest.total() == @empty_sum +% sum_of(@entries)
+  claim @latest.total() == @empty_checksum +% sum_of(@entries)
   // Each sum in the timeline is that of the world at the time.
   claim every at, start in @starts.items() {
-    @timeline.sum_before(@timeline.first_tick + at) == @empty_sum +% sum_of(@entries[..start])
+    @timeline.sum_before(@timeline.first_tick + at) == @empty_checksum +% sum_of(@entries[..start])
   }
   // The log has a retained tick's changes, unless the limit has been passed since it began.
   claim every start in @starts.items() {
@@ -55,7 +55,7 @@ pub type History {
   claim every method {
     @max_ticks == old @max_ticks
       and @max_changes == old @max_changes
-      and @empty_sum == old @empty_sum
+      and @empty_checksum == old @empty_checksum
   }
 
 pub spec fn History.past(self) -> Past {
@@ -79,19 +79,21 @@ pub spec fn History.is_mid_tick(self) -> Bool {
 // The checksum that all the recorded changes add up to.
 pub spec fn History.total(self) -> u64 { @latest.total() }
 
-// Starts at tick 0, with an empty world that has the given sum.
-pub fn History.new(limits: Limits, empty_sum: u64 = 0) -> History {
-  claim result.total() == empty_sum and result.empty_sum == empty_sum and result.entries.is_empty()
+// Starts at tick 0, with an empty world that has the given checksum.
+pub fn History.new(limits: Limits, empty_checksum: u64) -> History {
+  claim result.total() == empty_checksum
+    and result.empty_checksum == empty_checksum
+    and result.entries.is_empty()
   claim result.max_ticks == limits.ticks and result.max_changes == limits.changes
 
   History {
-    timeline: Timeline { first_tick: 0, start_sum: empty_sum },
+    timeline: Timeline { first_tick: 0, start_sum: empty_checksum },
     max_ticks: limits.ticks,
     max_changes: limits.changes,
     log: ChangeLog(limits.changes),
-    latest: Batch.new(empty_sum),
+    latest: Batch.new(empty_checksum),
     starts: Deque.of([0]),
-    empty_sum: proof_only(empty_sum),
+    empty_checksum: proof_only(empty_checksum),
   }
 }
 

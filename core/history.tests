@@ -11,8 +11,8 @@ test "it keeps what a list of all ticks ends with" (ticks: Small, changes: Small
   row = world.add_block([Column(5, 5, 0), column])[0]
   _ = world.write(row, tag)
 
-  var history = History(Limits { ticks, changes }), all = List<List<Change>>()
-  var sums: List<u64> = [0], value: u64 = 0
+  var history = History(Limits { ticks, changes }, empty_checksum: 9), all = List<List<Change>>()
+  var sums: List<u64> = [9], value: u64 = 0
   for now, count in counts {
     all.push([])
     for _ in 0..count {

@@ -43,7 +43,7 @@ pub spec fn Entry.effect(self) -> u64 {
   zobrist.hash(key_of(@place()), @change.after) -% zobrist.hash(key_of(@place()), @change.before)
 }
 
-// The checksum, found one change at a time.
+// What some changes add to the empty world's checksum, found one at a time.
 pub spec fn sum_of(entries: [Entry]) -> u64 {
   last = entries.last() else return 0
   sum_of(entries[..entries.size - 1]) +% last.effect()

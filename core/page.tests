@@ -10,7 +10,7 @@ fn random_flips(edit seed: u64, cell_width: Width, width: Width) -> List<Flip> {
 }
 
 fn batch_of(flips: [Flip]) -> Batch {
-  var full = Batch.new()
+  var full = Batch(sum: 0)
   for flip in flips { full.push(flip.at, key: 0, before: 0, after: flip.bits) }
   full
 }

@@ -198,11 +198,11 @@ pub fn Repair.receive(edit self, message: [u8]) -> RepairProgress fails RepairEr
 
 fn Repair.receive_groups(edit self, subject: Subject, theirs: Sums) -> List<u8> fails RepairError {
   if @stage is not :awaiting_offer { fail :out_of_turn }
-  if @world.schema.empty_checksum() +% subgroups.total(theirs) != subject.checksum {
-    fail :inconsistent
-  }
 
-  wanted = subgroups.disputed(by_group(@sums), theirs)
+  ours = by_group(@sums)
+  if not @would_reach(subject, ours, theirs) { fail :inconsistent }
+
+  wanted = subgroups.disputed(ours, theirs)
   @stage = :awaiting_sums(subject, wanted)
   bytes.encode(Message { subject, body: :wanted_groups(wanted) })
 }
@@ -212,14 +212,17 @@ fn Repair.receive_subgroups(edit self, subject: Subject, theirs: Sums) -> List<u
   :awaiting_sums(offered, groups) = @stage else fail :out_of_turn
   if subject != offered { fail :out_of_turn }
 
-  // Taking their subgroups in place of ours has to turn our checksum into theirs.
   ours = subgroups.within(@sums, groups)
-  reached = @checksum -% subgroups.total(ours) +% subgroups.total(theirs)
-  if reached != subject.checksum { fail :inconsistent }
+  if not @would_reach(subject, ours, theirs) { fail :inconsistent }
 
   wanted = subgroups.disputed(ours, theirs)
   @stage = :awaiting_objects(subject, wanted)
   bytes.encode(Message { subject, body: :wanted_subgroups(wanted) })
+}
+
+// Whether taking the host's sums in place of ours would turn our checksum into the offered one.
+fn Repair.would_reach(self, offered: Subject, ours: Sums, theirs: Sums) -> Bool {
+  @checksum -% subgroups.total(ours) +% subgroups.total(theirs) == offered.checksum
 }
 
 fn Repair.receive_objects(edit self, subject: Subject, theirs: Excerpt) -> Corrections

@@ -1,9 +1,12 @@
 import ./trucks { trucks_with }
 
-test "the subgroups add up to the checksum, and so do the groups" (amounts: Map<Int, u64>) {
-  built = trucks_with(amounts).world
-  expect total(sums_of(built)) == built.cells.sum_from_scratch()
-  expect total(by_group(sums_of(built))) == built.cells.sum_from_scratch()
+test "the subgroups add up to what the objects add to the checksum, and so do the groups" (
+  amounts: Map<Int, u64>,
+  start: u64,
+) {
+  built = trucks_with(amounts, start: each(0, start)).world
+  added = built.checksum_from_scratch() -% built.schema.empty_checksum()
+  expect total(sums_of(built)) == added and total(by_group(sums_of(built))) == added
 }
 
 test "a truck that's wrong or missing puts just its group and its subgroup in dispute" {

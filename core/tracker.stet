@@ -34,8 +34,8 @@ spec fn Object.owns(self, place: Place, declared: Schema) -> Bool {
 
 pub type Tracker { world: World, history: History }
   // The running checksum always equals one computed from scratch.
-  claim @history.total() == @history.empty_sum +% @world.cells.total()
-  claim @history.empty_sum == @world.schema.empty_checksum()
+  claim @history.total() == @world.checksum()
+  claim @history.empty_checksum == @world.schema.empty_checksum()
   // The history's changes are the ones that led to the world, cell by cell and field by field.
   claim explain(@history.entries, @world, vacated: none)
   // What it remembers of a retained tick never changes, until a restart.
@@ -88,22 +88,20 @@ pub fn Tracker.checksum(self) -> u64 {
   @history.sum()
 }
 
-// Players who hold the same world have the same checksum, however they got there. If they've made
-// the same changes to different starting values, it differs as much as their empty worlds' do.
+// The same number, found the slow way by hashing every field again.
+pub fn Tracker.checksum_from_scratch(self) -> u64 { @world.checksum_from_scratch() }
+
+// Players with the same starting values who hold the same world have the same checksum, however
+// they got there.
 pub proof fn same_worlds_agree(one: Tracker, other: Tracker) {
+  require one.world.schema.empty_checksum() == other.world.schema.empty_checksum()
   require every place: Place {
     one.world.stored_word(place) == other.world.stored_word(place)
   }
 
-  claim one.checksum() -% one.world.schema.empty_checksum()
-    == other.checksum() -% other.world.schema.empty_checksum()
+  claim one.checksum() == other.checksum()
 
-  sum_is_of_stored_words(one.history.entries, other.history.entries)
-}
-
-// The same number, found the slow way by hashing every field again.
-pub fn Tracker.checksum_from_scratch(self) -> u64 {
-  @world.schema.empty_checksum() +% @world.cells.sum_from_scratch()
+  same_objects_add_the_same(one, other)
 }
 
 // Adds an object whose fields have their starting values. All players have to give it the same id.

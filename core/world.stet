@@ -65,6 +65,9 @@ pub spec fn World.game_word(self, place: Place) -> u64 {
   @schema.game_word(place.field, @stored_word(place))
 }
 
+// The empty world's checksum, and what the objects add to it.
+pub spec fn World.checksum(self) -> u64 { @schema.empty_checksum() +% @cells.total() }
+
 // The object and the field that a cell belongs to.
 pub spec fn World.place_at(self, at: Int) -> Place {
   require @cells.is_cell(at)
@@ -94,6 +97,12 @@ pub fn World.new(take declared: Schema) -> World {
   var rosters = Map<u64, Roster>()
   for kind, _ in declared.kinds { rosters[kind] = Roster {} }
   World { schema: declared, cells: Cells.new(), rosters }
+}
+
+pub fn World.checksum_from_scratch(self) -> u64 {
+  claim result == @checksum()
+
+  @schema.empty_checksum() +% @cells.sum_from_scratch()
 }
 
 // The columns of a kind's block are its tags and its fields.

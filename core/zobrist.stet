@@ -1,8 +1,9 @@
 // The hashes that a checksum is made of.
 //
-// Each field of each object has a key. The checksum is the sum of the fields' hashes, so it doesn't
-// depend on their order. Adding is used and not XOR, under which a mistake that's made twice would
-// cancel out.
+// Each field of each object has a key, under which its stored word is hashed. The checksum is the
+// sum of those hashes and the empty world's checksum, which covers the schema's starting values. So
+// it doesn't depend on the fields' order. Adding is used and not XOR, under which a mistake that's
+// made twice would cancel out.
 
 part proofs/zobrist
 

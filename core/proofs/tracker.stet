@@ -32,7 +32,7 @@ spec fn is_despawning(entries: [Entry], tag: u64) -> Bool {
 
 spec fn has_same_ticks(past: History, earlier: History) -> Bool {
   identical(past.timeline, earlier.timeline)
-    and past.empty_sum == earlier.empty_sum
+    and past.empty_checksum == earlier.empty_checksum
     and past.past().starts == earlier.past().starts
     and earlier.entries.is_prefix_of(past.entries)
 }
@@ -62,10 +62,8 @@ spec fn tag_entry(now: World, row: Size, before: u64, after: u64) -> Entry {
   }
 }
 
-// How far the history's sum is behind the cells'. That's 0, except partway through a despawn.
-spec fn unhashed(now: World, past: History) -> u64 {
-  past.empty_sum +% now.cells.total() -% past.total()
-}
+// How far the history's sum is behind the world's. That's 0, except partway through a despawn.
+spec fn unhashed(now: World, past: History) -> u64 { now.checksum() -% past.total() }
 
 // Whether the object has its row, and the column is one of the fields there.
 spec fn Object.has_field(self, stored: Cells, column: Column) -> Bool {
@@ -74,6 +72,18 @@ spec fn Object.has_field(self, stored: Cells, column: Column) -> Bool {
     and stored.column_at(at).salt == column.salt
     and stored.column_at(at).offset == column.offset
     and stored.words[@row] == @tag
+}
+
+// This holds whatever the starting values are. So if two players' empty worlds have different
+// checksums, the same stored words can never make them agree.
+proof fn same_objects_add_the_same(one: Tracker, other: Tracker) {
+  require every place: Place {
+    one.world.stored_word(place) == other.world.stored_word(place)
+  }
+
+  claim one.world.cells.total() == other.world.cells.total()
+
+  sum_is_of_stored_words(one.history.entries, other.history.entries)
 }
 
 // A label and a tag that match are those of the right field and object.
