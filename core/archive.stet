@@ -112,7 +112,7 @@ pub spec fn are_in(entries: [Entry], columns: [Column]) -> Bool {
   every entry in entries {
     entry.flip.at % run_size >= cells.label_size
       and columns.get(entry.flip.at / run_size) == entry.column
-      and columns.get(entry.flip.at / run_size - entry.column.position())?.offset == 0
+      and columns.get(entry.flip.at / run_size - entry.column.position())?.holds_tags() == true
   }
 }
 

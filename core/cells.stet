@@ -49,10 +49,16 @@ pub data Column {
   by_reference: [u64; 0] = [0; 0],
 } where offset % run_size == 0
 
-// The tags are at position 0, and have the kind's own code.
 pub fn Column.new(kind: u64, code: u64, position: Size, start: u64 = 0) -> Column {
   Column { kind, salt: kind ^ code, offset: position * run_size, start }
 }
+
+// A kind's first column is for its objects' tags, and has the kind's own code.
+pub fn Column.of_tags(kind: u64) -> Column { Column(kind, kind, 0) }
+
+pub fn Column.holds_tags(self) -> Bool { @offset == 0 }
+
+pub fn Column.holds_field(self) -> Bool { not @holds_tags() }
 
 pub fn Column.code(self) -> u64 { @kind ^ @salt }
 
@@ -71,12 +77,12 @@ pub type Cells { pub readonly words: List<u64> = [], pub readonly columns: List<
   // A run's offset leads back to the tags of its own kind.
   claim every run, column in @columns {
     column.position() <= run
-      and @columns[run - column.position()].offset == 0
+      and @columns[run - column.position()].holds_tags()
       and @columns[run - column.position()].kind == column.kind
   }
   // The fields of a vacant row are 0, ready for its next object.
   claim every at in 0..@words.size {
-    if @is_field(at) and @is_vacant(@row_of(at)) { @words[at] == 0 }
+    if @is_field(at) and @is_vacant(@row_at(at)) { @words[at] == 0 }
   }
 
 pub spec fn Column.position(self) -> Int { @offset / run_size }
@@ -85,9 +91,9 @@ pub spec fn Cells.is_cell(self, at: Int) -> Bool {
   0 <= at < @words.size and at % run_size >= label_size
 }
 
-pub spec fn Cells.is_row(self, at: Int) -> Bool { @is_cell(at) and @column_at(at).offset == 0 }
+pub spec fn Cells.is_row(self, at: Int) -> Bool { @is_cell(at) and @column_at(at).holds_tags() }
 
-pub spec fn Cells.is_field(self, at: Int) -> Bool { @is_cell(at) and @column_at(at).offset > 0 }
+pub spec fn Cells.is_field(self, at: Int) -> Bool { @is_cell(at) and @column_at(at).holds_field() }
 
 pub spec fn Cells.is_vacant(self, row: Int) -> Bool { @is_cell(row) and @words[row] == row }
 
@@ -97,7 +103,7 @@ pub spec fn Cells.column_at(self, at: Int) -> Column {
   @columns[at / run_size]
 }
 
-pub spec fn Cells.row_of(self, at: Int) -> Int {
+pub spec fn Cells.row_at(self, at: Int) -> Int {
   require 0 <= at < @words.size
 
   at - @column_at(at).offset
@@ -106,7 +112,7 @@ pub spec fn Cells.row_of(self, at: Int) -> Int {
 // Whether all the fields in a row are 0.
 pub spec fn Cells.is_blank(self, row: Int) -> Bool {
   every at in 0..@words.size {
-    if @is_field(at) and @row_of(at) == row { @words[at] == 0 }
+    if @is_field(at) and @row_at(at) == row { @words[at] == 0 }
   }
 }
 
@@ -114,13 +120,13 @@ pub spec fn Cells.is_blank(self, row: Int) -> Bool {
 pub spec fn Cells.extends(self, earlier: Cells) -> Bool {
   earlier.columns.is_prefix_of(@columns)
     and (every at in 0..earlier.words.size { @words[at] == earlier.words[at] })
-    and every at in earlier.words.size..@words.size { not @is_cell(at) or @is_vacant(@row_of(at)) }
+    and every at in earlier.words.size..@words.size { not @is_cell(at) or @is_vacant(@row_at(at)) }
 }
 
 // What one cell adds to the checksum.
 pub spec fn Cells.hash_at(self, at: Int) -> u64 {
-  if not @is_cell(at) or @is_vacant(@row_of(at)) { return 0 }
-  zobrist.hash(@column_at(at).key(@words[@row_of(at)]), if @is_row(at) { 1 } else { @words[at] })
+  if not @is_cell(at) or @is_vacant(@row_at(at)) { return 0 }
+  zobrist.hash(@column_at(at).key(@words[@row_at(at)]), if @is_row(at) { 1 } else { @words[at] })
 }
 
 // What the objects add to the checksum of an empty world.
@@ -202,7 +208,7 @@ pub inline fn Cells.has(self, row: Size, tag: u64, column: Column) -> Bool {
 // its fields are 0, since their keys come from it.
 pub inline fn Cells.write(edit self, at: Int, word: u64) -> u64 {
   proved require @is_cell(at)
-    and if @is_row(at) { @is_blank(at) } else { not @is_vacant(@row_of(at)) }
+    and if @is_row(at) { @is_blank(at) } else { not @is_vacant(@row_at(at)) }
   claim result == (old @words)[at] and @words == (old @words).with_item_at(at, word)
   claim @columns == old @columns
   claim @total() == (old self).total() -% (old self).hash_at(at) +% @hash_at(at)

@@ -51,13 +51,13 @@ internal spec fn Correction.fits(self, declared: Schema) -> Bool {
     and declared.columns.get(@place().field) is some(column)
     and column.kind == @kind.code
     and if @action is :set(shown) {
-      column.offset > 0
+      column.holds_field()
         and declared.fields.get(shown.code) is some(field)
         and shown.name == field.name
         and shown.own.stands_for(declared.game_word(shown.code, @step().before), field.format)
         and shown.host.stands_for(declared.game_word(shown.code, @step().after), field.format)
     } else {
-      column.offset == 0
+      column.holds_tags()
     }
 }
 
@@ -159,7 +159,8 @@ pub spec fn leaves(list: [Correction], own: World, place: Place, word: u64) -> B
 
 // An object is either there or not.
 pub spec fn is_possible(declared: Schema, place: Place, step: Step) -> Bool {
-  declared.columns.get(place.field)?.offset != 0 or (step.before, step.after) is (0, 1) | (1, 0)
+  declared.columns.get(place.field)?.holds_tags() != true
+    or (step.before, step.after) is (0, 1) | (1, 0)
 }
 
 // Whether a list has each of a delta's steps once, apart from the fields of despawned objects.
@@ -198,7 +199,7 @@ pub spec fn spawns_come_first(list: [Correction]) -> Bool {
 // Whether a place is a field of an object that the delta despawns.
 fn goes_with_despawn(declared: Schema, delta: Delta, place: Place) -> Bool {
   column = declared.columns.get(place.field) else return false
-  column.offset > 0 and delta.get(Place { id: place.id, field: column.kind })?.after == 0
+  column.holds_field() and delta.get(Place { id: place.id, field: column.kind })?.after == 0
 }
 
 fn correction_of(declared: Schema, place: Place, step: Step) -> Correction? {
@@ -208,7 +209,7 @@ fn correction_of(declared: Schema, place: Place, step: Step) -> Correction? {
   }
 
   column = try declared.columns.get(place.field)
-  action: Action = if column.offset == 0 {
+  action: Action = if column.holds_tags() {
     if step.after == 0 { :despawn } else { :spawn }
   } else {
     field = try declared.fields.get(place.field)

@@ -150,7 +150,7 @@ pub inline fn History.record(
 
 // Records a spawn or a despawn.
 pub fn History.record_tag(edit self, flip: Flip, effect: u64, entry: ProofOnly<Entry>) {
-  proved require entry.flip == flip and entry.follows(@entries) and entry.column.offset == 0
+  proved require entry.flip == flip and entry.follows(@entries) and entry.column.holds_tags()
   proved require effect == entry.effect()
   claim @total() == (old self).total() +% effect and @entries == old @entries + [entry]
   claim @is_mid_tick()

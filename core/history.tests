@@ -8,7 +8,7 @@ test "it keeps what a list of all ticks ends with" (ticks: Small, changes: Small
   // There's one object, whose id is 3, and it has one field.
   (tag, column) = (tag_of(5, 3), Column(5, 7, 1))
   var world = Cells.new()
-  row = world.add_block([Column(5, 5, 0), column])[0]
+  row = world.add_block([Column.of_tags(5), column])[0]
   _ = world.write(row, tag)
 
   var history = History(Limits { ticks, changes }, empty_checksum: 9), all = List<List<Change>>()

@@ -23,7 +23,7 @@ pub spec fn Entry.place(self) -> Place { Place { id: @change.id, field: @change.
 pub spec fn Entry.tag(self) -> u64 { tag_of(@column.kind, @change.id) }
 
 pub spec fn Entry.is_despawning(self) -> Bool {
-  @is_clearing or (@column.offset == 0 and @change.after == 0)
+  @is_clearing or (@column.holds_tags() and @change.after == 0)
 }
 
 // A field has the last word that was stored for it.
@@ -58,7 +58,7 @@ pub spec fn word_in(entries: [Entry], at: Int, blank: u64) -> u64 {
 
 // A row begins with its vacancy mark, and a field with 0.
 pub spec fn blank_of(at: Int, column: Column) -> u64 {
-  if column.offset == 0 { u64.wrap(at) } else { 0 }
+  if column.holds_tags() { u64.wrap(at) } else { 0 }
 }
 
 // Whether an entry's two forms say the same, after the earlier entries.
@@ -68,7 +68,7 @@ pub spec fn Entry.follows(self, earlier: [Entry]) -> Bool {
 
   row = @flip.at - @column.offset
   occupant = word_in(earlier, row, u64(row))
-  if @column.offset == 0 {
+  if @column.holds_tags() {
     return not @is_clearing
       and @column.salt == 0
       and @tag() != row

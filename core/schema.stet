@@ -13,7 +13,8 @@ pub type Kind { internal code: u64 }
 pub Kind is Equal
 
 // A cosmetic field has no column of its own, so there's nowhere that its value could be kept. It's
-// marked by an offset of 0, which takes less time to test than an optional does.
+// marked by having that of its kind's tags, which no other field can have, since that takes less
+// time to test than an optional does. Only `cosmetic_field` and `is_cosmetic` should rely on this.
 pub type Field<T> { internal column: Column }
 
 pub data FieldInfo { kind: u64, name: Text, format: Format }
@@ -74,7 +75,7 @@ pub fn Schema.kind(edit self, name: Str) -> Kind fails SchemaError {
 
   code = xxh.xxh64(name)
   if @columns.has(code) { fail :duplicate_name(name) }
-  tags = Column(code, code, 0)
+  tags = Column.of_tags(code)
   @kinds[code] = KindInfo { name, columns: [tags], field_names: Set() }
   @columns[code] = tags
   Kind { code }
@@ -120,7 +121,7 @@ pub fn Schema.cosmetic_field<T: Value>(edit self, kind: Kind, name: Str) -> Fiel
   claim if succeeds { result.is_cosmetic() }
 
   @reserve_name(kind, name)
-  Field { column: Column(kind.code, kind.code, 0) }
+  Field { column: Column.of_tags(kind.code) }
 }
 
 // The word of the value that the game has in a field, given what's stored for it.
@@ -128,7 +129,7 @@ internal spec fn Schema.game_word(self, field: u64, stored_word: u64) -> u64 {
   stored_word ^ (@columns.get(field)?.start else 0)
 }
 
-pub fn Field.is_cosmetic(self) -> Bool { @column.offset == 0 }
+pub fn Field.is_cosmetic(self) -> Bool { @column.holds_tags() }
 
 fn Schema.reserve_name(edit self, kind: Kind, name: Str) fails SchemaError {
   edit info = @kinds.get(kind.code) else fail :foreign_kind

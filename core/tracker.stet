@@ -120,7 +120,7 @@ pub fn Tracker.spawn(edit self, kind: Kind, id: Int) -> Object fails TrackerErro
   // Its fields have their starting values, even if its id has been used before.
   claim if succeeds {
     every field, column in @world.schema.columns {
-      if column.kind == kind.code and column.offset > 0 {
+      if column.kind == kind.code and column.holds_field() {
         @world.game_word(Place { id, field }) == column.start
       }
     }
@@ -156,7 +156,7 @@ pub fn Tracker.despawn(edit self, object: Object) fails TrackerError {
 
   claim if fails { identical(self, old self) }
 
-  (row, kind) = (@row_of(object), object.kind())
+  (row, kind) = (@locate(object), object.kind())
   flip = Flip { at: row, bits: object.tag ^ vacancy_mark(row) }
   spec entry = tag_entry(@world, row, before: 1, after: 0)
   proof despawn_is_explained(@history.entries, @world, row)
@@ -349,7 +349,7 @@ fn clear_fields(edit now: World, edit past: History, object: Object) {
 
 inline fn Tracker.set_word(edit self, object: Object, column: Column, word: u64)
     fails TrackerError {
-  proved require column.offset > 0
+  proved require column.holds_field()
   claim never panics except [change_log.too_many_changes]
   claim if (old self).accepts(object, column) {
     succeeds == (old self).has(object.kind(), object.id)
@@ -372,7 +372,7 @@ inline fn Tracker.set_word(edit self, object: Object, column: Column, word: u64)
 
 // The history may need room, and the object may be gone or have been spawned again in another row.
 fn Tracker.set_slowly(edit self, object: Object, column: Column, word: u64) fails TrackerError {
-  require column.offset > 0
+  require column.holds_field()
   claim if (old self).accepts(object, column) {
     succeeds == (old self).has(object.kind(), object.id)
       and (fails or (old @world).becomes(@world, object.place(column), word))
@@ -387,7 +387,7 @@ fn Tracker.set_slowly(edit self, object: Object, column: Column, word: u64) fail
   row = if @world.cells.has(object.row, object.tag, column) {
     object.row
   } else {
-    @look_up(object, column)
+    @locate_field(object, column)
   }
 
   proof field_is_found(@world, Object { ..object, row }, column)
@@ -402,7 +402,7 @@ fn Tracker.set_slowly(edit self, object: Object, column: Column, word: u64) fail
   )
 }
 
-fn Tracker.look_up(self, object: Object, column: Column) -> Size fails TrackerError {
+fn Tracker.locate_field(self, object: Object, column: Column) -> Size fails TrackerError {
   claim if @accepts(object, column) { succeeds == @has(object.kind(), object.id) }
   claim if succeeds {
     @world.cells.is_row(result) and not @world.cells.is_vacant(result)
@@ -412,12 +412,12 @@ fn Tracker.look_up(self, object: Object, column: Column) -> Size fails TrackerEr
 
   proof place_has_cell(@world, object.place(column))
   if column.kind != object.kind() { fail :wrong_kind }
-  row = @row_of(object)
+  row = @locate(object)
   if not @world.cells.has(row, object.tag, column) { fail :not_in_schema }
   row
 }
 
-fn Tracker.row_of(self, object: Object) -> Size fails TrackerError {
+fn Tracker.locate(self, object: Object) -> Size fails TrackerError {
   claim fails == (@world.row_of(object.kind(), object.id) is none)
   claim if succeeds {
     @world.row_of(object.kind(), object.id) == result

@@ -27,7 +27,7 @@ spec fn fits(runs: [Column], declared: Schema) -> Bool {
   (every column in runs { declared.columns.get(column.code()) == column })
     and every run, tags in runs {
       every _, column in declared.columns {
-        if tags.offset == 0 and column.kind == tags.kind {
+        if tags.holds_tags() and column.kind == tags.kind {
           runs.get(run + column.position()) == column
         }
       }
@@ -55,7 +55,7 @@ spec fn Roster.fits(self, kind: u64, stored: Cells) -> Bool {
 pub spec fn World.stored_word(self, place: Place) -> u64 {
   column = @schema.columns.get(place.field) else return 0
   row = @row_of(column.kind, place.id) else return 0
-  if column.offset == 0 { 1 } else { @cells.words.get(row + column.offset) else 0 }
+  if column.holds_tags() { 1 } else { @cells.words.get(row + column.offset) else 0 }
 }
 
 // The word of the game's own value there.
@@ -73,7 +73,7 @@ pub spec fn World.place_at(self, at: Int) -> Place {
   require @cells.is_cell(at)
 
   column = @cells.column_at(at)
-  Place { id: id_of(column.kind, @cells.words[@cells.row_of(at)]), field: column.code() }
+  Place { id: id_of(column.kind, @cells.words[@cells.row_at(at)]), field: column.code() }
 }
 
 // Whether another world is this one with a stored word at one place, and no other change.
@@ -125,7 +125,7 @@ pub fn World.word_at(self, id: ProofOnly<Int>, row: Size, column: Column) -> u64
   claim result == @stored_word(Place { id, field: column.code() })
 
   proof place_has_cell(self, Place { id, field: column.code() })
-  if column.offset == 0 { 1 } else { @cells.words[row + column.offset] }
+  if column.holds_tags() { 1 } else { @cells.words[row + column.offset] }
 }
 
 pub fn World.look_up(self, place: Place) -> u64 {
@@ -208,8 +208,8 @@ pub fn World.remove(edit self, kind: u64, id: Int, row: Size) {
 
 // Stores a field's word, and returns the one that it replaced.
 pub inline fn World.write(edit self, at: Int, word: u64) -> u64 {
-  spec key = (old @cells).column_at(at).key((old @cells).words[(old @cells).row_of(at)])
-  proved require @cells.is_field(at) and not @cells.is_vacant(@cells.row_of(at))
+  spec key = (old @cells).column_at(at).key((old @cells).words[(old @cells).row_at(at)])
+  proved require @cells.is_field(at) and not @cells.is_vacant(@cells.row_at(at))
   claim result == (old @cells.words)[at]
     and result == (old self).stored_word((old self).place_at(at))
   claim @cells.words == (old @cells.words).with_item_at(at, word)

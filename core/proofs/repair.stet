@@ -58,7 +58,7 @@ proof fn steps_lead_to_excerpt(
   } by {
     if own.schema.columns.get(place.field) is some(column) {
       object = Place { id: place.id, field: column.kind }
-      prove own.schema.columns.get(column.kind)?.offset == 0
+      prove own.schema.columns.get(column.kind)?.holds_tags() == true
       prove if delta.get(object)?.after == 0 {
         is_corrected(object, list) and word_of(theirs, place) == 0
       }

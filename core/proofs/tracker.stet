@@ -139,9 +139,9 @@ proof fn write_is_explained(
   word: u64,
   is_clearing: Bool,
 ) {
-  require a.cells.is_field(at), not a.cells.is_vacant(a.cells.row_of(at))
+  require a.cells.is_field(at), not a.cells.is_vacant(a.cells.row_at(at))
 
-  spec row = Size(a.cells.row_of(at))
+  spec row = Size(a.cells.row_at(at))
   spec vacated = if is_clearing { some(row) } else { none }
   spec entry = field_entry(a, at, word, is_clearing)
 
@@ -155,7 +155,7 @@ proof fn write_is_explained(
   claim explain(if a.cells.words[at] == word { entries } else { entries + [entry] }, b, vacated)
 
   unfold explain(entries, a, vacated)
-  prove a.cells.is_row(row) and a.cells.row_of(row) == row
+  prove a.cells.is_row(row) and a.cells.row_at(row) == row
   cell_has_place(a, at)
   cell_has_place(a, row)
   place_has_cell(a, a.place_at(at))

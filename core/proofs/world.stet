@@ -26,17 +26,17 @@ pub proof fn place_has_cell(world: World, place: Place) {
 
 proof fn block_has_column(runs: [Column], declared: Schema, run: Int, column: Column) {
   require fits(runs, declared), declared.columns.get(column.code()) == column
-  require 0 <= run < runs.size, runs[run].offset == 0, runs[run].kind == column.kind
+  require 0 <= run < runs.size, runs[run].holds_tags(), runs[run].kind == column.kind
   claim run + column.position() < runs.size and runs[run + column.position()] == column
 }
 
 // Each cell of a row that's in use is for a field of a spawned object.
 pub proof fn cell_has_place(world: World, at: Int) {
-  require world.cells.is_cell(at), not world.cells.is_vacant(world.cells.row_of(at))
+  require world.cells.is_cell(at), not world.cells.is_vacant(world.cells.row_at(at))
 
   spec (column, place) = (world.cells.column_at(at), world.place_at(at))
   claim world.schema.columns.get(place.field) == column
-  claim world.row_of(column.kind, place.id) == world.cells.row_of(at)
+  claim world.row_of(column.kind, place.id) == world.cells.row_at(at)
 }
 
 pub proof fn tags_have_no_salt(world: World, row: Int) {
@@ -69,7 +69,7 @@ pub proof fn row_has_cells(world: World, row: Int) {
   spec (stored, kind) = (world.cells, world.cells.column_at(row).kind)
   claim world.schema.kinds.has(kind)
   claim every position in 1..world.schema.kinds[kind].columns.size {
-    stored.is_field(row + position * run_size) and stored.row_of(row + position * run_size) == row
+    stored.is_field(row + position * run_size) and stored.row_at(row + position * run_size) == row
   } by {
     column = world.schema.kinds[kind].columns[position]
     prove world.schema.columns.get(column.code()) == column
@@ -77,7 +77,7 @@ pub proof fn row_has_cells(world: World, row: Int) {
   }
 
   claim every at in 0..stored.words.size {
-    if stored.is_field(at) and stored.row_of(at) == row {
+    if stored.is_field(at) and stored.row_at(at) == row {
       stored.column_at(at).kind == kind
         and stored.column_at(at).position() < world.schema.kinds[kind].columns.size
     }
@@ -99,7 +99,7 @@ proof fn no_word_changes(a: World, b: World) {
 
 proof fn one_word_changes(a: World, b: World, at: Int, word: u64) {
   require identical(a.schema, b.schema), identical(a.rosters, b.rosters)
-  require a.cells.is_field(at), not a.cells.is_vacant(a.cells.row_of(at))
+  require a.cells.is_field(at), not a.cells.is_vacant(a.cells.row_at(at))
   require b.cells.words == a.cells.words.with_item_at(at, word)
   claim a.becomes(b, a.place_at(at), word)
 
