@@ -2,8 +2,10 @@
 // 1. The sum of each group of objects. The guest asks for the groups that it disagrees on.
 // 2. The sums of their subgroups. The guest asks for the subgroups that it disagrees on.
 // 3. The objects in those, from which the guest finds its corrections.
+//
+// The folder repair/ works out each step.
 
-part honest_host, proofs/repair
+part repair/honest_host, proofs/repair
 
 import bytes { Bytes }
 import ./corrections {
@@ -11,8 +13,8 @@ import ./corrections {
   spawns_come_first,
 }
 import ./deltas { Delta, Place }
-import ./excerpt { Excerpt, has_no_strays, is_delta, is_excerpt, word_of }
-import ./subgroups { Sums, by_group, group_of, is_within, subgroup_of }
+import ./repair/excerpt { Excerpt, has_no_strays, is_delta, is_excerpt, word_of }
+import ./repair/subgroups { Sums, by_group, is_within, parent_of, subgroup_of }
 import ./timeline { Tick }
 import ./world { World }
 
@@ -202,7 +204,7 @@ fn Repair.receive_groups(edit self, subject: Subject, theirs: Sums) -> List<u8> 
   ours = by_group(@sums)
   if not @would_reach(subject, ours, theirs) { fail :inconsistent }
 
-  wanted = subgroups.disputed(ours, theirs)
+  wanted = subgroups.disputed_numbers(ours, theirs)
   @stage = :awaiting_sums(subject, wanted)
   bytes.encode(Message { subject, body: :wanted_groups(wanted) })
 }
@@ -215,14 +217,14 @@ fn Repair.receive_subgroups(edit self, subject: Subject, theirs: Sums) -> List<u
   ours = subgroups.within(@sums, groups)
   if not @would_reach(subject, ours, theirs) { fail :inconsistent }
 
-  wanted = subgroups.disputed(ours, theirs)
+  wanted = subgroups.disputed_numbers(ours, theirs)
   @stage = :awaiting_objects(subject, wanted)
   bytes.encode(Message { subject, body: :wanted_subgroups(wanted) })
 }
 
 // Whether taking the host's sums in place of ours would turn our checksum into the offered one.
 fn Repair.would_reach(self, offered: Subject, ours: Sums, theirs: Sums) -> Bool {
-  @checksum -% subgroups.total(ours) +% subgroups.total(theirs) == offered.checksum
+  @checksum -% subgroups.total_sum(ours) +% subgroups.total_sum(theirs) == offered.checksum
 }
 
 fn Repair.receive_objects(edit self, subject: Subject, theirs: Excerpt) -> Corrections

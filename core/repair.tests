@@ -30,7 +30,7 @@ fn Codes.forge(self, offered: [Forged], sent: [Forged]) -> List<Text> {
   subject = Subject {
     fingerprint: @declared.fingerprint(),
     tick: 0,
-    checksum: subgroups.total(sums),
+    checksum: subgroups.total_sum(sums),
   }
 
   var guest = start_repair(World(@declared), checksum: 0)

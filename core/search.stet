@@ -2,17 +2,19 @@
 // 1. The sums of their retained ticks, from which both find the tick where they split.
 // 2. What that tick added to the sum of each group of objects, from which both find the groups.
 // 3. What it changed in those groups, from which both find the objects and fields.
+//
+// The folder search/ works out each step.
 
-part honest_peers
+part search/honest_peers
 
 import bytes { Bytes }
 import ./archive { Archive }
 import ./deltas { Change, Delta, Mismatch, Place, step_of }
-import ./groups { GroupEffects, is_disputed }
 import ./journal { Past, changes_have_steps, stored_word_in }
 import ./report { Difference, Report }
 import ./schema { Schema }
-import ./split { find_split, is_split }
+import ./search/groups { GroupEffects, is_disputed }
+import ./search/split { find_split, is_split }
 import ./timeline { Timeline }
 
 // The sums come with the schema's fingerprint. The groups come with their tick, and are none if
@@ -187,11 +189,11 @@ fn Search.receive_groups(edit self, their_tick: Int, their_effects: GroupEffects
   if their_tick != tick { fail :inconsistent }
 
   theirs = their_effects else return :done(:changes_lost(tick))
-  reached = @theirs.sum_before(tick).map(sum => sum +% groups.total(theirs))
+  reached = @theirs.sum_before(tick).map(sum => sum +% groups.total_effect(theirs))
   if reached != @theirs.sum_after(tick) { fail :inconsistent }
 
   played = our_tick else return :done(:changes_lost(tick))
-  ours = deltas.delta_of(groups.disputed(played.changes, played.effects, theirs))
+  ours = deltas.delta_of(groups.disputed_changes(played.changes, played.effects, theirs))
   @effects = proof_only((played.effects, theirs))
   reply = bytes.encode(Message.changes(ours))
   @stage = :awaiting_changes(tick, ours)

@@ -101,7 +101,7 @@ spec fn answers(
       and after is :awaiting_objects(_, wanted)
       and bytes.spells(reply, Message { subject: sent.subject, body: :wanted_subgroups(wanted) })
       and every subgroup: u16 {
-        if groups.has(group_of(subgroup)) {
+        if groups.has(parent_of(subgroup)) {
           wanted.has(subgroup) == (ours.get(subgroup) != theirs.get(subgroup))
         }
       }

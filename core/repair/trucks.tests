@@ -1,7 +1,7 @@
 // A world for the tests of a repair's steps.
 
-import ./schema { Schema }
-import ./world { World }
+import ../schema { Schema }
+import ../world { World }
 
 pub data Trucks { world: World, truck: u64, fuel: u64 }
 

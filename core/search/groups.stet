@@ -1,8 +1,8 @@
 // The second step of a search: narrowing a tick's changes to a few objects, so that the players
 // needn't send them all. Objects are dealt into groups by id, and each group has its own sum.
 
-import ./deltas { Change, Place, step_of }
-import ./zobrist
+import ../deltas { Change, Place, step_of }
+import ../zobrist
 
 // How much one tick added to the checksum, in each group.
 pub type GroupEffects = [u64; 256]
@@ -19,7 +19,7 @@ pub fn effects_of(changes: [Change]) -> GroupEffects {
   effects
 }
 
-pub fn total(effects: GroupEffects) -> u64 {
+pub fn total_effect(effects: GroupEffects) -> u64 {
   var sum: u64 = 0
   for effect in effects { sum = sum +% effect }
   sum
@@ -32,7 +32,11 @@ pub fn is_disputed(id: Int, ours: GroupEffects, theirs: GroupEffects) -> Bool {
 }
 
 // The changes in the groups that the players disagree on.
-pub fn disputed(changes: [Change], ours: GroupEffects, theirs: GroupEffects) -> List<Change> {
+pub fn disputed_changes(
+  changes: [Change],
+  ours: GroupEffects,
+  theirs: GroupEffects,
+) -> List<Change> {
   claim every place: Place {
     step_of(result, place)
       == if is_disputed(place.id, ours, theirs) { step_of(changes, place) } else { none }

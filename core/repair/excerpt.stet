@@ -1,11 +1,11 @@
 // The last step of a repair: the host's objects in the disputed subgroups, and how the guest's
 // differ from them.
 
-import ./cells { Column }
-import ./deltas { Delta, Place, Step }
-import ./schema { Schema }
+import ../cells { Column }
+import ../deltas { Delta, Place, Step }
+import ../schema { Schema }
 import ./subgroups { subgroup_of }
-import ./world { World }
+import ../world { World }
 
 // For each field's code, its stored words that aren't 0, by id. Under the code of its kind, an
 // object has 1. A code takes more bytes than most words do, so it's only sent once.

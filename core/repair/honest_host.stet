@@ -62,5 +62,5 @@ pub fn reconcile(take offer: Offer, take repair: Repair) -> Corrections fails Re
 spec fn sums_differ(id: Int, ours: Sums, theirs: Sums) -> Bool {
   subgroup = subgroup_of(id)
   ours.get(subgroup) != theirs.get(subgroup)
-    and by_group(ours).get(group_of(subgroup)) != by_group(theirs).get(group_of(subgroup))
+    and by_group(ours).get(parent_of(subgroup)) != by_group(theirs).get(parent_of(subgroup))
 }

@@ -1,6 +1,6 @@
 // The first step of a search: finding the tick in which two timelines part.
 
-import ./timeline { Timeline }
+import ../timeline { Timeline }
 
 pub type Split =
   // The sums were equal before this tick, and differ after it.

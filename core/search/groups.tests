@@ -3,7 +3,7 @@ fn change_all(count: Size) -> List<Change> {
 }
 
 fn disputed_with(ours: [Change], theirs: [Change]) -> List<Change> {
-  disputed(ours, effects_of(ours), effects_of(theirs))
+  disputed_changes(ours, effects_of(ours), effects_of(theirs))
 }
 
 test "one stray change puts a small share of the objects in dispute" {

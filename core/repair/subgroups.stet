@@ -2,8 +2,8 @@
 // needn't send them all. Objects are dealt by id into 256 groups, and each group into 256
 // subgroups.
 
-import ./world { World }
-import ./zobrist
+import ../world { World }
+import ../zobrist
 
 // How much each group, or each subgroup, adds to the checksum. Those that have no objects are left
 // out, so a small world has few sums.
@@ -11,7 +11,8 @@ pub type Sums = Map<u16, u64>
 
 pub fn subgroup_of(id: Int) -> u16 { u16(zobrist.hash_id(id) >> 48) }
 
-pub fn group_of(subgroup: u16) -> u16 { subgroup >> 8 }
+// The group that a subgroup is in.
+pub fn parent_of(subgroup: u16) -> u16 { subgroup >> 8 }
 
 // The sum of each subgroup.
 pub fn sums_of(world: World) -> Sums {
@@ -33,7 +34,7 @@ pub fn sums_of(world: World) -> Sums {
 pub fn by_group(subgroups: Sums) -> Sums {
   var groups = Sums()
   for subgroup, part in subgroups {
-    edit sum = groups.get_or_insert(group_of(subgroup), 0)
+    edit sum = groups.get_or_insert(parent_of(subgroup), 0)
     sum = sum +% part
   }
 
@@ -44,24 +45,24 @@ pub fn by_group(subgroups: Sums) -> Sums {
 pub fn within(subgroups: Sums, groups: Set<u16>) -> Sums {
   claim is_within(result, subgroups, groups)
 
-  subgroups.filter((subgroup, _) => groups.has(group_of(subgroup)))
+  subgroups.filter((subgroup, _) => groups.has(parent_of(subgroup)))
 }
 
 pub spec fn is_within(kept: Sums, subgroups: Sums, groups: Set<u16>) -> Bool {
   every subgroup: u16 {
     kept.get(subgroup)
-      == if groups.has(group_of(subgroup)) { subgroups.get(subgroup) } else { none }
+      == if groups.has(parent_of(subgroup)) { subgroups.get(subgroup) } else { none }
   }
 }
 
-pub fn total(sums: Sums) -> u64 {
+pub fn total_sum(sums: Sums) -> u64 {
   var sum: u64 = 0
   for _, part in sums { sum = sum +% part }
   sum
 }
 
 // The groups or subgroups that the players disagree on.
-pub fn disputed(ours: Sums, theirs: Sums) -> Set<u16> {
+pub fn disputed_numbers(ours: Sums, theirs: Sums) -> Set<u16> {
   claim every number: u16 {
     result.has(number) == (ours.get(number) != theirs.get(number))
   }

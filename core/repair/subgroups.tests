@@ -6,7 +6,7 @@ test "the subgroups add up to what the objects add to the checksum, and so do th
 ) {
   built = trucks_with(amounts, start: each(0, start)).world
   added = built.checksum_from_scratch() -% built.schema.empty_checksum()
-  expect total(sums_of(built)) == added and total(by_group(sums_of(built))) == added
+  expect total_sum(sums_of(built)) == added and total_sum(by_group(sums_of(built))) == added
 }
 
 test "a truck that's wrong or missing puts just its group and its subgroup in dispute" {
@@ -16,7 +16,7 @@ test "a truck that's wrong or missing puts just its group and its subgroup in di
   other = sums_of(trucks_with(amounts).world)
   (ours, theirs) = each((one, other), (other, one))
 
-  groups = disputed(by_group(ours), by_group(theirs))
-  expect groups.keys() == [group_of(subgroup_of(42))] and within(ours, groups).size < 20
-  expect disputed(within(ours, groups), within(theirs, groups)).keys() == [subgroup_of(42)]
+  groups = disputed_numbers(by_group(ours), by_group(theirs))
+  expect groups.keys() == [parent_of(subgroup_of(42))] and within(ours, groups).size < 20
+  expect disputed_numbers(within(ours, groups), within(theirs, groups)).keys() == [subgroup_of(42)]
 }
