@@ -1,7 +1,7 @@
 // What a search found, in the game's own names.
 
-import ./deltas { Mismatch }
 import ./schema { Schema }
+import ./search/mismatches { Mismatch }
 import ./values { Reading }
 
 // Only the first case blames anything.

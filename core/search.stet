@@ -9,11 +9,12 @@ part search/honest_peers
 
 import bytes { Bytes }
 import ./archive { Archive }
-import ./deltas { Change, Delta, Mismatch, Place, step_of }
+import ./deltas { Change, Delta, Place, step_of }
 import ./journal { Past, changes_have_steps, stored_word_in }
 import ./report { Difference, Report }
 import ./schema { Schema }
 import ./search/groups { GroupEffects, is_disputed }
+import ./search/mismatches { Mismatch, find_mismatches, start_alike }
 import ./search/split { find_split, is_split }
 import ./timeline { Timeline }
 
@@ -209,12 +210,10 @@ fn Search.receive_changes(self, theirs: Delta) -> Progress fails SearchError {
   // message, or one from a third player, could blame an innocent field.
   gap = deltas.effect_on_sum(theirs) -% deltas.effect_on_sum(ours)
   reached = @ours.sum_after(tick).map(sum => sum +% gap)
-  if reached != @theirs.sum_after(tick) or not deltas.start_alike(ours, theirs) {
-    fail :inconsistent
-  }
+  if reached != @theirs.sum_after(tick) or not start_alike(ours, theirs) { fail :inconsistent }
 
-  mismatches = deltas.find_mismatches(ours, theirs)
-  :done(:diverged(tick, report.describe(@schema, mismatches) else fail :inconsistent))
+  found = find_mismatches(ours, theirs)
+  :done(:diverged(tick, report.describe(@schema, found) else fail :inconsistent))
 }
 
 // Whether a report is the right one for two timelines, leaving aside which fields it lists.

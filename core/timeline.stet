@@ -1,9 +1,13 @@
 // The checksums of a run of ticks.
 
-// A tick that a game can start from.
+// A tick that a game can start from. A peer can choose it, so it needs a limit that leaves room to
+// play on. A Size has one already, since it ends at 2^56, and no game gets there by playing.
 pub type Tick = Size
 
-// A game can play on for 2^56 ticks, even from the largest of those.
+pub const max_start_tick = 1 << 56
+claim Tick.largest() == max_start_tick
+
+// A game can play on for 2^56 ticks, even from the largest Tick.
 pub const max_tick = 1 << 57
 claim every start: Tick { start + (1 << 56) <= max_tick }
 

@@ -15,7 +15,7 @@ import ./journal {
 import ./repair { Offer, Repair, RepairError }
 import ./schema { Field, Kind, Schema }
 import ./search { Search }
-import ./timeline { Agreement, Tick, max_tick }
+import ./timeline { Agreement, Tick, max_start_tick, max_tick }
 import ./values { Value }
 import ./world { World, cell_has_place, place_has_cell, row_has_cells, tags_have_no_salt }
 import ./zobrist
@@ -243,7 +243,7 @@ pub fn Tracker.search(self) -> Search {
 // next. It has to be called between ticks, or the guest would make that tick's changes twice.
 pub fn Tracker.offer(self) -> Offer fails RepairError {
   claim never panics
-  claim succeeds == (not @history.is_mid_tick() and @tick() <= 1 << 56)
+  claim succeeds == (not @history.is_mid_tick() and @tick() <= max_start_tick)
   claim if succeeds { result.is_of(@world, @tick(), @checksum_from_scratch()) }
 
   if @history.has_begun_tick() { fail :mid_tick }

@@ -1,3 +1,5 @@
+import ../deltas { Change, delta_of, effect_on_sum }
+
 type Index = Int where 0 <= it < 3
 type Writes = List<(Index, Index)>
 
