@@ -1,5 +1,7 @@
-// What games gave with earlier versions of the package.
+// What games gave with earlier versions of the package. Each test declares its own schema, since
+// its numbers were recorded for just that one.
 
+import codec
 import convoy { Limits, Schema, Tracker }
 import xxh
 import ./game { exchange, investigate }
@@ -51,9 +53,26 @@ test "a game with a starting value keeps its fingerprint and words" {
   expect tracker.end_tick() == 0x0a1f_c3b0_a302_3578
 }
 
-// Its words didn't always cover its starting values. Those of that version would never agree.
-test "a game with a starting value doesn't have the fingerprint that went with other words" {
+// An earlier version left the starting values out of an empty world's checksum, and this is the
+// fingerprint that it gave this schema. Its words never agree with ours, so if we had the same
+// fingerprint, players of the two versions would connect and then see a desync in every tick.
+test "a version whose words leave out the starting values has another fingerprint" {
   var schema = Schema.new()
   _ = schema.field<Int>(schema.kind("truck"), "part", start: 900)
   expect schema.fingerprint() != 0x5729_7837_dbbb_d9ea
+}
+
+test "a peer whose version hashes ids without a seed is refused, though its schema is the same" {
+  var schema = Schema.new()
+  (truck, trailer) = (schema.kind("truck"), schema.kind("trailer"))
+  _ = (schema.field<Int>(truck, "fuel"), schema.field<F64>(truck, "speed"))
+  _ = (schema.field<Int>(trailer, "mass"), schema.field<Bool>(trailer, "is_hitched"))
+
+  // That version opened a search with this, before its first tick.
+  opening = codec.from_hex("c2e79b1f994b87cb40fdff82832d03e79bd5a100410000") else panic("it's hex")
+  var ours = Tracker(schema).search()
+  expect ours.receive(opening) fails :different_schema
+
+  // The seed is the only reason, since the opening has our fingerprint without it.
+  expect opening.contains((schema.fingerprint() -% 0x1e63_4831_9721_520d).le_bytes())
 }

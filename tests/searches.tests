@@ -1,4 +1,3 @@
-import codec
 import convoy { Report, Schema, Tracker }
 import random
 import ./game { Game, Move, exchange, investigate, new_game }
@@ -196,12 +195,6 @@ test "a peer with another schema is refused" {
   _ = newer.schema.field<Int>(newer.truck, "gear")
   var ours = new_game().tracker().search()
   expect ours.receive(newer.tracker().search().opening()) fails :different_schema
-}
-
-test "a peer whose version hashes ids without a seed is refused, though its schema is the same" {
-  opening = codec.from_hex("c2e79b1f994b87cb40fdff82832d03e79bd5a100410000") else panic("it's hex")
-  var ours = new_game().tracker().search()
-  expect ours.receive(opening) fails :different_schema
 }
 
 fn random_moves(edit rng: random.Rng, count: Size) -> List<Move> {
