@@ -12,19 +12,44 @@ pub data Game {
   mass: Field<Int>,
   is_hitched: Field<Bool>,
   wheels: Field<Int>,
+  towed_by: Field<Int>,
 }
 
-pub fn new_game() -> Game {
+pub data StartingValues {
+  fuel: Int? = none,
+  speed: F64? = none,
+  wheels: Int? = 2,
+  towed_by: Int? = none,
+}
+
+pub fn new_game(starts: StartingValues = StartingValues {}) -> Game {
   var schema = Schema.new()
   truck = schema.kind("truck")
   trailer = schema.kind("trailer")
-  fuel = schema.field<Int>(truck, "fuel")
-  speed = schema.field<F64>(truck, "speed")
+  fuel = schema.field<Int>(truck, "fuel", starts.fuel)
+  speed = schema.field<F64>(truck, "speed", starts.speed)
   smoke = schema.cosmetic_field<Int>(truck, "smoke")
   mass = schema.field<Int>(trailer, "mass")
   is_hitched = schema.field<Bool>(trailer, "is_hitched")
-  wheels = schema.field<Int>(trailer, "wheels", start: 2)
-  Game { schema, truck, trailer, fuel, speed, smoke, mass, is_hitched, wheels }
+  wheels = schema.field<Int>(trailer, "wheels", starts.wheels)
+  towed_by = schema.field<Int>(trailer, "towed_by", starts.towed_by)
+  Game { schema, truck, trailer, fuel, speed, smoke, mass, is_hitched, wheels, towed_by }
+}
+
+// The same game as another build might declare it: backward, and with other cosmetic fields.
+pub fn other_build(starts: StartingValues = StartingValues {}) -> Game {
+  var schema = Schema.new()
+  trailer = schema.kind("trailer")
+  towed_by = schema.field<Int>(trailer, "towed_by", starts.towed_by)
+  wheels = schema.field<Int>(trailer, "wheels", starts.wheels)
+  is_hitched = schema.field<Bool>(trailer, "is_hitched")
+  mass = schema.field<Int>(trailer, "mass")
+  _ = schema.cosmetic_field<F32>(trailer, "dirt")
+  truck = schema.kind("truck")
+  smoke = schema.cosmetic_field<Int>(truck, "soot")
+  speed = schema.field<F64>(truck, "speed", starts.speed)
+  fuel = schema.field<Int>(truck, "fuel", starts.fuel)
+  Game { schema, truck, trailer, fuel, speed, smoke, mass, is_hitched, wheels, towed_by }
 }
 
 pub fn Game.tracker(self, ticks: Size = 100, changes: Size = 1000) -> Tracker {
@@ -60,6 +85,10 @@ pub fn Game.play(self, edit tracker: Tracker, move: Move) {
 pub fn Game.play_tick(self, edit tracker: Tracker, moves: [Move]) {
   for move in moves { @play(edit tracker, move) }
   _ = tracker.end_tick()
+}
+
+pub fn end_ticks(edit tracker: Tracker, count: Size) {
+  for _ in 0..count { _ = tracker.end_tick() }
 }
 
 // Runs a search between two players, and returns the report that each gets.

@@ -7,18 +7,19 @@ fn limits_for(changes_in_a_tick: Size, delay: Size) -> Limits {
   Limits { ticks: delay + 2, changes: (delay + 2) * changes_in_a_tick }
 }
 
-type Player { tracker: Tracker, fields: List<Field<Int>>, trucks: List<Object> }
+// One player's trucks, which each have three fields.
+type Fleet { tracker: Tracker, fields: List<Field<Int>>, trucks: List<Object> }
 
-fn Player.new(truck_count: Size, limits: Limits) -> Player {
+fn Fleet.new(truck_count: Size, limits: Limits) -> Fleet {
   var schema = Schema.new()
   truck = schema.kind("truck")
   fields = List.filled_by(3, n => schema.field<Int>(truck, "field_{n}"))
   var tracker = Tracker(schema, limits)
   trucks = List.filled_by(truck_count, id => tracker.spawn(truck, id))
-  Player { tracker, fields, trucks }
+  Fleet { tracker, fields, trucks }
 }
 
-fn Player.change_every_field(edit self, is_astray: Bool = false) {
+fn Fleet.change_every_field(edit self, is_astray: Bool = false) {
   for truck in @trucks {
     for at, field in @fields {
       is_wrong = is_astray and truck.id == 0 and at == 1
@@ -35,7 +36,7 @@ fn report_after(
   limits: Limits,
   is_mid_tick: Bool = false,
 ) -> Report {
-  var players = List.filled(2, Player(truck_count, limits))
+  var players = List.filled(2, Fleet(truck_count, limits))
   for at, edit player in players {
     for tick in 0..=3 + delay {
       player.change_every_field(is_astray: at == 1 and tick == 3)

@@ -1,38 +1,22 @@
-import convoy { Correction, Field, Kind, Limits, Object, Offer, Repair, Schema, Tracker }
-import ./game { exchange, investigate }
+import convoy { Correction, Limits, Object, Offer, Repair, Tracker }
+import ./game { Game, end_ticks, exchange, investigate, new_game, other_build }
 
-data Player {
-  truck: Kind,
-  fuel: Field<Int>,
-  speed: Field<F64>,
-  smoke: Field<Int>,
-  trailer: Kind,
-  hitched: Field<Bool>,
-  tracker: Tracker,
-}
+data Player { game: Game, tracker: Tracker }
 
-fn Player.new(limits: Limits = Limits { changes: 1000 }) -> Player {
-  var schema = Schema.new()
-  truck = schema.kind("truck")
-  fuel = schema.field<Int>(truck, "fuel")
-  speed = schema.field<F64>(truck, "speed")
-  smoke = schema.cosmetic_field<Int>(truck, "smoke")
-  trailer = schema.kind("trailer")
-  hitched = schema.field<Bool>(trailer, "hitched")
-  Player { truck, fuel, speed, smoke, trailer, hitched, tracker: Tracker(schema, limits) }
+fn Player.new(take game: Game = new_game(), changes: Size = 1000) -> Player {
+  tracker = Tracker(game.schema, Limits { changes })
+  Player { game, tracker }
 }
 
 fn Player.add_truck(edit self, id: Int, fuel: Int = 0, speed: F64 = 0.0, smoke: Int = 0) {
-  object = @tracker.spawn(@truck, id)
-  @tracker.set(object, @fuel, fuel)
-  @tracker.set(object, @speed, speed)
-  @tracker.set(object, @smoke, smoke)
+  object = @tracker.spawn(@game.truck, id)
+  @tracker.set(object, @game.fuel, fuel)
+  @tracker.set(object, @game.speed, speed)
+  @tracker.set(object, @game.smoke, smoke)
 }
 
-fn Player.rig(self, id: Int) -> Object { @tracker.find(@truck, id) else panic("it was spawned") }
-
-fn Player.end_ticks(edit self, count: Size) {
-  for _ in 0..count { _ = @tracker.end_tick() }
+fn Player.rig(self, id: Int) -> Object {
+  @tracker.find(@game.truck, id) else panic("it was spawned")
 }
 
 fn Player.correct(edit self, corrections: [Correction]) {
@@ -44,9 +28,11 @@ fn Player.correct(edit self, corrections: [Correction]) {
 
     object = @tracker.find(correction.kind, correction.id) else panic("it isn't there")
     if correction.action is :set(change) {
-      if change.host_value(@fuel) is some(amount) { @tracker.set(object, @fuel, amount) }
-      if change.host_value(@speed) is some(speed) { @tracker.set(object, @speed, speed) }
-      if change.host_value(@hitched) is some(flag) { @tracker.set(object, @hitched, flag) }
+      if change.host_value(@game.fuel) is some(amount) { @tracker.set(object, @game.fuel, amount) }
+      if change.host_value(@game.speed) is some(speed) { @tracker.set(object, @game.speed, speed) }
+      if change.host_value(@game.is_hitched) is some(flag) {
+        @tracker.set(object, @game.is_hitched, flag)
+      }
     } else {
       @tracker.despawn(object)
     }
@@ -66,11 +52,11 @@ fn host_and_guest() -> (Player, Player) {
   var host = Player.new(), guest = Player.new()
   host.add_truck(1, fuel: 900, speed: 2.5, smoke: 1)
   host.add_truck(3, fuel: 40)
-  _ = host.tracker.spawn(host.trailer, 1)
-  host.end_ticks(10)
+  _ = host.tracker.spawn(host.game.trailer, 1)
+  end_ticks(edit host.tracker, 10)
   guest.add_truck(1, fuel: 899, speed: 2.5, smoke: 7)
   guest.add_truck(2, fuel: 5)
-  guest.end_ticks(12)
+  end_ticks(edit guest.tracker, 12)
   (host, guest)
 }
 
@@ -89,38 +75,38 @@ test "the guest gets the host's tick, and what to spawn, set and despawn" {
   found = exchange(host.tracker.offer(), edit repair).corrections
   expect found.tick == 10 and "{found}" == five_corrections
   expect found.list[1].action is :set(change)
-    and change.own_value(guest.fuel) == 899
-    and change.host_value(guest.fuel) == 900
+    and change.own_value(guest.game.fuel) == 899
+    and change.host_value(guest.game.fuel) == 900
 }
 
 test "the host can't start in a tick that has a change" {
   var (host, _) = host_and_guest()
   rig = host.rig(1)
   match each(0..4) {
-    0 => host.tracker.set(rig, host.fuel, 800)
+    0 => host.tracker.set(rig, host.game.fuel, 800)
     1 => host.tracker.despawn(rig)
     2 => host.add_truck(4)
-    else => for amount in [800, 900] { host.tracker.set(rig, host.fuel, amount) }
+    else => for amount in [800, 900] { host.tracker.set(rig, host.game.fuel, amount) }
   }
 
   expect host.tracker.offer() fails :mid_tick
-  if each(true, false) { host.end_ticks(1) } else { host.tracker.restart(3) }
+  if each(true, false) { end_ticks(edit host.tracker, 1) } else { host.tracker.restart(3) }
   expect host.tracker.offer() succeeds
 }
 
 test "smoke, or a value that a field already has, doesn't stop the host from starting" {
   var (host, _) = host_and_guest()
-  host.tracker.set(host.rig(1), host.smoke, 2)
-  host.tracker.set(host.rig(1), host.fuel, 900)
+  host.tracker.set(host.rig(1), host.game.smoke, 2)
+  host.tracker.set(host.rig(1), host.game.fuel, 900)
   expect host.tracker.offer() succeeds
 }
 
 test "the host plays on, and the guest can finish once, when it has made every correction" {
   var (host, guest) = host_and_guest()
   offer = host.tracker.offer()
-  host.tracker.set(host.rig(1), host.fuel, 800)
+  host.tracker.set(host.rig(1), host.game.fuel, 800)
   host.tracker.despawn(host.rig(3))
-  host.end_ticks(700)
+  end_ticks(edit host.tracker, 700)
 
   var repair = guest.tracker.repair()
   word = guest.tracker.checksum()
@@ -135,7 +121,7 @@ test "the host plays on, and the guest can finish once, when it has made every c
   guest.correct(found.list[4..])
   guest.tracker.finish_repair(edit repair)
   expect guest.tracker.tick() == 10 and guest.tracker.check(9, word) == :not_retained
-  guest.end_ticks(1)
+  end_ticks(edit guest.tracker, 1)
   expect guest.tracker.finish_repair(edit repair) fails :already_finished
   expect guest.tracker.tick() == 11
 }
@@ -144,8 +130,8 @@ test "a split after a repair is traced, through an object that the guest had bef
   var (host, guest) = host_and_guest()
   kept = guest.rig(1)
   _ = guest.repair_from(host)
-  host.tracker.set(host.rig(1), host.fuel, 880)
-  guest.tracker.set(kept, guest.fuel, 881)
+  host.tracker.set(host.rig(1), host.game.fuel, 880)
+  guest.tracker.set(kept, guest.game.fuel, 881)
   expect host.tracker.end_tick() != guest.tracker.end_tick()
 
   (hosts, guests) = investigate(host.tracker, guest.tracker)
@@ -154,33 +140,22 @@ test "a split after a repair is traced, through an object that the guest had bef
   expect "{guests}" == "{heading} 881 here but 880 there"
 }
 
-fn Player.declared_backward() -> Player {
-  var schema = Schema.new()
-  trailer = schema.kind("trailer")
-  hitched = schema.field<Bool>(trailer, "hitched")
-  truck = schema.kind("truck")
-  smoke = schema.cosmetic_field<Int>(truck, "smoke")
-  speed = schema.field<F64>(truck, "speed")
-  fuel = schema.field<Int>(truck, "fuel")
-  Player { truck, fuel, speed, smoke, trailer, hitched, tracker: Tracker(schema) }
-}
-
 test "values are compared as checksums compare them, whatever order they were declared in" {
-  var host = Player.new(), guest = Player.declared_backward()
+  var host = Player.new(), guest = Player(other_build())
   host.add_truck(1, speed: F64.from_bits(0x7ff8_0000_0000_0001), smoke: 1)
   guest.add_truck(1, speed: F64.from_bits(0xfff8_0000_0000_0002), smoke: 2)
   host.add_truck(2, speed: -0.0, smoke: 3)
   guest.add_truck(2, speed: 0.0, smoke: 4)
-  host.end_ticks(1)
+  end_ticks(edit host.tracker, 1)
   expect guest.repair_from(host).map(one => "{one}") == ["truck 2, speed: set from 0 to -0"]
   expect guest.repair_from(host).is_empty()
 }
 
 test "a player who joins late gets the whole world, with a history of only ten changes" {
   set_time_limit(120s)
-  var host = Player.new(), guest = Player.new(Limits { changes: 10 })
+  var host = Player.new(), guest = Player(changes: 10)
   for id in 0..10_000 { host.add_truck(id, fuel: id) }
-  host.end_ticks(5000)
+  end_ticks(edit host.tracker, 5000)
 
   list = guest.repair_from(host)
   expect list.count(one => one.action is :spawn) == 10_000 and list.size == 19_999
@@ -188,7 +163,7 @@ test "a player who joins late gets the whole world, with a history of only ten c
   expect host.tracker.end_tick() == guest.tracker.end_tick()
 
   // The corrections have overflowed the history, which still traces a later split.
-  guest.tracker.set(guest.rig(7), guest.fuel, 8)
+  guest.tracker.set(guest.rig(7), guest.game.fuel, 8)
   expect host.tracker.end_tick() != guest.tracker.end_tick()
   expect investigate(host.tracker, guest.tracker).1 is :diverged(5001, [_])
 }
@@ -198,7 +173,7 @@ test "a host can have several repairs and a search open, each on its own moment"
   early = host.tracker.offer()
   var search = host.tracker.search(), late_joiner = Player.new()
   host.tracker.despawn(host.rig(1))
-  host.end_ticks(1)
+  end_ticks(edit host.tracker, 1)
   late = host.tracker.offer()
   host.add_truck(9)
 
@@ -211,15 +186,15 @@ test "a host can have several repairs and a search open, each on its own moment"
 
 test "the corrections are for the world that the guest started from, even in the middle of a tick" {
   var (host, guest) = host_and_guest()
-  guest.tracker.set(guest.rig(2), guest.fuel, 6)
+  guest.tracker.set(guest.rig(2), guest.game.fuel, 6)
   var repair = guest.tracker.repair()
-  guest.tracker.set(guest.rig(1), guest.speed, 3.0)
+  guest.tracker.set(guest.rig(1), guest.game.speed, 3.0)
   found = exchange(host.tracker.offer(), edit repair).corrections
   expect "{found}" == five_corrections
 
   guest.correct(found.list)
   expect guest.tracker.finish_repair(edit repair) fails :not_corrected
-  guest.tracker.set(guest.rig(1), guest.speed, 2.5)
+  guest.tracker.set(guest.rig(1), guest.game.speed, 2.5)
   expect guest.tracker.finish_repair(edit repair) succeeds
 }
 
@@ -227,7 +202,7 @@ test "a guest can play on from the largest Tick, but can't offer a later one" {
   var (host, guest) = host_and_guest()
   host.tracker.restart(1 << 56)
   _ = guest.repair_from(host)
-  guest.end_ticks(700)
+  end_ticks(edit guest.tracker, 700)
   expect guest.tracker.tick() == (1 << 56) + 700
   expect guest.tracker.offer() fails :tick_too_large
 }
@@ -286,18 +261,14 @@ test "a search refuses a repair's messages" {
 }
 
 test "every message from a schema with another field is refused" {
-  var schema = Schema.new()
-  (truck, trailer) = (schema.kind("truck"), schema.kind("trailer"))
-  _ = (schema.field<Int>(truck, "fuel"), schema.field<F64>(truck, "speed"))
-  _ = schema.field<Bool>(trailer, "hitched")
   (host, guest) = host_and_guest()
 
-  // So far, it only lacks the smoke.
-  var without_smoke = Tracker(schema).repair()
-  expect exchange(host.tracker.offer(), edit without_smoke).corrections.list.size == 6
+  // So far, only its cosmetic fields differ.
+  var build = other_build(), repair = build.tracker().repair()
+  expect exchange(host.tracker.offer(), edit repair).corrections.list.size == 6
 
-  _ = schema.field<Int>(truck, "gear")
-  newer = Player { ..host, tracker: Tracker(schema) }
+  _ = build.schema.field<Int>(build.truck, "gear")
+  newer = Player(build)
   strays = messages_between(newer, newer)
   var sides = Sides(host, guest)
   for turn, message in messages_between(host, guest) {
@@ -309,7 +280,7 @@ test "every message from a schema with another field is refused" {
 test "the messages of an earlier repair are refused" {
   var (host, guest) = host_and_guest()
   strays = messages_between(host, guest)
-  host.end_ticks(1)
+  end_ticks(edit host.tracker, 1)
   var sides = Sides(host, guest)
   for turn, message in messages_between(host, guest) {
     if turn > 0 { expect sides.deliver(turn, strays[turn]) fails :out_of_turn }

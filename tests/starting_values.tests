@@ -1,58 +1,43 @@
-import convoy { Field, Kind, Limits, Schema, Tracker }
-import ./game { exchange, investigate }
+import convoy { Schema, Tracker }
+import ./game { Game, StartingValues, end_ticks, exchange, investigate, new_game, other_build }
 
-data Depot { schema: Schema, truck: Kind, fuel: Field<Int>, trailer: Kind, towed_by: Field<Int> }
-
-fn Depot.new(litres: Int? = 900, speed: F64? = none) -> Depot {
-  var schema = Schema.new()
-  truck = schema.kind("truck")
-  fuel = schema.field<Int>(truck, "fuel", start: litres)
-  _ = schema.field<F64>(truck, "speed", start: speed)
-  _ = schema.cosmetic_field<Int>(truck, "smoke")
-  trailer = schema.kind("trailer")
-  towed_by = schema.field<Int>(trailer, "towed_by", start: -1)
-  Depot { schema, truck, fuel, trailer, towed_by }
-}
-
-fn tracker_of(schema: Schema) -> Tracker { Tracker(schema, Limits { changes: 100 }) }
-
-fn end_ticks(edit one: Tracker, edit other: Tracker, count: Size) {
-  for _ in 0..count { _ = (one.end_tick(), other.end_tick()) }
-}
+const usual = StartingValues { fuel: 900, towed_by: -1 }
 
 fn report_lines(one: Tracker, other: Tracker) -> List<Text> {
   "{investigate(one, other).0}".lines().map(line => copy line)
 }
 
 test "a player who sets a new object's field to its starting value agrees with one who doesn't" {
-  depot = Depot.new()
-  var one = tracker_of(depot.schema), other = tracker_of(depot.schema)
-  one.set(one.spawn(depot.truck, 1), depot.fuel, 900)
-  _ = other.spawn(depot.truck, 1)
+  game = new_game(usual)
+  var one = game.tracker(), other = game.tracker()
+  one.set(one.spawn(game.truck, 1), game.fuel, 900)
+  _ = other.spawn(game.truck, 1)
   word = one.end_tick()
   expect other.end_tick() == word
   expect one.checksum_from_scratch() == word and other.checksum_from_scratch() == word
 }
 
 test "a field can be set from its starting value to 0" {
-  depot = Depot.new()
-  var one = tracker_of(depot.schema), other = tracker_of(depot.schema)
-  (rig, _) = (one.spawn(depot.truck, 1), other.spawn(depot.truck, 1))
-  end_ticks(edit one, edit other, 3)
-  one.set(rig, depot.fuel, 0)
-  end_ticks(edit one, edit other, 1)
+  game = new_game(usual)
+  var one = game.tracker(), other = game.tracker()
+  (rig, _) = (one.spawn(game.truck, 1), other.spawn(game.truck, 1))
+  end_ticks(edit one, 3)
+  end_ticks(edit other, 3)
+  one.set(rig, game.fuel, 0)
+  _ = (one.end_tick(), other.end_tick())
   expect report_lines(one, other)
     == ["The worlds split in tick 3.", "  truck 1, fuel: was 900, and became 0 here but 900 there"]
 }
 
 test "a field of an object that's new in the tick of a split was its starting value" {
-  depot = Depot.new()
-  var one = tracker_of(depot.schema), other = tracker_of(depot.schema)
-  end_ticks(edit one, edit other, 5)
-  one.set(one.spawn(depot.trailer, 2), depot.towed_by, 7)
+  game = new_game(usual)
+  var one = game.tracker(), other = game.tracker()
+  end_ticks(edit one, 5)
+  end_ticks(edit other, 5)
+  one.set(one.spawn(game.trailer, 2), game.towed_by, 7)
   is_spawned_there = each(true, false)
-  if is_spawned_there { _ = other.spawn(depot.trailer, 2) }
-  end_ticks(edit one, edit other, 1)
+  if is_spawned_there { _ = other.spawn(game.trailer, 2) }
+  _ = (one.end_tick(), other.end_tick())
   expect report_lines(one, other) == [
     "The worlds split in tick 5.",
     if is_spawned_there {
@@ -64,24 +49,25 @@ test "a field of an object that's new in the tick of a split was its starting va
 }
 
 test "an id that's spawned again has its starting values again" {
-  depot = Depot.new()
-  var player = tracker_of(depot.schema)
+  game = new_game(usual)
+  var player = game.tracker()
   empty = player.checksum()
-  rig = player.spawn(depot.truck, 1)
+  rig = player.spawn(game.truck, 1)
   fresh = player.end_tick()
-  player.set(rig, depot.fuel, 40)
+  player.set(rig, game.fuel, 40)
   driven = player.end_tick()
   player.despawn(rig)
   expect player.end_tick() == empty
-  _ = player.spawn(depot.truck, 1)
+  _ = player.spawn(game.truck, 1)
   expect player.end_tick() == fresh and fresh != driven
 }
 
 test "a peer with another starting value is refused, and so is a Field of theirs" {
-  (ours, theirs) = (Depot.new(), Depot(litres: each(some(901), none)))
+  (ours, theirs) =
+    (new_game(usual), new_game(StartingValues { ..usual, fuel: each(some(901), none) }))
   expect ours.schema.fingerprint() != theirs.schema.fingerprint()
 
-  var one = tracker_of(ours.schema), other = tracker_of(theirs.schema)
+  var one = ours.tracker(), other = theirs.tracker()
   var search = one.search(), repair = one.repair()
   expect search.receive(other.search().opening()) fails :different_schema
   expect repair.receive(other.offer().opening()) fails :different_schema
@@ -89,20 +75,11 @@ test "a peer with another starting value is refused, and so is a Field of theirs
 }
 
 // A player who spawns truck 1 and only ever changes its speed. Returns their words.
-fn words_for(litres: Int, is_reordered: Bool = false) -> List<u64> {
-  var schema = Schema.new()
-  truck = schema.kind("truck")
-  if not is_reordered { _ = schema.field<Int>(truck, "fuel", start: litres) }
-  speed = schema.field<F64>(truck, "speed")
-  if is_reordered {
-    _ = schema.cosmetic_field<Int>(truck, "smoke")
-    _ = schema.field<Int>(truck, "fuel", start: litres)
-  }
-
-  var player = tracker_of(schema), words = List<u64>()
-  rig = player.spawn(truck, 1)
+fn words_for(game: Game) -> List<u64> {
+  var player = game.tracker(), words = List<u64>()
+  rig = player.spawn(game.truck, 1)
   for tick in 0..1000 {
-    player.set(rig, speed, F64(tick))
+    player.set(rig, game.speed, F64(tick))
     words.push(player.end_tick())
     expect words[tick] == player.checksum_from_scratch()
   }
@@ -111,15 +88,15 @@ fn words_for(litres: Int, is_reordered: Bool = false) -> List<u64> {
 }
 
 test "words differ in every tick if a field that's never set has another starting value" {
-  (ours, theirs) = (words_for(900), words_for(500))
+  ours = words_for(new_game(usual))
+  theirs = words_for(new_game(StartingValues { ..usual, fuel: 500 }))
   for tick in 0..1000 { expect ours[tick] != theirs[tick] }
-  expect words_for(900, is_reordered: true) == ours
+  expect words_for(other_build(usual)) == ours
 }
 
+// No other field has a starting value.
 fn empty_yard(towed_by: Int?) -> Tracker {
-  var schema = Schema.new()
-  _ = schema.field<Int>(schema.kind("trailer"), "towed_by", start: towed_by)
-  tracker_of(schema)
+  new_game(StartingValues { wheels: none, towed_by }).tracker()
 }
 
 test "empty worlds have different words if their starting values differ" {
@@ -132,7 +109,9 @@ test "empty worlds have different words if their starting values differ" {
   expect zeroed.end_tick() == their_word
 }
 
-fn fingerprint_with(speed: F64?) -> u64 { Depot(speed: speed).schema.fingerprint() }
+fn fingerprint_with(speed: F64?) -> u64 {
+  new_game(StartingValues { ..usual, speed }).schema.fingerprint()
+}
 
 test "a starting value of 0 is the same as none, -0 isn't, and all NaNs are alike" {
   expect fingerprint_with(0.0) == fingerprint_with(none)
@@ -142,13 +121,7 @@ test "a starting value of 0 is the same as none, -0 isn't, and all NaNs are alik
 }
 
 test "the order that fields with starting values are declared in doesn't affect the fingerprint" {
-  var schema = Schema.new()
-  _ = schema.field<Int>(schema.kind("trailer"), "towed_by", start: -1)
-  truck = schema.kind("truck")
-  _ = schema.cosmetic_field<Int>(truck, "smoke")
-  _ = schema.field<F64>(truck, "speed")
-  _ = schema.field<Int>(truck, "fuel", start: 900)
-  expect schema.fingerprint() == Depot.new().schema.fingerprint()
+  expect other_build(usual).schema.fingerprint() == new_game(usual).schema.fingerprint()
 }
 
 test "no two ways to give two fields these starting values have the same fingerprint" {
@@ -168,8 +141,8 @@ test "no two ways to give two fields these starting values have the same fingerp
 }
 
 test "a field can't be declared again with another starting value" {
-  var depot = Depot.new()
-  expect depot.schema.field<Int>(depot.truck, "fuel", start: 5) fails :duplicate_name("truck.fuel")
+  var game = new_game(usual)
+  expect game.schema.field<Int>(game.truck, "fuel", start: 5) fails :duplicate_name("truck.fuel")
 }
 
 test "a word, a Bool and an F32 are reported in their own types" {
@@ -178,13 +151,13 @@ test "a word, a Bool and an F32 are reported in their own types" {
   flags = schema.field<u64>(crate, "flags", start: u64.max_value())
   sealed = schema.field<Bool>(crate, "sealed", start: true)
   tilt = schema.field<F32>(crate, "tilt", start: -0.0)
-  var one = tracker_of(schema), other = tracker_of(schema)
+  var one = Tracker(schema), other = Tracker(schema)
   (box, _) = (one.spawn(crate, 1), other.spawn(crate, 1))
-  end_ticks(edit one, edit other, 1)
+  _ = (one.end_tick(), other.end_tick())
   one.set(box, flags, 0)
   one.set(box, sealed, false)
   one.set(box, tilt, 0.0)
-  end_ticks(edit one, edit other, 1)
+  _ = (one.end_tick(), other.end_tick())
   expect report_lines(one, other) == [
     "The worlds split in tick 1.",
     "  crate 1, flags: was 0xffffffffffffffff, and became 0x0000000000000000 here but"
@@ -206,20 +179,20 @@ test "a field of a game's own type takes a starting value of that type" {
   var schema = Schema.new()
   truck = schema.kind("truck")
   tank = schema.field<Tank>(truck, "tank", start: Tank { gallons: 225 })
-  var one = tracker_of(schema), other = tracker_of(schema)
+  var one = Tracker(schema), other = Tracker(schema)
   one.set(one.spawn(truck, 1), tank, Tank { gallons: 10 })
   _ = other.spawn(truck, 1)
-  end_ticks(edit one, edit other, 1)
+  _ = (one.end_tick(), other.end_tick())
   expect report_lines(one, other)[1] == "  truck 1, tank: was 900, and became 40 here but 900 there"
 }
 
 test "a repair sets a new object's fields from their starting values, if they've left them" {
-  depot = Depot.new()
-  var host = tracker_of(depot.schema), guest = tracker_of(depot.schema)
-  _ = (host.spawn(depot.truck, 1), host.spawn(depot.truck, 2))
-  host.set(host.spawn(depot.truck, 3), depot.fuel, 0)
+  game = new_game(usual)
+  var host = game.tracker(), guest = game.tracker()
+  _ = (host.spawn(game.truck, 1), host.spawn(game.truck, 2))
+  host.set(host.spawn(game.truck, 3), game.fuel, 0)
   _ = host.end_tick()
-  guest.set(guest.spawn(depot.truck, 1), depot.fuel, 0)
+  guest.set(guest.spawn(game.truck, 1), game.fuel, 0)
 
   var repair = guest.repair()
   expect exchange(host.offer(), edit repair).corrections.list.map(correction => "{correction}") == [
