@@ -1,8 +1,8 @@
 import convoy { Limits, Schema, Tracker }
 import ./game { Move, new_game }
-import ./model { World }
+import ./models/checksums_and_reports { World }
 
-test "the running checksum equals the plain version's, from scratch" (moves: List<Move>) {
+test "the running checksum equals the model's, from scratch" (moves: List<Move>) {
   game = new_game()
   var tracker = game.tracker(), world = World {}
   for move in moves {

@@ -27,7 +27,7 @@ test "a game with no starting values keeps its fingerprint, words, messages and 
   expect "{investigate(players[0], players[1]).0}"
     == "The worlds split in tick 0.\n  truck 1, fuel: was 0, and became 0 here but 900 there"
 
-  // A search's messages are compared in plain.tests.
+  // A search's messages are compared in long_games.tests.
   var repair = players[0].repair()
   messages = exchange(players[1].offer(), edit repair).messages
   expect messages.map(message => xxh.xxh64(message)) == [

@@ -1,7 +1,7 @@
 import convoy { Report, Schema, Tracker }
 import random
 import ./game { Game, Move, exchange, investigate, new_game }
-import ./model { Player, expected_report }
+import ./models/checksums_and_reports { Chronicle, expected_report }
 
 // Two players who agree in tick 0, make the given moves in tick 1, and agree on the next two.
 fn split_in_tick_1(game: Game, ours: [Move], theirs: [Move], ticks: Size = 9) -> [Tracker; 2] {
@@ -215,13 +215,13 @@ fn random_moves(edit rng: random.Rng, count: Size) -> List<Move> {
 }
 
 // Each player has their own limits, sometimes makes a move of their own, and may be behind. After
-// each of their ticks, the reports are compared with the plain version's. Returns the reports.
+// each of their ticks, the reports are compared with the model's. Returns the reports.
 fn play_at_random(seed: u64) -> List<Report> {
   game = new_game()
   var rng = random.new(seed), reports = List<Report>()
   script = List.filled_by(12, _ => random_moves(edit rng, rng.below(4)))
   var models = List.filled_by(2, _ => {
-    Player { max_ticks: 1 + rng.below(8), max_changes: 1 + rng.below(24) }
+    Chronicle { max_ticks: 1 + rng.below(8), max_changes: 1 + rng.below(24) }
   })
 
   var trackers = models.map(player => game.tracker(player.max_ticks, player.max_changes))
@@ -241,7 +241,7 @@ fn play_at_random(seed: u64) -> List<Report> {
   reports
 }
 
-test "the reports are those of a plain version that keeps whole worlds" (seed: u64) {
+test "the reports are those of a model that keeps whole worlds" (seed: u64) {
   expect not play_at_random(seed).is_empty()
 }
 

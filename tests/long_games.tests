@@ -1,61 +1,16 @@
-// A plain version of the tracker, which keeps every change in a list. Long games are played on
-// both, and everything that they'd tell the game or a peer is compared.
+// Long games are played on both the tracker and the model of a search's messages, and everything
+// that they'd tell the game or a peer is compared.
 
-import bytes { Bytes }
+import bytes
 import convoy { Field, Kind, Limits, Object, Schema, Search, Tracker }
 import random
 import splitmix
 import xxh
-
-// The messages, as the package's first version wrote them.
-data Timeline { first_tick: Size, start_sum: u64, sums: Deque<u64> }
-data Place { id: Int, field: u64 }
-data Step { before: u64, after: u64 }
-type Message = sums(u64, Timeline) | groups(Int, [u64; 256]?) | changes(Map<Place, Step>)
-Message is Bytes
-
-data Change { place: Place, step: Step }
-
-fn Place.id_hash(self) -> u64 { splitmix.mix(u64.wrap(@id) ^ 0x1e63_4831_9721_520d) }
-
-fn Change.effect(self) -> u64 {
-  key = @place.id_hash() ^ @place.field
-  splitmix.mix(key ^ @step.after) -% splitmix.mix(key ^ @step.before)
-}
-
-data Plain {
-  limits: Limits,
-  values: Map<Place, u64> = Map(),
-  sum: u64 = 0,
-  changes: List<Change> = [],
-  // The sum, and the number of changes so far, as each tick since the latest restart began.
-  starts: List<(u64, Int)> = [(0, 0)],
-  restarted_at: Int = 0,
-}
-
-fn Plain.write(edit self, id: Int, field: u64, after: u64) {
-  place = Place { id, field }
-  before = replace(edit @values.get_or_insert(place, 0), after)
-  if before == after { return }
-  change = Change { place, step: Step { before, after } }
-  @changes.push(change)
-  @sum = @sum +% change.effect()
-}
-
-fn Plain.timeline(self) -> Timeline {
-  first = max(@starts.size - 1 - @limits.ticks, 0)
-  sums = Deque.of(@starts[first + 1..].map(start => start.0))
-  Timeline { first_tick: @restarted_at + first, start_sum: @starts[first].0, sums }
-}
-
-fn Plain.changes_in(self, tick: Int) -> List<Change>? {
-  (from, to) = (@starts[tick - @restarted_at].1, @starts[tick - @restarted_at + 1].1)
-  if from < to and @changes.size - from > @limits.changes { none } else { copy @changes[from..to] }
-}
+import ./models/search_messages { Message, Place, PlainTracker, Step }
 
 // Plays a peer who disagrees about every object in one tick, so that the search shows all that the
 // tracker knows of it.
-fn cross_examine(take search: Search, fingerprint: u64, plain: Plain, tick: Int) {
+fn cross_examine(take search: Search, fingerprint: u64, plain: PlainTracker, tick: Int) {
   var timeline = plain.timeline()
   expect search.opening() == bytes.encode(Message.sums(fingerprint, timeline))
 
@@ -84,12 +39,12 @@ fn cross_examine(take search: Search, fingerprint: u64, plain: Plain, tick: Int)
 data Species { kind: Kind, fields: List<Field<u64>>, codes: List<u64> }
 data Spawned { species: Size, object: Object }
 
-// The same game, on the tracker and on the plain version.
+// The same game, on the tracker and on the model.
 type Twins {
   species: List<Species>,
   fingerprint: u64,
   tracker: Tracker,
-  plain: Plain,
+  plain: PlainTracker,
   // Some of these have been despawned, and some of those spawned again in another row.
   objects: List<Spawned> = [],
   rng: random.Rng,
@@ -108,7 +63,7 @@ fn Twins.new(limits: Limits, seed: u64) -> Twins {
     species,
     fingerprint: schema.fingerprint(),
     tracker: Tracker(schema, limits),
-    plain: Plain { limits },
+    plain: PlainTracker { limits },
     rng: random.new(seed),
   }
 }
@@ -185,14 +140,14 @@ fn Twins.compare(self) {
   compare_search(@tracker.search(), @fingerprint, @plain)
 }
 
-fn compare_search(search: Search, fingerprint: u64, plain: Plain) {
+fn compare_search(search: Search, fingerprint: u64, plain: PlainTracker) {
   timeline = plain.timeline()
   for at in 0..timeline.sums.size {
     cross_examine(search, fingerprint, plain, timeline.first_tick + at)
   }
 }
 
-test "a game of any shape gives the plain version's sums and messages" (seed: u64) {
+test "a game of any shape gives the model's sums and messages" (seed: u64) {
   var rng = random.new(seed)
   limits = Limits { ticks: 1 + rng.below(5), changes: 1 + rng.below(1 << (1 + rng.below(12))) }
   var twins = Twins(limits, seed)
@@ -221,7 +176,7 @@ test "a tick is kept until exactly the limit of changes has been made since it b
   twins.compare()
 }
 
-test "long ticks in a large world give the plain version's sums and messages" {
+test "long ticks in a large world give the model's sums and messages" {
   set_time_limit(120s)
   var twins = Twins(Limits { ticks: 3, changes: 60_000 }, 0)
   for id in 0..each(600, 6000) { twins.spawn(0, id) }
@@ -234,7 +189,8 @@ test "long ticks in a large world give the plain version's sums and messages" {
 
 test "a search still has its history after the game has overwritten it many times" {
   set_time_limit(120s)
-  var twins = Twins(Limits { ticks: 4, changes: 30_000 }, 0), searches = List<(Search, Plain)>()
+  var twins = Twins(Limits { ticks: 4, changes: 30_000 }, 0)
+  var searches = List<(Search, PlainTracker)>()
   for id in 0..100 { twins.spawn(0, id) }
   for tick in 0..16 {
     twins.move_at_random(7000, bits: 64, calm: 1000)

@@ -1,9 +1,10 @@
-// The plain version: a world as a Map of names, which calls none of the package's code.
+// The model of the small game's checksums, and of which report a search gives under any limits. It
+// keeps each tick's whole world as a Map of names, and calls none of the package's code.
 
 import convoy { Detail, Difference, FieldDifference, Reading, Report }
 import splitmix
 import xxh
-import ./game { Move }
+import ../game { Move }
 
 // For each kind and id, the fields that aren't cosmetic.
 pub data World { objects: Map<(Text, Int), Map<Text, Int>> = Map() }
@@ -62,16 +63,16 @@ fn hash(id: Int, field: u64, value: u64) -> u64 {
   splitmix.mix(key ^ value) -% splitmix.mix(key)
 }
 
-// A player who forgets nothing. worlds[n] is the world before tick n, and counts[n] is how many
-// changes that tick made.
-pub data Player {
+// One player's whole game, with nothing forgotten. worlds[n] is the world before tick n, and
+// counts[n] is how many changes that tick made.
+pub data Chronicle {
   max_ticks: Int,
   max_changes: Int,
   worlds: List<World> = [World {}],
   counts: List<Int> = [],
 }
 
-pub fn Player.play_tick(edit self, moves: [Move]) {
+pub fn Chronicle.play_tick(edit self, moves: [Move]) {
   var world = @worlds[@counts.size], count = 0
   for move in moves {
     before = world
@@ -100,14 +101,14 @@ fn World.value(self, object: (Text, Int), name: Str) -> Int {
   fields.get(name) else start_of(name)
 }
 
-fn Player.retains(self, tick: Int) -> Bool { @counts.size - @max_ticks <= tick < @counts.size }
+fn Chronicle.retains(self, tick: Int) -> Bool { @counts.size - @max_ticks <= tick < @counts.size }
 
-fn Player.has_lost(self, tick: Int) -> Bool {
+fn Chronicle.has_lost(self, tick: Int) -> Bool {
   @counts[tick] > 0 and @counts[tick..].sum() > @max_changes
 }
 
 // The report that we should get, found by comparing whole worlds.
-pub fn expected_report(us: Player, them: Player) -> Report {
+pub fn expected_report(us: Chronicle, them: Chronicle) -> Report {
   var ticks = List<Int>()
   for tick in 0..us.counts.size {
     if us.retains(tick) and them.retains(tick) { ticks.push(tick) }
