@@ -1,5 +1,8 @@
 import convoy { Schema, Tracker }
+import random
 import ./game { Game, StartingValues, end_ticks, exchange, investigate, new_game, other_build }
+import ./models/differences_and_corrections { StartBits }
+import ./wide_game { WidePlayer, any_bits, random_starts }
 
 const usual = StartingValues { fuel: 900, towed_by: -1 }
 
@@ -107,6 +110,41 @@ test "empty worlds have different words if their starting values differ" {
   var search = one.search(), zeroed = empty_yard(0)
   expect search.receive(other.search().opening()) fails :different_schema
   expect zeroed.end_tick() == their_word
+}
+
+// Changes all the starting values or one, or has two kinds or two fields trade theirs.
+fn altered(take starts: StartBits, edit rng: random.Rng, way: Int) -> StartBits {
+  (others, kind, field) = (random_starts(edit rng), rng.below(2), rng.below(5))
+  match way {
+    0 => return others
+    1 => starts[kind][field] = others[kind][field]
+    2 => starts.swap(0, 1)
+    else => starts[kind].swap(1, 2)
+  }
+
+  starts
+}
+
+test "players who make the same moves agree just when their starting values do" (seed: u64) {
+  var rng = random.new(seed)
+  ours = random_starts(edit rng)
+  theirs = altered(ours, edit rng, way: each(0..4))
+
+  // The worlds are empty in the first tick, and in the others some fields are never set.
+  var players = [WidePlayer(ours), WidePlayer(theirs)]
+  ids = List.filled_by(3, _ => Int.wrap(any_bits(edit rng)))
+  for tick in 0..6 {
+    var words = List<u64>()
+    for edit player in players {
+      player.move_at_random(ids, random.new(seed +% u64(tick)), count: tick)
+      if tick == 4 { player.tracker.restart(tick) }
+      words.push(player.tracker.end_tick())
+      expect words.last() == player.tracker.checksum_from_scratch()
+    }
+
+    expect players[0].tracker.check(tick, words[1])
+      == if ours == theirs { :agrees } else { :differs }
+  }
 }
 
 fn fingerprint_with(speed: F64?) -> u64 {
