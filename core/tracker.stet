@@ -10,7 +10,7 @@ import ./change_log
 import ./deltas { Change, Place }
 import ./history { History, Limits }
 import ./journal {
-  Entry, blank_of, key_of, sum_is_of_stored_words, untouched_cell_is_blank, stored_word_in, word_in,
+  Entry, blank_of, key_of, stored_word_in, sum_is_of_stored_words, untouched_cell_is_blank, word_in,
 }
 import ./repair { Offer, Repair, RepairError }
 import ./schema { Field, Kind, Schema }
